@@ -1,0 +1,22 @@
+# Notes
+
+## Open questions
+SPEC.md is a brief, so these were decided without the owner.
+- **Can two bundles that exclude each other both apply?** Yes, if no service supports both. The spec
+  puts the rule on the service, and not on the household.
+- **Which grouping does the provider choose?** The one with the largest discount, in every month,
+  whether or not the family cancels. A family on a worse grouping today would save more than shown.
+- **When does canceling "start to save money"?** In the first month from which the total saved, after
+  exit charges, is above zero and stays there for good.
+- **How much of a gift is repaid?** An equal share for each month left of its term, rounded down.
+- **Does the true saving put a value on what the family gives up?** No, it counts only money paid to
+  the provider. An extra that ends is listed, and one that stops being free is billed.
+
+## Rules that must always hold
+1. I never get a discount without the services that qualify for it.
+2. None of my services supports two bundles that exclude each other.
+3. I never repay more than a gift's value, and waiting never makes me repay more.
+4. The services that I drop together give the same result in any order.
+5. I'm never billed for a service that I dropped, or for one that can't work without it.
+6. My remaining services get the largest discount that's permitted, and no bill is below zero.
+7. From the month when I'm told that canceling saves money, I'm ahead and I stay ahead.
