@@ -1,0 +1,3 @@
+import time { YearMonth }
+
+pub fn month(text: Str) -> YearMonth { YearMonth.parse(text) else panic("that isn't a month") }
