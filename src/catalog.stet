@@ -1,0 +1,92 @@
+// What the provider offers, and on which conditions.
+import json { Json }
+import time { YearMonth }
+import ./money { Amount }
+import ./terms { Commitment, Gift, Months }
+
+pub data Catalog {
+  plans: List<Plan>,
+  bundles: List<Bundle> = [],
+  commitments: List<Commitment> = [],
+  gifts: List<Gift> = [],
+}
+
+pub Catalog is Json
+
+// A kind of service. An extra is a plan that has `requires`, `free_with` or both.
+pub data Plan {
+  id: Text,
+  price: Amount,  // for each month
+  intro: Intro? = none,
+  requires: List<Need> = [],  // the service ends unless the others meet all of these
+  free_with: Needs? = none,   // the service is free while the others meet all of these
+}
+
+// The price for a service's first months.
+pub data Intro { price: Amount, months: Months }
+
+// Asks for at least `count` services, each on one of these plans.
+pub data Need { plans: Ids, count: Count = 1 }
+
+pub type Needs = List<Need> where it.size > 0, "can't be empty"
+pub type Ids = List<Text> where it.size > 0, "can't be empty"
+pub type Count = Int where it >= 1
+
+pub data Bundle {
+  id: Text,
+  needs: Needs,
+  discount: Discount,
+  excludes: List<Text> = [],   // it's enough for either of two bundles to name the other
+  through: YearMonth? = none,  // the last month in which it's given
+}
+
+pub type Discount = amount(Amount) | percent(Percent)
+pub type Percent = Decimal(2) where 0 <= it <= 100
+
+// A mistake in an id, which would otherwise drop a discount or a charge without a word.
+pub type BadId = repeated(Kind, Text) | unknown(Kind, Text)
+pub type Kind = plan | bundle | commitment | gift | service
+
+pub BadId is Shown {
+  fn text(self) -> Text {
+    match self {
+      :repeated(kind, id) => "more than one {kind.name} is called {json.quote(id)}"
+      :unknown(kind, id) => "there's no {kind.name} called {json.quote(id)}"
+    }
+  }
+}
+
+pub fn unique_ids(kind: Kind, ids: [Text]) -> Set<Text> {
+  var seen = Set<Text>()
+  for id in ids {
+    if not seen.add(id) { fail BadId.repeated(kind, id) }
+  }
+
+  seen
+}
+
+pub fn check_known(kind: Kind, ids: [Text], known: Set<Text>) {
+  if ids.first_where(id => not known.has(id)) is some(id) { fail BadId.unknown(kind, id) }
+}
+
+// Fails if an id is repeated, or if a condition names something that isn't in the catalog.
+pub fn Catalog.check_ids(self) {
+  plans = unique_ids(:plan, @plans.map(plan => plan.id))
+  bundles = unique_ids(:bundle, @bundles.map(bundle => bundle.id))
+  _ = unique_ids(:commitment, @commitments.map(commitment => commitment.id))
+  _ = unique_ids(:gift, @gifts.map(gift => gift.id))
+
+  for plan in @plans {
+    check_needs(plan.requires, plans)
+    if plan.free_with is some(needs) { check_needs(needs, plans) }
+  }
+
+  for bundle in @bundles {
+    check_needs(bundle.needs, plans)
+    check_known(:bundle, bundle.excludes, bundles)
+  }
+}
+
+fn check_needs(needs: [Need], plans: Set<Text>) {
+  for need in needs { check_known(:plan, need.plans, plans) }
+}

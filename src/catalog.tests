@@ -1,0 +1,52 @@
+import ./helpers { catalog_json, example_catalog }
+
+fn check_edited(before: Str, after: Str) {
+  json.decode_strict<Catalog>(catalog_json.replace(before, after)).check_ids()
+}
+
+test "the example's ids are sound" { example_catalog().check_ids() }
+
+test "a misspelled id is refused in every kind of condition" {
+  expect check_edited(`["sports-pack"]`, `["sport"]`) fails BadId.unknown(:plan, "sport")
+  expect check_edited(`[{"plans": ["fiber"]}]`, `[{"plans": ["fibre"]}]`) fails BadId.unknown(
+    :plan,
+    "fibre",
+  )
+  expect check_edited(`"mobile-max"]`, `"max"]`) fails BadId.unknown(:plan, "max")
+  expect check_edited(`["two-lines"]`, `["lines"]`) fails BadId.unknown(:bundle, "lines")
+}
+
+test "a repeated id is refused in every list" {
+  good = example_catalog()
+  expect Catalog { ..good, plans: good.plans + good.plans }.check_ids() fails :repeated(
+    :plan,
+    "fiber",
+  )
+  expect Catalog { ..good, bundles: good.bundles + good.bundles }.check_ids() fails :repeated(
+    :bundle,
+    "all-in",
+  )
+  expect Catalog {
+    ..good,
+    commitments: good.commitments + good.commitments,
+  }.check_ids() fails :repeated(:commitment, "tv-contract")
+
+  expect Catalog { ..good, gifts: good.gifts + good.gifts }.check_ids() fails :repeated(
+    :gift,
+    "tablet",
+  )
+}
+
+test "a value out of its range is refused as it's read" {
+  (before, after) = each(
+    (`"price": 60`, `"price": -0.01`),
+    (`"price": 60`, `"price": 60.001`),
+    (`"percent": 20`, `"percent": 100.01`),
+    (`"count": 2`, `"count": 0`),
+    (`"months": 24`, `"months": 0`),
+    (`"months": 24`, `"months": 120001`),
+    (`["sports-pack"]`, `[]`),
+    (`[{"plans": ["fiber"]}]`, `[]`),
+  )
+  expect check_edited(before, after) fails json.Error { .. }
+}
