@@ -1,9 +1,24 @@
 import json
 import time { YearMonth }
+import ./account { Account }
 import ./catalog { Catalog }
+import ./household { Household, Service }
 
 pub const catalog_json: Str = embed "../examples/catalog.json"
+pub const household_json: Str = embed "../examples/household.json"
 
 pub fn example_catalog() -> Catalog { json.decode_strict<Catalog>(catalog_json) }
+
+pub fn example_account() -> Account {
+  Account(example_catalog(), json.decode_strict<Household>(household_json))
+}
+
+// Makes a household with a service on each of these plans since 2026-01, called s0, s1 and so on.
+pub fn household_on(plans: [Text]) -> Household {
+  since = month("2026-01")
+  Household {
+    services: List.filled_by(plans.size, at => Service { id: "s{at}", plan: plans[at], since }),
+  }
+}
 
 pub fn month(text: Str) -> YearMonth { YearMonth.parse(text) else panic("that isn't a month") }

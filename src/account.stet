@@ -1,0 +1,63 @@
+// A household together with its provider's catalog, checked to fit each other.
+import json
+import ./catalog { Catalog, Kind, Need, Plan, check_known, unique_ids }
+import ./household { Agreement, Household, Service, meets }
+import ./terms { Commitment, Gift }
+
+pub type Account { pub readonly catalog: Catalog, pub readonly household: Household }
+
+// The household has a service that its plan doesn't allow. If that were accepted, the service's
+// end would be blamed on whatever is dropped.
+pub data Unsupported { service: Text }
+
+pub Unsupported is Shown {
+  fn text(self) -> Text {
+    "{json.quote(@service)} requires services that the household lacks"
+  }
+}
+
+pub fn Account.new(take offers: Catalog, take home: Household) -> Account {
+  offers.check_ids()
+  services = unique_ids(:service, home.services.map(service => service.id))
+  plans = Set.of(offers.plans.map(plan => plan.id))
+  check_known(:plan, home.services.map(service => service.plan), plans)
+  check_agreements(:commitment, home.commitments, offers.commitments.map(each => each.id), services)
+  check_agreements(:gift, home.gifts, offers.gifts.map(gift => gift.id), services)
+
+  account = Account { catalog: offers, household: home }
+  for service in account.household.services {
+    if account.unmet_need(service, account.household.services) is not none {
+      fail Unsupported { service: service.id }
+    }
+  }
+
+  account
+}
+
+fn check_agreements(kind: Kind, agreements: [Agreement], offered: [Text], services: Set<Text>) {
+  check_known(kind, agreements.map(agreement => agreement.terms), Set.of(offered))
+  for agreement in agreements { check_known(:service, agreement.services, services) }
+}
+
+pub fn Account.plan(self, service: Service) -> read Plan {
+  @catalog.plans.first_where(plan => plan.id == service.plan) else panic("new checked each plan")
+}
+
+pub fn Account.commitment(self, agreement: Agreement) -> read Commitment {
+  @catalog.commitments.first_where(commitment => commitment.id == agreement.terms)
+    else panic("new checked each commitment")
+}
+
+pub fn Account.gift(self, agreement: Agreement) -> read Gift {
+  @catalog.gifts.first_where(gift => gift.id == agreement.terms) else panic("new checked each gift")
+}
+
+// Returns the first of a service's requirements that the other active services don't meet.
+pub fn Account.unmet_need(self, service: Service, active: [Service]) -> Need? {
+  @plan(service).requires.first_where(need => not meets(others(service, active), need))
+}
+
+// A service never counts toward its own conditions.
+pub fn others(service: Service, active: [Service]) -> List<Service> {
+  active.filter(other => other.id != service.id)
+}

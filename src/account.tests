@@ -1,0 +1,28 @@
+import ./catalog { BadId }
+import ./helpers { example_account, example_catalog, household_json, household_on }
+
+fn open_edited(before: Str, after: Str) -> Account {
+  Account(example_catalog(), json.decode_strict<Household>(household_json.replace(before, after)))
+}
+
+test "an account finds the terms behind each service and agreement" {
+  account = example_account()
+  expect account.plan(account.household.services[4]).price == 25.00
+  expect account.commitment(account.household.commitments[1]).fee == 150.00
+  expect account.gift(account.household.gifts[0]).value == 200.00
+}
+
+test "a household with a wrong id is refused" {
+  expect open_edited(`"ben"`, `"ana"`) fails BadId.repeated(:service, "ana")
+  expect open_edited(`"fiber"`, `"dsl"`) fails BadId.unknown(:plan, "dsl")
+  expect open_edited(`"tv-contract"`, `"tablet"`) fails BadId.unknown(:commitment, "tablet")
+  expect open_edited(`"tablet"`, `"phone"`) fails BadId.unknown(:gift, "phone")
+  expect open_edited(`["tv"]`, `["radio"]`) fails BadId.unknown(:service, "radio")
+  expect open_edited(`, "tv"]`, `, "radio"]`) fails BadId.unknown(:service, "radio")
+}
+
+test "a service's requirements have to be met by other services" {
+  offers = Catalog { plans: [Plan { id: "twin", price: 1, requires: [Need { plans: ["twin"] }] }] }
+  expect Account(offers, household_on(["twin"])) fails Unsupported { service: "s0" }
+  expect Account(offers, household_on(["twin", "twin"])).household.services.size == 2
+}

@@ -1,0 +1,36 @@
+// What one family has, and what it has agreed to.
+import json { Json }
+import time { YearMonth }
+import ./catalog { Ids, Need }
+
+pub data Household {
+  services: List<Service>,
+  commitments: List<Agreement> = [],
+  gifts: List<Agreement> = [],
+}
+
+pub Household is Json
+
+// `since` is the first month that was billed.
+pub data Service { id: Text, plan: Text, since: YearMonth }
+
+// A promise to keep all of these services, under one of the catalog's commitments or gifts.
+pub data Agreement { terms: Text, since: YearMonth, services: Ids }
+
+pub fn meets(services: [Service], need: Need) -> Bool {
+  services.count(service => need.plans.has(service.plan)) >= need.count
+}
+
+// Each need is judged by itself, so a service counts toward every need that lists its plan.
+pub fn meets_all(services: [Service], needs: [Need]) -> Bool {
+  claim result == qualify(services, needs)
+
+  needs.all(need => meets(services, need))
+}
+
+// What the claims mean by qualifying services.
+pub spec fn qualify(services: [Service], needs: [Need]) -> Bool {
+  every need in needs {
+    need.count <= services.count(service => need.plans.has(service.plan))
+  }
+}
