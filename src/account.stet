@@ -39,6 +39,17 @@ fn check_agreements(kind: Kind, agreements: [Agreement], offered: [Text], servic
   for agreement in agreements { check_known(:service, agreement.services, services) }
 }
 
+// Returns the named services in the household's order, so that the order of `ids` leaves no trace.
+pub fn Account.select(self, ids: [Text]) -> List<Service> {
+  claim fails == ids.any(id => not @household.services.any(service => service.id == id))
+  claim if succeeds {
+    result == @household.services.filter(service => ids.has(service.id))
+  }
+
+  check_known(:service, ids.sorted(), Set.of(@household.services.map(service => service.id)))
+  @household.services.filter(service => ids.has(service.id))
+}
+
 pub fn Account.plan(self, service: Service) -> read Plan {
   @catalog.plans.first_where(plan => plan.id == service.plan) else panic("new checked each plan")
 }

@@ -26,3 +26,9 @@ test "a service's requirements have to be met by other services" {
   expect Account(offers, household_on(["twin"])) fails Unsupported { service: "s0" }
   expect Account(offers, household_on(["twin", "twin"])).household.services.size == 2
 }
+
+test "services are selected in the household's order, and an unknown one is refused" {
+  account = example_account()
+  expect account.select(["ben", "tv", "ben"]).map(service => service.id) == ["tv", "ben"]
+  expect account.select(each(["fax", "pager"], ["pager", "fax"])) fails :unknown(:service, "fax")
+}
