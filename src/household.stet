@@ -17,9 +17,11 @@ pub data Service { id: Text, plan: Text, since: YearMonth }
 // A promise to keep all of these services, under one of the catalog's commitments or gifts.
 pub data Agreement { terms: Text, since: YearMonth, services: Ids }
 
-pub fn meets(services: [Service], need: Need) -> Bool {
-  services.count(service => need.plans.has(service.plan)) >= need.count
+pub fn matching(services: [Service], need: Need) -> Int {
+  services.count(service => need.plans.has(service.plan))
 }
+
+pub fn meets(services: [Service], need: Need) -> Bool { matching(services, need) >= need.count }
 
 // Each need is judged by itself, so a service counts toward every need that lists its plan.
 pub fn meets_all(services: [Service], needs: [Need]) -> Bool {
@@ -32,5 +34,12 @@ pub fn meets_all(services: [Service], needs: [Need]) -> Bool {
 pub spec fn qualify(services: [Service], needs: [Need]) -> Bool {
   every need in needs {
     need.count <= services.count(service => need.plans.has(service.plan))
+  }
+}
+
+// No service is counted twice.
+pub spec fn are_distinct(services: [Service]) -> Bool {
+  every i in 0..services.size {
+    every j in 0..i { services[i].id != services[j].id }
   }
 }

@@ -1,0 +1,24 @@
+import ./helpers { household_on }
+
+fn groups_of(needs: [Need], plans: [Text], are_alike: Bool = false) -> List<Text> {
+  groups = qualifying_groups(needs, household_on(plans).services, _ => are_alike)
+  groups.map(group => group.map(service => service.id).join(" "))
+}
+
+test "every group that's just large enough is listed" {
+  needs = [Need { plans: ["fiber"] }, Need { plans: ["line"], count: 2 }]
+  expect groups_of(needs, ["line", "tv", "fiber", "line", "line"])
+    == ["s0 s2 s3", "s0 s2 s4", "s2 s3 s4"]
+  expect groups_of(needs, ["line", "fiber"]) == []
+  expect groups_of(needs, []) == []
+}
+
+test "a service counts toward each need that lists its plan" {
+  needs = [Need { plans: ["max"] }, Need { plans: ["basic", "max"], count: 2 }]
+  expect groups_of(needs, ["basic", "basic", "max"]) == ["s0 s2", "s1 s2"]
+}
+
+test "services that are alike give one group" {
+  lines = List<Text>.filled(100, "line")
+  expect groups_of([Need { plans: ["line"], count: 3 }], lines, are_alike: true) == ["s0 s1 s2"]
+}
