@@ -1,0 +1,142 @@
+// Regroups services into the permitted bundles that give the largest discount.
+//
+// Taking the best bundle first can block two that are worth more together, so the search is exact.
+// It decides one bundle at a time, and remembers what the undecided ones can still be worth.
+import ./catalog { Bundle }
+import ./groups { qualifying_groups }
+import ./household { Service, are_distinct, meets_all, qualify }
+import ./money { Amount }
+
+// A service, and its price in one month before any bundle.
+pub data Line { service: Service, price: Amount }
+
+// A bundle that's given, and the services that support it.
+pub data Award { bundle: Bundle, services: List<Service>, discount: Amount }
+
+pub spec fn is_earned(award: Award, lines: [Line]) -> Bool {
+  qualify(award.services, award.bundle.needs)
+    and are_distinct(award.services)
+    and every service in award.services {
+      any line in lines { line.service == service }
+    }
+}
+
+pub spec fn respects_exclusions(awards: [Award]) -> Bool {
+  every i, a in awards {
+    every j, b in awards {
+      if i != j and a.bundle.excludes.has(b.bundle.id) {
+        every service in a.services { not b.services.has(service) }
+      }
+    }
+  }
+}
+
+pub fn regroup(offered: [Bundle], lines: [Line]) -> List<Award> {
+  proved require are_distinct(lines.map(line => line.service))
+
+  claim if succeeds {
+    every award in result { offered.has(award.bundle) and is_earned(award, lines) }
+  }
+
+  claim if succeeds { respects_exclusions(result) }
+
+  services = lines.map(line => line.service)
+  search = Search { bundles: offered.filter(bundle => meets_all(services, bundle.needs)), lines }
+  var open = lines.map(line => search.bundles_listing(line.service.plan))
+  var known = Known(), awards = List<Award>()
+  for at, bundle in search.bundles {
+    group = search.best_choice(at, open, edit known).group
+    open = search.after_choice(at, open, group)
+    if not group.is_empty() {
+      awards.push(Award { bundle, discount: discount_on(bundle, group, lines), services: group })
+    }
+  }
+
+  awards
+}
+
+// A discount is never more than the price of the services that support it.
+fn discount_on(bundle: Bundle, group: [Service], lines: [Line]) -> Amount {
+  price = money.total(lines.filter(line => group.has(line.service)).map(line => line.price))
+  match bundle.discount {
+    :amount(amount) => min(amount, price)
+    :percent(percent) => money.share(price, percent.units, 100_00)
+  }
+}
+
+fn are_rivals(a: Bundle, b: Bundle) -> Bool { a.excludes.has(b.id) or b.excludes.has(a.id) }
+
+type Search { bundles: List<Bundle>, lines: List<Line> }
+
+// For each line, the positions of the undecided bundles that it may still support, in order.
+type Open = List<List<Int>>
+
+// All that the undecided bundles can see of a line: its plan, its price and its entry in Open.
+// Lines with the same profile are interchangeable.
+type Profile = (Text, Int, List<Int>)
+
+// The most that the undecided bundles can be worth, by the lines' sorted profiles.
+type Known = Map<List<Profile>, Amount>
+
+// The services for one bundle, or none to pass it up, and what it and the later ones then come to.
+data Choice { group: List<Service>, total: Amount }
+
+fn Search.bundles_listing(self, plan: Str) -> List<Int> {
+  positions(@bundles.size).filter(at => @bundles[at].needs.any(need => need.plans.has(plan)))
+}
+
+fn Search.best_choice(self, bundle: Int, open: Open, edit known: Known) -> Choice {
+  claim if succeeds {
+    result.group.is_empty() or @candidates(bundle, open).has(result.group)
+  }
+
+  without = @best_total(@after_choice(bundle, open, []), edit known)
+  var best = Choice { group: [], total: without }
+  for group in @candidates(bundle, open) {
+    discount = discount_on(@bundles[bundle], group, @lines)
+
+    // Giving a bundle can't make the later ones worth more than they are without it.
+    if discount <= best.total - without { continue }
+    total = money.add(discount, @best_total(@after_choice(bundle, open, group), edit known))
+    if total > best.total { best = Choice { group, total } }
+  }
+
+  best
+}
+
+fn Search.best_total(self, open: Open, edit known: Known) -> Amount {
+  next = open.filter_map(bundles => bundles.first()).min() else return 0
+  key = @profiles(open).sorted()
+  if known.get(key) is some(total) { return total }
+
+  total = @best_choice(next, open, edit known).total
+  known[key] = total
+  total
+}
+
+fn Search.candidates(self, bundle: Int, open: Open) -> List<List<Service>> {
+  profiles = @profiles(open)
+  var free = positions(@lines.size).filter(at => open[at].has(bundle))
+  free.sort_with((a, b) => profiles[a] < profiles[b])
+  qualifying_groups(
+    @bundles[bundle].needs,
+    free.map(at => @lines[at].service),
+    at => profiles[free[at]] == profiles[free[at - 1]],
+  )
+}
+
+// Closes `bundle` to every line, and its rivals to the lines in `group`.
+fn Search.after_choice(self, bundle: Int, open: Open, group: [Service]) -> Open {
+  List.filled_by(@lines.size, at => {
+    is_used = group.has(@lines[at].service)
+    open[at].filter(
+      other => other != bundle and not (is_used and are_rivals(@bundles[bundle], @bundles[other]))
+    )
+  })
+}
+
+fn Search.profiles(self, open: Open) -> List<Profile> {
+  List.filled_by(@lines.size, at => (@lines[at].service.plan, @lines[at].price.units, open[at]))
+}
+
+fn positions(size: Size) -> List<Int> { List.filled_by(size, at => at) }

@@ -1,0 +1,49 @@
+import ./catalog { Need }
+import ./helpers { household_on }
+
+// Makes a bundle that needs one service on each of these plans.
+fn offer(id: Str, plans: [Text], amount: Amount, excludes: List<Text> = []) -> Bundle {
+  Bundle {
+    id,
+    needs: plans.map(plan => Need { plans: [plan] }),
+    discount: :amount(amount),
+    excludes,
+  }
+}
+
+// Regroups services on these plans, which each cost 33.33.
+fn regrouped(bundles: [Bundle], plans: [Text]) -> List<Text> {
+  lines = household_on(plans).services.map(service => Line { service, price: 33.33 })
+  regroup(bundles, lines).map(describe).sorted()
+}
+
+fn describe(award: Award) -> Text {
+  "{award.bundle.id} {award.services.map(service => service.id).sorted().join("+")} {award.discount}"
+}
+
+test "two small bundles beat the large one that would block them" {
+  bundles = [offer("big", ["a", "b"], 10, ["x", "y"]), offer("x", ["a"], 6), offer("y", ["b"], 6)]
+  expect regrouped(bundles, ["a", "b"]) == ["x s0 6.00", "y s1 6.00"]
+}
+
+test "bundles share a service unless either one excludes the other" {
+  expect regrouped([offer("x", ["a"], 5), offer("y", ["a"], 6)], ["a"])
+    == ["x s0 5.00", "y s0 6.00"]
+  expect regrouped([offer("x", ["a"], 5, ["y"]), offer("y", ["a"], 6)], ["a"]) == ["y s0 6.00"]
+  expect regrouped([offer("x", ["a"], 5), offer("y", ["a"], 6, ["x"])], ["a"]) == ["y s0 6.00"]
+}
+
+test "bundles that exclude each other can both be given, on different services" {
+  expect regrouped([offer("x", ["a"], 5, ["y"]), offer("y", ["a"], 6)], ["a", "a"])
+    == ["x s0 5.00", "y s1 6.00"]
+}
+
+test "a bundle isn't given without its services, or when it's worth nothing" {
+  expect regrouped([offer("x", ["a", "b"], 5), offer("y", ["a"], 0)], ["a"]) == []
+  expect regrouped([offer("x", ["a"], 5)], []) == []
+}
+
+test "a discount stops at its services' price, and a percentage is rounded down" {
+  half = Bundle { ..offer("y", ["b"], 0), discount: :percent(50) }
+  expect regrouped([offer("x", ["a"], 50), half], ["a", "b"]) == ["x s0 33.33", "y s1 16.66"]
+}
