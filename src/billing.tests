@@ -1,0 +1,40 @@
+import ./catalog { Catalog, Need, Plan }
+import ./helpers { example_account, household_on, month }
+
+fn full_bill(account: Account, at: Str) -> Bill {
+  bill_for(account, account.household.services, month(at))
+}
+
+// Makes an account with one line at 10.00, and a bundle of 6.00 for each of these last months.
+fn line_with_bundles(last_months: [Text]) -> Account {
+  bundles = last_months.map(last => Bundle {
+    id: last,
+    needs: [Need { plans: ["line"] }],
+    discount: :amount(6),
+    through: month(last),
+  })
+
+  Account(Catalog { plans: [Plan { id: "line", price: 10 }], bundles }, household_on(["line"]))
+}
+
+test "the family's bill rises when the introductory price runs out" {
+  account = example_account()
+  expect full_bill(account, "2027-04").total == 149.00
+  expect full_bill(account, "2027-05").total == 189.00
+  expect price_changes(account, month("2027-02")) == [month("2027-02"), month("2027-05")]
+  expect price_changes(account, month("2027-05")) == [month("2027-05")]
+}
+
+test "an extra is billed once a service that made it free is gone" {
+  account = example_account()
+  bill = bill_for(account, account.select(["internet", "movies", "backup"]), month("2027-02"))
+  expect bill.free_extras.map(extra => extra.id) == ["backup"]
+  expect bill.total == 72.00
+}
+
+test "a bundle is given through its last month, and stacked ones stop at a bill of zero" {
+  account = line_with_bundles(["2026-12", "9999-12"])
+  expect full_bill(account, "2026-12").total == 0
+  expect full_bill(account, "2027-01").total == 4.00
+  expect price_changes(account, month("2026-01")) == [month("2026-01"), month("2027-01")]
+}
