@@ -1,0 +1,143 @@
+// The library's entry point: compares dropping some services with keeping them all.
+import json
+import time { YearMonth }
+import ./account { Account }
+import ./billing { Bill, bill_for, is_fair, price_changes }
+import ./eligibility { Stranded, drop_services }
+import ./household { Household, Service }
+import ./money { Amount, Money }
+import ./payback { first_month_ahead }
+import ./settlement { Settlement, settle, stays_within_gifts }
+import ./terms { Months }
+
+pub data Quote {
+  from: YearMonth,  // the first month without the dropped services
+  dropped: List<Service>,
+  stranded: List<Stranded>,
+  kept: List<Service>,
+  settlement: Settlement,
+  periods: List<Period>,  // the first begins in `from`, and the last goes on forever
+  months: List<Month>,
+  saves_from: YearMonth?,  // this can be later than the last of `months`
+}
+
+// A run of months in which neither bill changes.
+pub data Period { from: YearMonth, old_bill: Bill, new_bill: Bill }
+
+pub data Month {
+  month: YearMonth,
+  old_bill: Amount,
+  new_bill: Amount,
+  exit_charges: Amount,
+  total_saved: Money,  // in this month and those before it, after exit charges
+}
+
+pub type BadDate = not_started(id: Text, since: YearMonth) | past_calendar
+
+pub BadDate is Shown {
+  fn text(self) -> Text {
+    match self {
+      :not_started(id, since) => "{json.quote(id)} only starts in {since}, after the cancellation"
+      :past_calendar => "the months to show run past 9999-12"
+    }
+  }
+}
+
+// Works out what happens if the services with these ids aren't billed from the month `from` on.
+pub fn quote(account: Account, ids: [Text], from: YearMonth, months: Months = 24) -> Quote {
+  claim if succeeds {
+    every service in result.kept {
+      account.household.services.has(service) and not ids.has(service.id)
+    }
+  }
+
+  claim if succeeds {
+    every period in result.periods { is_fair(period.new_bill, account, result.kept) }
+  }
+
+  claim if succeeds { stays_within_gifts(result.settlement, account) }
+
+  quote_without(account, account.select(ids), from, months)
+}
+
+pub proof fn order_is_ignored(
+  account: Account,
+  ids: [Text],
+  reordered: [Text],
+  from: YearMonth,
+  months: Months,
+) {
+  require is_permutation(ids, reordered)
+
+  claim if quote(account, ids, from, months) returns first {
+    quote(account, reordered, from, months) == first
+  }
+}
+
+fn quote_without(account: Account, dropped: [Service], from: YearMonth, months: Months) -> Quote {
+  check_started(account.household, from)
+  last_shown = from.plus_months(months - 1) else fail BadDate.past_calendar
+
+  outcome = drop_services(account, dropped)
+  settlement = settle(account, outcome.kept, from)
+  periods = price_changes(account, from).map(month => Period {
+    from: month,
+    old_bill: bill_for(account, account.household.services, month),
+    new_bill: bill_for(account, outcome.kept, month),
+  })
+
+  Quote {
+    from,
+    dropped,
+    stranded: outcome.stranded,
+    kept: outcome.kept,
+    months: month_by_month(periods, settlement.total, last_shown),
+    saves_from: first_saving_month(periods, settlement.total),
+    settlement,
+    periods,
+  }
+}
+
+// A service that starts later would be billed too early, and could support a discount before it's
+// there.
+fn check_started(home: Household, from: YearMonth) {
+  for service in home.services {
+    if service.since > from { fail BadDate.not_started(service.id, service.since) }
+  }
+
+  for agreement in home.commitments + home.gifts {
+    if agreement.since > from { fail BadDate.not_started(agreement.terms, agreement.since) }
+  }
+}
+
+fn month_by_month(periods: [Period], charges: Amount, last: YearMonth) -> List<Month> {
+  var months = List<Month>(), total_saved: Money = 0
+  for month in periods[0].from.through(last) {
+    period = period_of(periods, month)
+    exit_charges: Amount = if months.is_empty() { charges } else { 0 }
+    total_saved = money.add(total_saved, money.add(period.saving(), -exit_charges))
+    months.push(Month {
+      month,
+      old_bill: period.old_bill.total,
+      new_bill: period.new_bill.total,
+      exit_charges,
+      total_saved,
+    })
+  }
+
+  months
+}
+
+fn first_saving_month(periods: [Period], exit_charges: Amount) -> YearMonth? {
+  from = periods[0].from
+  last_change = periods[periods.size - 1].from
+  savings = from.through(last_change).map(month => period_of(periods, month).saving())
+  from.plus_months(try first_month_ahead(exit_charges, savings))
+}
+
+fn period_of(periods: [Period], month: YearMonth) -> read Period {
+  periods[periods.partition_point(period => period.from <= month) - 1]
+}
+
+// How much lower each bill is. It's negative if the lost discounts outweigh the dropped services.
+pub fn Period.saving(self) -> Money { @old_bill.total - @new_bill.total }

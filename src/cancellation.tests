@@ -1,0 +1,40 @@
+import ./helpers { example_account, month }
+
+test "the family drops television, and keeps its internet and three lines" {
+  answer = quote(example_account(), ["tv"], month("2027-02"), 9)
+  bill = answer.periods[0].new_bill
+  expect bill.awards.map(award => "{award.bundle.id} {award.discount}").sorted()
+    == ["fiber-and-mobile 10.00", "two-lines 16.00"]
+
+  // 60 + 40 + 40 + 25 + 12 - 26, against 149 for three months and 189 after them.
+  expect answer.months.all(each => each.new_bill == 151.00)
+  expect answer.months.map(each => each.total_saved)
+    == [-199, -201, -203, -165, -127, -89, -51, -13, 25]
+  expect answer.saves_from == month("2027-10")
+}
+
+test "the first saving month doesn't depend on how many months are shown" {
+  answer = quote(example_account(), ["tv"], month("2027-02"), each(1, 8, 600))
+  expect answer.saves_from == month("2027-10")
+}
+
+test "dropping nothing changes nothing" {
+  answer = quote(example_account(), [], month("2027-02"))
+  expect answer.periods.all(period => period.old_bill == period.new_bill)
+  expect answer.months.all(each => each.total_saved == 0) and answer.saves_from is none
+}
+
+test "dates have to be after every start, and inside the calendar" {
+  account = example_account()
+  expect quote(account, ["tv"], month("2026-07")) fails :not_started("cleo", _)
+  expect quote(account, ["tv"], month("2026-08")).settlement.total == 295.00
+  expect quote(account, ["tv"], month("9999-12"), 1).saves_from == month("9999-12")
+  expect quote(account, ["tv"], month("9999-12"), 2) fails :past_calendar
+
+  var home = account.household
+  home.gifts[0].since = month("2030-01")
+  expect quote(Account(account.catalog, home), ["tv"], month("2027-02")) fails :not_started(
+    "tablet",
+    _,
+  )
+}
