@@ -1,0 +1,229 @@
+// Compares quotes with a slow model that tries every subset, on small random accounts. The model
+// calls none of the library's logic. Its sets of services are bit masks, and its money is cents.
+import random { Rng }
+import time { YearMonth }
+import ./account { Account, Unsupported }
+import ./cancellation { quote }
+import ./catalog { Bundle, Catalog, Intro, Need, Percent, Plan }
+import ./household { Agreement, Household, Service }
+import ./money { Money }
+import ./terms { Commitment, Gift }
+
+const cancel_month = 2027 * 12  // Months are counted from January of year 0.
+const months_shown = 8          // Every drawn price and bundle has run out by the last of these.
+const far_future = 3_000        // At a cent a month, this repays the largest drawn loss.
+
+data World { offers: Catalog, home: Household }
+
+fn number(month: YearMonth) -> Int { month.year * 12 + month.month - 1 }
+fn month_at(count: Int) -> YearMonth { YearMonth { year: count / 12, month: count % 12 + 1 } }
+
+fn World.everyone(self) -> Int { (1 << @home.services.size) - 1 }
+
+fn World.members(self, set: Int) -> List<Int> {
+  List.filled_by(@home.services.size, at => at).filter(at => (set & (1 << at)) != 0)
+}
+
+fn subsets(set: Int) -> List<Int> {
+  List.filled_by(set + 1, subset => subset).filter(subset => (subset | set) == set)
+}
+
+fn without(set: Int, member: Int) -> Int { set & ~(1 << member) }
+
+fn World.plan(self, at: Int) -> Plan {
+  @offers.plans.filter(plan => plan.id == @home.services[at].plan)[0]
+}
+
+fn World.satisfies(self, set: Int, needs: [Need]) -> Bool {
+  needs.all(
+    need => @members(set).count(at => need.plans.has(@home.services[at].plan)) >= need.count
+  )
+}
+
+// The largest set in which every service has what it requires.
+fn World.survivors(self, left: Int) -> Int {
+  subsets(left)
+      .last_where(set => @members(set).all(at => @satisfies(without(set, at), @plan(at).requires)))
+    else panic("the empty set requires nothing")
+}
+
+fn World.price(self, at: Int, active: Int, month: Int) -> Int {
+  plan = @plan(at)
+  if plan.free_with is some(needs) and @satisfies(without(active, at), needs) { return 0 }
+  if plan.intro is some(intro) and month < number(@home.services[at].since) + intro.months {
+    return intro.price.units
+  }
+
+  plan.price.units
+}
+
+// Tries every way to support the bundles after those in `given`, which has a set for each.
+fn World.best_discount(self, active: Int, month: Int, given: [Int]) -> Int {
+  bundle = @offers.bundles.get(given.size) else return 0
+  var best = @best_discount(active, month, given + [0]), free = active
+  if bundle.through is some(last) and number(last) < month { return best }
+
+  for at, used in given {
+    earlier = @offers.bundles[at]
+    if earlier.excludes.has(bundle.id) or bundle.excludes.has(earlier.id) { free &= ~used }
+  }
+
+  for group in subsets(free).filter(set => @satisfies(set, bundle.needs)) {
+    if @members(group).any(at => @satisfies(without(group, at), bundle.needs)) { continue }
+    price = @members(group).sum(at => @price(at, active, month))
+    discount = match bundle.discount {
+      :amount(amount) => min(amount.units, price)
+      :percent(percent) => price * percent.units / 10_000
+    }
+
+    best = max(best, discount + @best_discount(active, month, given + [group]))
+  }
+
+  best
+}
+
+fn World.bill(self, active: Int, month: Int) -> Int {
+  max(0, @members(active).sum(at => @price(at, active, month)) - @best_discount(active, month, []))
+}
+
+// Returns 0 if the agreement isn't broken.
+fn World.months_unserved(self, agreement: Agreement, term: Int, kept: Int) -> Int {
+  is_broken = @members(@everyone() - kept).any(at => agreement.services.has(@home.services[at].id))
+  if is_broken { max(0, number(agreement.since) + term - cancel_month) } else { 0 }
+}
+
+fn World.exit_charges(self, kept: Int) -> Int {
+  commitment = @offers.commitments[0]
+  gift = @offers.gifts[0]
+  fees = @home.commitments.sum(agreement => {
+    unserved = @months_unserved(agreement, commitment.months, kept)
+    fee = commitment.fee.units + commitment.per_month.units * unserved
+    if unserved == 0 { 0 } else { min(fee, commitment.cap?.units else fee) }
+  })
+
+  fees + @home.gifts.sum(
+    each => gift.value.units * @months_unserved(each, gift.months, kept) / gift.months
+  )
+}
+
+fn draw_money(edit rng: Rng, below: Int = 40) -> Money { Money.units(rng.below(below)) }
+fn draw_start(edit rng: Rng) -> YearMonth { month_at(cancel_month - rng.below(4)) }
+fn draw_term(edit rng: Rng) -> Int { 1 + rng.below(6) }
+
+fn draw_ids(edit rng: Rng, prefix: Str, below: Int) -> List<Text> {
+  List.filled_by(1 + rng.below(2), _ => "{prefix}{rng.below(below)}")
+}
+
+fn draw_needs(edit rng: Rng) -> List<Need> {
+  List.filled_by(1 + rng.below(2), _ => Need {
+    plans: draw_ids(edit rng, "p", 3),
+    count: 1 + rng.below(4) / 3,
+  })
+}
+
+fn draw_plan(edit rng: Rng, id: Str) -> Plan {
+  var plan = Plan { id, price: draw_money(edit rng) }
+  if rng.below(2) == 0 {
+    plan.intro = Intro { price: draw_money(edit rng), months: draw_term(edit rng) }
+  }
+
+  if rng.below(3) == 0 { plan.requires = draw_needs(edit rng) }
+  if rng.below(4) == 0 { plan.free_with = draw_needs(edit rng) }
+  plan
+}
+
+fn draw_bundle(edit rng: Rng, id: Str) -> Bundle {
+  var bundle = Bundle {
+    id,
+    needs: draw_needs(edit rng),
+    discount: :amount(draw_money(edit rng, 25)),
+  }
+
+  if rng.below(2) == 0 { bundle.discount = :percent(Percent.units(rng.below(100_01))) }
+  if rng.below(4) != 0 { bundle.excludes = draw_ids(edit rng, "b", 4) }
+  if rng.below(3) == 0 { bundle.through = month_at(cancel_month - 1 + rng.below(6)) }
+  bundle
+}
+
+fn draw_agreements(edit rng: Rng, id: Str, service_count: Int) -> List<Agreement> {
+  List.filled_by(rng.below(3), _ => Agreement {
+    terms: id,
+    since: draw_start(edit rng),
+    services: draw_ids(edit rng, "s", service_count),
+  })
+}
+
+fn draw_world(edit rng: Rng) -> World {
+  commitment = Commitment {
+    id: "contract",
+    months: draw_term(edit rng),
+    fee: draw_money(edit rng),
+    per_month: draw_money(edit rng),
+    cap: if rng.below(2) == 0 { draw_money(edit rng, 100) } else { none },
+  }
+
+  offers = Catalog {
+    plans: List.filled_by(3, at => draw_plan(edit rng, "p{at}")),
+    bundles: List.filled_by(4, at => draw_bundle(edit rng, "b{at}")),
+    commitments: [commitment],
+    gifts: [Gift { id: "gift", value: draw_money(edit rng, 200), months: draw_term(edit rng) }],
+  }
+
+  size = 2 + rng.below(5)
+  home = Household {
+    services: List.filled_by(size, at => Service {
+      id: "s{at}",
+      plan: "p{rng.below(3)}",
+      since: draw_start(edit rng),
+    }),
+    commitments: draw_agreements(edit rng, "contract", size),
+    gifts: draw_agreements(edit rng, "gift", size),
+  }
+
+  World { offers, home }
+}
+
+test "a quote matches the model, in any order of the dropped services" (seed: u64) {
+  var rng = random.new(seed)
+  world = draw_world(edit rng)
+  if world.survivors(world.everyone()) != world.everyone() {
+    expect Account(world.offers, world.home) fails Unsupported { .. }
+    return
+  }
+
+  var ids = List<Text>(), left = world.everyone()
+  for _ in 0..=rng.below(3) {
+    at = rng.below(world.home.services.size)
+    ids.push("s{at}")
+    left = without(left, at)
+  }
+
+  account = Account(world.offers, world.home)
+  answer = quote(account, ids, month_at(cancel_month), months_shown)
+  rng.shuffle(edit ids)
+  expect quote(account, ids, month_at(cancel_month), months_shown) == answer
+
+  kept = world.survivors(left)
+  expect answer.kept == world.members(kept).map(at => world.home.services[at])
+  expect answer.stranded.map(each => each.service.id).sorted()
+    == world.members(left - kept).map(at => "s{at}")
+
+  var saved = -world.exit_charges(kept), saving = 0, first_ahead = 0
+  for passed in 0..far_future {
+    if passed < months_shown {
+      row = answer.months[passed]
+      old_bill = world.bill(world.everyone(), cancel_month + passed)
+      new_bill = world.bill(kept, cancel_month + passed)
+      saving = old_bill - new_bill
+      expect number(row.month) == cancel_month + passed
+      expect (row.old_bill.units, row.new_bill.units) == (old_bill, new_bill)
+      expect row.total_saved.units == saved + saving
+    }
+
+    saved += saving
+    if saved <= 0 { first_ahead = passed + 1 }
+  }
+
+  expect answer.saves_from
+    == if saved > 0 { some(month_at(cancel_month + first_ahead)) } else { none }
+}
