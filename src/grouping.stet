@@ -1,7 +1,9 @@
 // Regroups services into the permitted bundles that give the largest discount.
 //
 // Taking the best bundle first can block two that are worth more together, so the search is exact.
-// It decides one bundle at a time, and remembers what the undecided ones can still be worth.
+// It decides one bundle at a time, splits the undecided ones into contests that can't affect each
+// other, and remembers what each contest is worth.
+import graph { UnionFind }
 import ./catalog { Bundle }
 import ./groups { qualifying_groups }
 import ./household { Service, are_distinct, meets_all, qualify }
@@ -41,10 +43,12 @@ pub fn regroup(offered: [Bundle], lines: [Line]) -> List<Award> {
   claim if succeeds { respects_exclusions(result) }
 
   services = lines.map(line => line.service)
-  search = Search { bundles: offered.filter(bundle => meets_all(services, bundle.needs)), lines }
+  search = Search(offered.filter(bundle => meets_all(services, bundle.needs)), lines)
   var open = lines.map(line => search.bundles_listing(line.service.plan))
   var known = Known(), awards = List<Award>()
-  for at, bundle in search.bundles {
+  while search.contests(open).first() is some(contest) {
+    at = contest.hub
+    bundle = search.bundles[at]
     group = search.best_choice(at, open, edit known).group
     open = search.after_choice(at, open, group)
     if not group.is_empty() {
@@ -66,14 +70,26 @@ fn discount_on(bundle: Bundle, group: [Service], lines: [Line]) -> Amount {
 
 fn are_rivals(a: Bundle, b: Bundle) -> Bool { a.excludes.has(b.id) or b.excludes.has(a.id) }
 
-type Search { bundles: List<Bundle>, lines: List<Line> }
+type Search {
+  bundles: List<Bundle>,
+  lines: List<Line>,
+  rivals: List<List<Bool>>,  // by the positions of two bundles
+  kinds: List<Int>,  // for each line, a number that it shares with those of the same plan and price
+}
+
+fn Search.new(bundles: [Bundle], lines: [Line]) -> Search {
+  var numbers = Map<(Text, Int), Int>()
+  kinds =
+    lines.map(line => numbers.get_or_insert((line.service.plan, line.price.units), numbers.size))
+  Search { bundles, lines, rivals: bundles.map(a => bundles.map(b => are_rivals(a, b))), kinds }
+}
 
 // For each line, the positions of the undecided bundles that it may still support, in order.
 type Open = List<List<Int>>
 
-// All that the undecided bundles can see of a line: its plan, its price and its entry in Open.
+// All that the undecided bundles can see of a line: its kind and its entry in Open.
 // Lines with the same profile are interchangeable.
-type Profile = (Text, Int, List<Int>)
+type Profile = (Int, List<Int>)
 
 // The most that the undecided bundles can be worth, by the lines' sorted profiles.
 type Known = Map<List<Profile>, Amount>
@@ -105,13 +121,52 @@ fn Search.best_choice(self, bundle: Int, open: Open, edit known: Known) -> Choic
 }
 
 fn Search.best_total(self, open: Open, edit known: Known) -> Amount {
-  next = open.filter_map(bundles => bundles.first()).min() else return 0
-  key = @profiles(open).sorted()
+  money.total(@contests(open).map(contest => @contest_total(contest, edit known)))
+}
+
+fn Search.contest_total(self, contest: Contest, edit known: Known) -> Amount {
+  key = @profiles(contest.open).sorted()
   if known.get(key) is some(total) { return total }
 
-  total = @best_choice(next, open, edit known).total
+  total = @best_choice(contest.hub, contest.open, edit known).total
   known[key] = total
   total
+}
+
+// Undecided bundles that compete for lines with each other, and with no other bundle. `hub` is the
+// one with the most rivals, since deciding that first is likeliest to split the rest.
+data Contest { open: Open, hub: Int }
+
+// Leaves out the bundles that too few lines are open to.
+fn Search.contests(self, open: Open) -> List<Contest> {
+  live = positions(@bundles.size).filter(bundle => @is_within_reach(bundle, open))
+  var linked = UnionFind(), rival_counts = List.filled(@bundles.size, 0)
+  for at, a in live {
+    for b in live[..at] {
+      if @rivals[a][b] and open.any(bundles => bundles.has(a) and bundles.has(b)) {
+        _ = linked.union(a, b)
+        rival_counts[a] += 1
+        rival_counts[b] += 1
+      }
+    }
+  }
+
+  labels = linked.labels(@bundles.size)
+  live.group_by(bundle => labels[bundle]).map((label, members) => Contest {
+    open: open.map(bundles => bundles.filter(bundle => labels[bundle] == label)),
+    hub: members.max_by(bundle => rival_counts[bundle]) else panic("a group has a member"),
+  })
+}
+
+fn Search.is_within_reach(self, bundle: Int, open: Open) -> Bool {
+  @bundles[bundle].needs.all(need => {
+    var count = 0
+    for at, line in @lines {
+      if open[at].has(bundle) and need.plans.has(line.service.plan) { count += 1 }
+    }
+
+    count >= need.count
+  })
 }
 
 fn Search.candidates(self, bundle: Int, open: Open) -> List<List<Service>> {
@@ -129,14 +184,12 @@ fn Search.candidates(self, bundle: Int, open: Open) -> List<List<Service>> {
 fn Search.after_choice(self, bundle: Int, open: Open, group: [Service]) -> Open {
   List.filled_by(@lines.size, at => {
     is_used = group.has(@lines[at].service)
-    open[at].filter(
-      other => other != bundle and not (is_used and are_rivals(@bundles[bundle], @bundles[other]))
-    )
+    open[at].filter(other => other != bundle and not (is_used and @rivals[bundle][other]))
   })
 }
 
 fn Search.profiles(self, open: Open) -> List<Profile> {
-  List.filled_by(@lines.size, at => (@lines[at].service.plan, @lines[at].price.units, open[at]))
+  List.filled_by(@lines.size, at => (@kinds[at], open[at]))
 }
 
 fn positions(size: Size) -> List<Int> { List.filled_by(size, at => at) }

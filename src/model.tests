@@ -12,6 +12,7 @@ import ./terms { Commitment, Gift }
 const cancel_month = 2027 * 12  // Months are counted from January of year 0.
 const months_shown = 8          // Every drawn price and bundle has run out by the last of these.
 const far_future = 3_000        // At a cent a month, this repays the largest drawn loss.
+const bundle_count = 5
 
 data World { offers: Catalog, home: Household }
 
@@ -140,7 +141,7 @@ fn draw_bundle(edit rng: Rng, id: Str) -> Bundle {
   }
 
   if rng.below(2) == 0 { bundle.discount = :percent(Percent.units(rng.below(100_01))) }
-  if rng.below(4) != 0 { bundle.excludes = draw_ids(edit rng, "b", 4) }
+  if rng.below(4) != 0 { bundle.excludes = draw_ids(edit rng, "b", bundle_count) }
   if rng.below(3) == 0 { bundle.through = month_at(cancel_month - 1 + rng.below(6)) }
   bundle
 }
@@ -164,7 +165,7 @@ fn draw_world(edit rng: Rng) -> World {
 
   offers = Catalog {
     plans: List.filled_by(3, at => draw_plan(edit rng, "p{at}")),
-    bundles: List.filled_by(4, at => draw_bundle(edit rng, "b{at}")),
+    bundles: List.filled_by(bundle_count, at => draw_bundle(edit rng, "b{at}")),
     commitments: [commitment],
     gifts: [Gift { id: "gift", value: draw_money(edit rng, 200), months: draw_term(edit rng) }],
   }

@@ -1,0 +1,46 @@
+#!/usr/bin/env python3
+"""Runs the built program on accounts far larger than a family's, whose answers are known."""
+import json
+import os
+import subprocess
+
+
+def first_bills(plans, bundles, service_plans):
+    """Drops the first service, and returns the old and the new bill of the first month."""
+    services = [
+        {"id": f"s{at}", "plan": plan, "since": "2026-01"} for at, plan in enumerate(service_plans)
+    ]
+    with open("catalog.json", "w") as file:
+        json.dump({"plans": plans, "bundles": bundles}, file)
+    with open("household.json", "w") as file:
+        json.dump({"services": services}, file)
+
+    arguments = "catalog.json household.json s0 --from 2027-01 --months 1".split()
+    output = subprocess.check_output([os.environ["PROGRAM"], *arguments], text=True, timeout=60)
+    return output.splitlines()[-1].split()[1:3]
+
+
+def bundle(number, lines, amount, excludes):
+    return {
+        "id": f"b{number}",
+        "needs": [{"plans": ["line"], "count": lines}],
+        "discount": {"amount": amount},
+        "excludes": [f"b{other}" for other in excludes],
+    }
+
+
+line = {"id": "line", "price": 100}
+
+# Forty bundles of two lines all exclude each other, so 30 lines get the best 15, and 29 get 14.
+exclusive = [bundle(n, 2, n, range(1, n)) for n in range(1, 41)]
+assert first_bills([line], exclusive, ["line"] * 30) == ["2505.00", "2431.00"]
+
+# Fifty pairs of rivals. Two lines get both of each pair, and one line gets one.
+pairs = [bundle(n, 1, 1, [(n + 50) % 100]) for n in range(100)]
+assert first_bills([line], pairs, ["line"] * 2) == ["100.00", "50.00"]
+
+# Each of 300 services requires the next, around a circle, so they all end.
+circle = [
+    {"id": f"p{n}", "price": 1, "requires": [{"plans": [f"p{(n + 1) % 300}"]}]} for n in range(300)
+]
+assert first_bills(circle, [], [plan["id"] for plan in circle]) == ["300.00", "0.00"]
