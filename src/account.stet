@@ -1,10 +1,11 @@
 // A household together with its provider's catalog, checked to fit each other.
 import json
 import ./catalog { Catalog, Kind, Need, Plan, check_known, unique_ids }
-import ./household { Agreement, Household, Service, meets }
+import ./household { Agreement, Household, Service, are_distinct, meets }
 import ./terms { Commitment, Gift }
 
 pub type Account { pub readonly catalog: Catalog, pub readonly household: Household }
+  claim are_distinct(@household.services)
 
 // The household has a service that its plan doesn't allow. If that were accepted, the service's
 // end would be blamed on whatever is dropped.

@@ -2,7 +2,7 @@
 import time { YearMonth }
 import ./account { Account, others }
 import ./catalog { Bundle }
-import ./grouping { Award, Line, is_earned, regroup, respects_exclusions }
+import ./grouping { Award, Line, can_support, regroup, respects_exclusions }
 import ./household { Service, are_distinct, meets_all, qualify }
 import ./money { Amount }
 import ./terms { months_left }
@@ -19,7 +19,8 @@ pub spec fn is_fair(bill: Bill, account: Account, active: [Service]) -> Bool {
   bill.lines.map(line => line.service) == active
     and respects_exclusions(bill.awards)
     and every award in bill.awards {
-      account.catalog.bundles.has(award.bundle) and is_earned(award, bill.lines)
+      account.catalog.bundles.has(award.bundle)
+        and can_support(award.services, award.bundle, bill.lines)
     }
 }
 

@@ -43,19 +43,20 @@ pub BadDate is Shown {
   }
 }
 
+pub spec fn follows_rules(answer: Quote, account: Account) -> Bool {
+  services = account.household.services
+  stays_within_gifts(answer.settlement, account)
+    and answer.kept.all(service => services.has(service))
+    and answer.periods.all(period => is_fair(period.old_bill, account, services))
+    and answer.periods.all(period => is_fair(period.new_bill, account, answer.kept))
+}
+
 // Works out what happens if the services with these ids aren't billed from the month `from` on.
 pub fn quote(account: Account, ids: [Text], from: YearMonth, months: Months = 24) -> Quote {
+  claim if succeeds { follows_rules(result, account) }
   claim if succeeds {
-    every service in result.kept {
-      account.household.services.has(service) and not ids.has(service.id)
-    }
+    every service in result.kept { not ids.has(service.id) }
   }
-
-  claim if succeeds {
-    every period in result.periods { is_fair(period.new_bill, account, result.kept) }
-  }
-
-  claim if succeeds { stays_within_gifts(result.settlement, account) }
 
   quote_without(account, account.select(ids), from, months)
 }
@@ -72,9 +73,18 @@ pub proof fn order_is_ignored(
   claim if quote(account, ids, from, months) returns first {
     quote(account, reordered, from, months) == first
   }
+
+  prove every id: Text { ids.has(id) == reordered.has(id) }
+  prove account.household.services.filter(service => ids.has(service.id))
+    == account.household.services.filter(service => reordered.has(service.id))
 }
 
 fn quote_without(account: Account, dropped: [Service], from: YearMonth, months: Months) -> Quote {
+  claim if succeeds { follows_rules(result, account) }
+  claim if succeeds {
+    every service in result.kept { not dropped.has(service) }
+  }
+
   check_started(account.household, from)
   last_shown = from.plus_months(months - 1) else fail BadDate.past_calendar
 

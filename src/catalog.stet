@@ -57,8 +57,16 @@ pub BadId is Shown {
 }
 
 pub fn unique_ids(kind: Kind, ids: [Text]) -> Set<Text> {
+  claim if succeeds {
+    every i in 0..ids.size {
+      every j in 0..i { ids[i] != ids[j] }
+    }
+  }
+
   var seen = Set<Text>()
-  for id in ids {
+  for at, id in ids {
+    invariant every i in 0..at { seen.has(ids[i]) }
+
     if not seen.add(id) { fail BadId.repeated(kind, id) }
   }
 

@@ -1,7 +1,7 @@
 // Follows the chain of lost eligibility: a service that ends can take others with it.
 import ./account { Account }
 import ./catalog { Need }
-import ./household { Service, qualify }
+import ./household { Service, are_distinct, qualify }
 
 pub data Outcome {
   kept: List<Service>,
@@ -14,6 +14,7 @@ pub data Stranded { service: Service, unmet: Need }
 pub fn drop_services(account: Account, dropped: [Service]) -> Outcome {
   spec services = account.household.services
 
+  claim are_distinct(result.kept)
   claim every service in result.kept { services.has(service) and not dropped.has(service) }
   claim every service in result.kept {
     qualify(result.kept.filter(other => other.id != service.id), account.plan(service).requires)

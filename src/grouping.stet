@@ -15,12 +15,10 @@ pub data Line { service: Service, price: Amount }
 // A bundle that's given, and the services that support it.
 pub data Award { bundle: Bundle, services: List<Service>, discount: Amount }
 
-pub spec fn is_earned(award: Award, lines: [Line]) -> Bool {
-  qualify(award.services, award.bundle.needs)
-    and are_distinct(award.services)
-    and every service in award.services {
-      any line in lines { line.service == service }
-    }
+pub spec fn can_support(group: [Service], bundle: Bundle, lines: [Line]) -> Bool {
+  qualify(group, bundle.needs) and are_distinct(group) and every service in group {
+    any line in lines { line.service == service }
+  }
 }
 
 pub spec fn respects_exclusions(awards: [Award]) -> Bool {
@@ -37,7 +35,9 @@ pub fn regroup(offered: [Bundle], lines: [Line]) -> List<Award> {
   proved require are_distinct(lines.map(line => line.service))
 
   claim if succeeds {
-    every award in result { offered.has(award.bundle) and is_earned(award, lines) }
+    every award in result {
+      offered.has(award.bundle) and can_support(award.services, award.bundle, lines)
+    }
   }
 
   claim if succeeds { respects_exclusions(result) }
@@ -47,9 +47,23 @@ pub fn regroup(offered: [Bundle], lines: [Line]) -> List<Award> {
   var open = lines.map(line => search.bundles_listing(line.service.plan))
   var known = Known(), awards = List<Award>()
   while search.contests(open).first() is some(contest) {
+    invariant every award in awards {
+      offered.has(award.bundle) and can_support(award.services, award.bundle, lines)
+    }
+
+    invariant respects_exclusions(awards)
+    invariant open.size == lines.size
+    invariant every award in awards { search.shuts_out_rivals(open, award.bundle, award.services) }
+
     at = contest.hub
     bundle = search.bundles[at]
     group = search.best_choice(at, open, edit known).group
+    prove every award in awards {
+      if are_rivals(award.bundle, bundle) {
+        every service in group { not award.services.has(service) }
+      }
+    }
+
     open = search.after_choice(at, open, group)
     if not group.is_empty() {
       awards.push(Award { bundle, discount: discount_on(bundle, group, lines), services: group })
@@ -76,8 +90,15 @@ type Search {
   rivals: List<List<Bool>>,  // by the positions of two bundles
   kinds: List<Int>,  // for each line, a number that it shares with those of the same plan and price
 }
+  claim are_distinct(@lines.map(line => line.service))
+  claim @rivals.size == @bundles.size and every a, row in @rivals {
+    row.size == @bundles.size
+      and every b, is_rival in row { is_rival == are_rivals(@bundles[a], @bundles[b]) }
+  }
 
 fn Search.new(bundles: [Bundle], lines: [Line]) -> Search {
+  proved require are_distinct(lines.map(line => line.service))
+
   var numbers = Map<(Text, Int), Int>()
   kinds =
     lines.map(line => numbers.get_or_insert((line.service.plan, line.price.units), numbers.size))
@@ -97,13 +118,34 @@ type Known = Map<List<Profile>, Amount>
 // The services for one bundle, or none to pass it up, and what it and the later ones then come to.
 data Choice { group: List<Service>, total: Amount }
 
+spec fn Search.is_allowed(self, bundle: Int, open: Open, group: [Service]) -> Bool {
+  0 <= bundle < @bundles.size
+    and can_support(group, @bundles[bundle], @lines)
+    and every service in group {
+      any at, line in @lines {
+        line.service == service and at < open.size and open[at].has(bundle)
+      }
+    }
+}
+
+// No line in `group` is open to a rival of `bundle`.
+spec fn Search.shuts_out_rivals(self, open: Open, bundle: Bundle, group: [Service]) -> Bool {
+  every at, line in @lines {
+    if at < open.size and group.has(line.service) {
+      every other in open[at] {
+        if 0 <= other < @bundles.size { not are_rivals(bundle, @bundles[other]) }
+      }
+    }
+  }
+}
+
 fn Search.bundles_listing(self, plan: Str) -> List<Int> {
   positions(@bundles.size).filter(at => @bundles[at].needs.any(need => need.plans.has(plan)))
 }
 
 fn Search.best_choice(self, bundle: Int, open: Open, edit known: Known) -> Choice {
   claim if succeeds {
-    result.group.is_empty() or @candidates(bundle, open).has(result.group)
+    result.group.is_empty() or @is_allowed(bundle, open, result.group)
   }
 
   without = @best_total(@after_choice(bundle, open, []), edit known)
@@ -170,9 +212,16 @@ fn Search.is_within_reach(self, bundle: Int, open: Open) -> Bool {
 }
 
 fn Search.candidates(self, bundle: Int, open: Open) -> List<List<Service>> {
+  claim every group in result { @is_allowed(bundle, open, group) }
+
   profiles = @profiles(open)
   var free = positions(@lines.size).filter(at => open[at].has(bundle))
   free.sort_with((a, b) => profiles[a] < profiles[b])
+  prove every i in 0..free.size {
+    every j in 0..i { free[i] != free[j] }
+  }
+
+  prove are_distinct(free.map(at => @lines[at].service))
   qualifying_groups(
     @bundles[bundle].needs,
     free.map(at => @lines[at].service),
@@ -182,6 +231,13 @@ fn Search.candidates(self, bundle: Int, open: Open) -> List<List<Service>> {
 
 // Closes `bundle` to every line, and its rivals to the lines in `group`.
 fn Search.after_choice(self, bundle: Int, open: Open, group: [Service]) -> Open {
+  claim result.size == @lines.size
+  claim every at, bundles in result {
+    every other in bundles { at < open.size and open[at].has(other) }
+  }
+
+  claim if 0 <= bundle < @bundles.size { @shuts_out_rivals(result, @bundles[bundle], group) }
+
   List.filled_by(@lines.size, at => {
     is_used = group.has(@lines[at].service)
     open[at].filter(other => other != bundle and not (is_used and @rivals[bundle][other]))
