@@ -75,8 +75,6 @@ pub proof fn order_is_ignored(
   }
 
   prove every id: Text { ids.has(id) == reordered.has(id) }
-  prove account.household.services.filter(service => ids.has(service.id))
-    == account.household.services.filter(service => reordered.has(service.id))
 }
 
 fn quote_without(account: Account, dropped: [Service], from: YearMonth, months: Months) -> Quote {

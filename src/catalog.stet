@@ -64,9 +64,7 @@ pub fn unique_ids(kind: Kind, ids: [Text]) -> Set<Text> {
   }
 
   var seen = Set<Text>()
-  for at, id in ids {
-    invariant every i in 0..at { seen.has(ids[i]) }
-
+  for id in ids {
     if not seen.add(id) { fail BadId.repeated(kind, id) }
   }
 

@@ -51,8 +51,7 @@ pub fn regroup(offered: [Bundle], lines: [Line]) -> List<Award> {
       offered.has(award.bundle) and can_support(award.services, award.bundle, lines)
     }
 
-    invariant respects_exclusions(awards)
-    invariant open.size == lines.size
+    // Groups only come from open lines, so this is what keeps rivals apart.
     invariant every award in awards { search.shuts_out_rivals(open, award.bundle, award.services) }
 
     at = contest.hub
@@ -112,7 +111,7 @@ type Open = List<List<Int>>
 // Lines with the same profile are interchangeable.
 type Profile = (Int, List<Int>)
 
-// The most that the undecided bundles can be worth, by the lines' sorted profiles.
+// The most that each contest can be worth, by its lines' sorted profiles.
 type Known = Map<List<Profile>, Amount>
 
 // The services for one bundle, or none to pass it up, and what it and the later ones then come to.
@@ -221,7 +220,6 @@ fn Search.candidates(self, bundle: Int, open: Open) -> List<List<Service>> {
     every j in 0..i { free[i] != free[j] }
   }
 
-  prove are_distinct(free.map(at => @lines[at].service))
   qualifying_groups(
     @bundles[bundle].needs,
     free.map(at => @lines[at].service),

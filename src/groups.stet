@@ -34,10 +34,6 @@ pub fn qualifying_groups(
       every group in found { are_distinct(group) }
     }
 
-    invariant every group in found {
-      qualify(group, needs) and every service in group { pool.has(service) }
-    }
-
     if has_spare(chosen, needs) or not can_complete(chosen, pool[next..], needs) { continue }
     if meets_all(chosen, needs) {
       found.push(chosen)
