@@ -20,3 +20,17 @@ SPEC.md is a brief, so these were decided without the owner.
 5. I'm never billed for a service that I dropped, or for one that can't work without it.
 6. My remaining services get the largest discount that's permitted, and no bill is below zero.
 7. From the month when I'm told that canceling saves money, I'm ahead and I stay ahead.
+
+## Other rules
+- Time goes by whole months. Nothing is charged for part of one, and there's no notice period.
+- Exit charges are paid in the first month without the services, as are those of any that end too.
+- A percentage is rounded down to a cent. A bundle's discount stops at the price of its services,
+  and all the discounts together stop at the whole bill.
+- A bundle that's worth nothing isn't shown. Of two groupings that are worth the same, either may be.
+- A free extra counts toward conditions like any other service. Two services that require each other
+  last until one of them ends.
+- A service that's named twice is dropped once.
+- A cancellation is refused if any service or agreement starts after it, and a household is refused
+  if one of its services already lacks what it requires.
+- The calendar ends in 9999-12. A saving that would start later counts as never starting.
+- Amounts that add up to more than 64 bits of cents are refused.
