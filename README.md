@@ -87,7 +87,7 @@ Proved of single steps, while the way that a quote puts them together is only te
 - Every service that survives has the services that it requires.
 - A service costs one of its plan's prices, unless other services qualify it to be free.
 - Given the exit charges and each month's saving, the month that's found is the first from which the
-  total saved stays above zero, and one is found whenever there is one.
+  total saved stays above zero, and "never" is the answer only if there's no such month.
 
 Only tested, mostly against a model that tries every subset: that the grouping is the best one, that no
 service ends needlessly, the amounts on the bills and of the exit fees, reading the files, and the

@@ -52,6 +52,8 @@ pub fn Account.select(self, ids: [Text]) -> List<Service> {
 }
 
 pub fn Account.plan(self, service: Service) -> read Plan {
+  claim result.id == service.plan and @catalog.plans.has(result)
+
   @catalog.plans.first_where(plan => plan.id == service.plan) else panic("new checked each plan")
 }
 

@@ -62,6 +62,28 @@ test "a mistake is named, and nothing is quoted" with scenarios {
   })
 }
 
+test "a household or a date that can't be right is explained" with scenarios {
+  with_tool(() => {
+    expect run_command("offers home tv --from 9999-01")
+      == refusal("the months to show run past 9999-12")
+    write_file("twins", household_json.replace("ben", "ana"))
+    expect run_command("offers twins tv --from 2027-02")
+      == refusal(`more than one service is called "ana"`)
+    write_file("no-tv", household_json.replace(`"plan": "tv"`, `"plan": "fiber"`))
+    expect run_command("offers no-tv ben --from 2027-02")
+      == refusal(`"sports" requires services that the household lacks`)
+  })
+}
+
+test "a need for several services is spelled out" with scenarios {
+  with_tool(() => {
+    three_lines = `[{"plans": ["mobile-basic", "mobile-max"], "count": 3}]`
+    write_file("offers", catalog_json.replace(`[{"plans": ["tv"]}]`, three_lines))
+    expect run_command("offers home ben --from 2027-02").stdout
+      .contains("\nsports     3 of mobile-basic or mobile-max\n")
+  })
+}
+
 test "an id can't send control characters to the terminal" with scenarios {
   with_tool(() => {
     write_file("home", household_json.replace("ana", `\u001b[2J`))

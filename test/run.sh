@@ -22,3 +22,9 @@ code=0
 test "$code" = 2
 test ! -s out
 grep -q 'no service called "fax"' err
+
+if [ -w /dev/full ]; then
+  code=0
+  "$PROGRAM" catalog.json household.json tv --from 2027-02 > /dev/full 2> err || code=$?
+  test "$code" = 3
+fi
