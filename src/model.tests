@@ -7,12 +7,14 @@ import ./cancellation { quote }
 import ./catalog { Bundle, Catalog, Intro, Need, Percent, Plan }
 import ./household { Agreement, Household, Service }
 import ./money { Money }
+import ./settlement { Settlement, Standing }
 import ./terms { Commitment, Gift }
 
 const cancel_month = 2027 * 12  // Months are counted from January of year 0.
 const months_shown = 8          // Every drawn price and bundle has run out by the last of these.
-const far_future = 3_000        // At a cent a month, this repays the largest drawn loss.
+const far_future = 4_000        // At a cent a month, this repays the largest drawn loss.
 const bundle_count = 5
+const terms_count = 3  // Commitments and gifts have the same ids, so that a mix-up goes unrefused.
 
 data World { offers: Catalog, home: Household }
 
@@ -87,24 +89,41 @@ fn World.bill(self, active: Int, month: Int) -> Int {
   max(0, @members(active).sum(at => @price(at, active, month)) - @best_discount(active, month, []))
 }
 
-// Returns 0 if the agreement isn't broken.
-fn World.months_unserved(self, agreement: Agreement, term: Int, kept: Int) -> Int {
+// Returns none if the term is over. `charge` is given the months that are left of it.
+fn World.standing(
+  self,
+  agreement: Agreement,
+  term: Int,
+  kept: Int,
+  charge: fn(Int) -> Int,
+) -> Standing? {
+  months_left = number(agreement.since) + term - cancel_month
+  if months_left <= 0 { return none }
+
   is_broken = @members(@everyone() - kept).any(at => agreement.services.has(@home.services[at].id))
-  if is_broken { max(0, number(agreement.since) + term - cancel_month) } else { 0 }
+  Standing {
+    agreement,
+    months_left,
+    owed: if is_broken { Money.units(charge(months_left)) } else { none },
+  }
 }
 
-fn World.exit_charges(self, kept: Int) -> Int {
-  commitment = @offers.commitments[0]
-  gift = @offers.gifts[0]
-  fees = @home.commitments.sum(agreement => {
-    unserved = @months_unserved(agreement, commitment.months, kept)
-    fee = commitment.fee.units + commitment.per_month.units * unserved
-    if unserved == 0 { 0 } else { min(fee, commitment.cap?.units else fee) }
+fn World.settlement(self, kept: Int) -> Settlement {
+  commitments = @home.commitments.filter_map(agreement => {
+    commitment = @offers.commitments.filter(offer => offer.id == agreement.terms)[0]
+    @standing(agreement, commitment.months, kept, left => {
+      fee = commitment.fee.units + commitment.per_month.units * left
+      min(fee, commitment.cap?.units else fee)
+    })
   })
 
-  fees + @home.gifts.sum(
-    each => gift.value.units * @months_unserved(each, gift.months, kept) / gift.months
-  )
+  gifts = @home.gifts.filter_map(agreement => {
+    gift = @offers.gifts.filter(offer => offer.id == agreement.terms)[0]
+    @standing(agreement, gift.months, kept, left => gift.value.units * left / gift.months)
+  })
+
+  total = Money.units((commitments + gifts).sum(standing => standing.owed?.units else 0))
+  Settlement { commitments, gifts, total }
 }
 
 fn draw_money(edit rng: Rng, below: Int = 40) -> Money { Money.units(rng.below(below)) }
@@ -146,29 +165,38 @@ fn draw_bundle(edit rng: Rng, id: Str) -> Bundle {
   bundle
 }
 
-fn draw_agreements(edit rng: Rng, id: Str, service_count: Int) -> List<Agreement> {
-  List.filled_by(rng.below(3), _ => Agreement {
-    terms: id,
+fn draw_commitment(edit rng: Rng, id: Str) -> Commitment {
+  Commitment {
+    id,
+    months: draw_term(edit rng),
+    fee: draw_money(edit rng),
+    per_month: draw_money(edit rng),
+    cap: if rng.below(2) == 0 { draw_money(edit rng, 100) } else { none },
+  }
+}
+
+fn draw_gift(edit rng: Rng, id: Str) -> Gift {
+  Gift { id, value: draw_money(edit rng, 200), months: draw_term(edit rng) }
+}
+
+fn draw_agreements(edit rng: Rng, service_count: Int) -> List<Agreement> {
+  List.filled_by(rng.below(4), _ => Agreement {
+    terms: "t{rng.below(terms_count)}",
     since: draw_start(edit rng),
     services: draw_ids(edit rng, "s", service_count),
   })
 }
 
 fn draw_world(edit rng: Rng) -> World {
-  commitment = Commitment {
-    id: "contract",
-    months: draw_term(edit rng),
-    fee: draw_money(edit rng),
-    per_month: draw_money(edit rng),
-    cap: if rng.below(2) == 0 { draw_money(edit rng, 100) } else { none },
-  }
-
-  offers = Catalog {
+  var offers = Catalog {
     plans: List.filled_by(3, at => draw_plan(edit rng, "p{at}")),
     bundles: List.filled_by(bundle_count, at => draw_bundle(edit rng, "b{at}")),
-    commitments: [commitment],
-    gifts: [Gift { id: "gift", value: draw_money(edit rng, 200), months: draw_term(edit rng) }],
+    commitments: List.filled_by(terms_count, at => draw_commitment(edit rng, "t{at}")),
+    gifts: List.filled_by(terms_count, at => draw_gift(edit rng, "t{at}")),
   }
+
+  rng.shuffle(edit offers.commitments)
+  rng.shuffle(edit offers.gifts)
 
   size = 2 + rng.below(5)
   home = Household {
@@ -177,8 +205,8 @@ fn draw_world(edit rng: Rng) -> World {
       plan: "p{rng.below(3)}",
       since: draw_start(edit rng),
     }),
-    commitments: draw_agreements(edit rng, "contract", size),
-    gifts: draw_agreements(edit rng, "gift", size),
+    commitments: draw_agreements(edit rng, size),
+    gifts: draw_agreements(edit rng, size),
   }
 
   World { offers, home }
@@ -209,7 +237,10 @@ test "a quote matches the model, in any order of the dropped services" (seed: u6
   expect answer.stranded.map(each => each.service.id).sorted()
     == world.members(left - kept).map(at => "s{at}")
 
-  var saved = -world.exit_charges(kept), saving = 0, first_ahead = 0
+  settled = world.settlement(kept)
+  expect answer.settlement == settled
+
+  var saved = -settled.total.units, saving = 0, first_ahead = 0
   for passed in 0..far_future {
     if passed < months_shown {
       row = answer.months[passed]
@@ -218,6 +249,7 @@ test "a quote matches the model, in any order of the dropped services" (seed: u6
       saving = old_bill - new_bill
       expect number(row.month) == cancel_month + passed
       expect (row.old_bill.units, row.new_bill.units) == (old_bill, new_bill)
+      expect row.exit_charges == if passed == 0 { settled.total } else { 0 }
       expect row.total_saved.units == saved + saving
     }
 
