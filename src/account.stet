@@ -6,6 +6,16 @@ import ./terms { Commitment, Gift }
 
 pub type Account { pub readonly catalog: Catalog, pub readonly household: Household }
   claim are_distinct(@household.services)
+  // Each service and agreement names exactly one entry of the catalog.
+  claim @catalog.has_unique_ids()
+  claim every service in @household.services { @catalog.plans.any(plan => plan.id == service.plan) }
+  claim every agreement in @household.commitments {
+    @catalog.commitments.any(commitment => commitment.id == agreement.terms)
+  }
+
+  claim every agreement in @household.gifts {
+    @catalog.gifts.any(gift => gift.id == agreement.terms)
+  }
 
 // The household has a service that its plan doesn't allow. If that were accepted, the service's
 // end would be blamed on whatever is dropped.

@@ -56,12 +56,22 @@ pub BadId is Shown {
   }
 }
 
-pub fn unique_ids(kind: Kind, ids: [Text]) -> Set<Text> {
-  claim if succeeds {
-    every i in 0..ids.size {
-      every j in 0..i { ids[i] != ids[j] }
-    }
+pub spec fn are_unique(ids: [Text]) -> Bool {
+  every i in 0..ids.size {
+    every j in 0..i { ids[i] != ids[j] }
   }
+}
+
+// An id means just one entry of its list.
+pub spec fn Catalog.has_unique_ids(self) -> Bool {
+  are_unique(@plans.map(plan => plan.id))
+    and are_unique(@bundles.map(bundle => bundle.id))
+    and are_unique(@commitments.map(commitment => commitment.id))
+    and are_unique(@gifts.map(gift => gift.id))
+}
+
+pub fn unique_ids(kind: Kind, ids: [Text]) -> Set<Text> {
+  claim if succeeds { are_unique(ids) }
 
   var seen = Set<Text>()
   for id in ids {
@@ -77,6 +87,8 @@ pub fn check_known(kind: Kind, ids: [Text], known: Set<Text>) {
 
 // Fails if an id is repeated, or if a condition names something that isn't in the catalog.
 pub fn Catalog.check_ids(self) {
+  claim if succeeds { @has_unique_ids() }
+
   plans = unique_ids(:plan, @plans.map(plan => plan.id))
   bundles = unique_ids(:bundle, @bundles.map(bundle => bundle.id))
   _ = unique_ids(:commitment, @commitments.map(commitment => commitment.id))
