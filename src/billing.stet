@@ -16,6 +16,8 @@ pub data Bill {
 
 // The bill is for just these services, and has no discount that they don't earn.
 pub spec fn is_fair(bill: Bill, account: Account, active: [Service]) -> Bool {
+  opaque
+
   bill.lines.map(line => line.service) == active
     and respects_exclusions(bill.awards)
     and every award in bill.awards {

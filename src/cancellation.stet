@@ -7,7 +7,7 @@ import ./eligibility { Stranded, drop_services }
 import ./household { Household, Service }
 import ./money { Amount, Money }
 import ./payback { first_month_ahead }
-import ./settlement { Settlement, settle, stays_within_gifts }
+import ./settlement { Settlement, is_settled, settle, stays_within_gifts }
 import ./terms { Months }
 
 pub data Quote {
@@ -45,7 +45,8 @@ pub BadDate is Shown {
 
 pub spec fn follows_rules(answer: Quote, account: Account) -> Bool {
   services = account.household.services
-  stays_within_gifts(answer.settlement, account)
+  is_settled(answer.settlement, account, answer.kept, answer.from)
+    and stays_within_gifts(answer.settlement, account)
     and answer.kept.all(service => services.has(service))
     and answer.periods.all(period => is_fair(period.old_bill, account, services))
     and answer.periods.all(period => is_fair(period.new_bill, account, answer.kept))
@@ -53,7 +54,7 @@ pub spec fn follows_rules(answer: Quote, account: Account) -> Bool {
 
 // Works out what happens if the services with these ids aren't billed from the month `from` on.
 pub fn quote(account: Account, ids: [Text], from: YearMonth, months: Months = 24) -> Quote {
-  claim if succeeds { follows_rules(result, account) }
+  claim if succeeds { result.from == from and follows_rules(result, account) }
   claim if succeeds {
     every service in result.kept { not ids.has(service.id) }
   }
@@ -78,7 +79,7 @@ pub proof fn order_is_ignored(
 }
 
 fn quote_without(account: Account, dropped: [Service], from: YearMonth, months: Months) -> Quote {
-  claim if succeeds { follows_rules(result, account) }
+  claim if succeeds { result.from == from and follows_rules(result, account) }
   claim if succeeds {
     every service in result.kept { not dropped.has(service) }
   }

@@ -24,8 +24,20 @@ pub fn months_left(term: Months, since: YearMonth, month: YearMonth) -> Int {
   term - since.months_until(month).clamp(0, term)
 }
 
+// The cents that it costs to leave with this many months left.
+pub spec fn Commitment.cost_to_leave(self, left: Int) -> Int {
+  uncapped = @fee.units + @per_month.units * left
+  if left == 0 { 0 } else if @cap is some(cap) { min(uncapped, cap.units) } else { uncapped }
+}
+
+pub spec fn Gift.cost_to_leave(self, left: Int) -> Int { @value.units * left / @months }
+
 // Returns the fee if `month` is the first month without the committed service.
 pub fn Commitment.exit_fee(self, since: YearMonth, month: YearMonth) -> Amount {
+  claim if succeeds {
+    result.units == @cost_to_leave(months_left(@months, since, month))
+  }
+
   claim if months_left(@months, since, month) == 0 { succeeds and result == 0 }
   claim if @cap is some(cap) { succeeds and result <= cap }
 
@@ -39,7 +51,7 @@ pub fn Commitment.exit_fee(self, since: YearMonth, month: YearMonth) -> Amount {
 
 // Returns what's repaid if `month` is the first month without a service that earned the gift.
 pub fn Gift.repayment(self, since: YearMonth, month: YearMonth) -> Amount {
-  claim result.units == @value.units * months_left(@months, since, month) / @months
+  claim result.units == @cost_to_leave(months_left(@months, since, month))
   claim 0 <= result <= @value
 
   money.share(@value, months_left(@months, since, month), @months)
