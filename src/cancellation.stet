@@ -7,7 +7,9 @@ import ./eligibility { Stranded, drop_services }
 import ./household { Household, Service }
 import ./money { Amount, Money }
 import ./payback { first_month_ahead }
-import ./settlement { Settlement, is_settled, settle, stays_within_gifts }
+import ./settlement {
+  Settlement, is_settled, settle, settling_later_costs_no_more, stays_within_gifts,
+}
 import ./terms { Months }
 
 pub data Quote {
@@ -76,6 +78,31 @@ pub proof fn order_is_ignored(
   }
 
   prove every id: Text { ids.has(id) == reordered.has(id) }
+}
+
+// Waiting to drop the same services never raises a gift's repayment, or the exit charges' total.
+pub proof fn waiting_never_costs_more(
+  account: Account,
+  ids: [Text],
+  early: YearMonth,
+  late: YearMonth,
+  months: Months,
+  later_months: Months,
+) {
+  require early <= late
+
+  claim if quote(account, ids, early, months) returns first
+      and quote(account, ids, late, later_months) returns second {
+    second.settlement.costs_no_more_than(first.settlement)
+  }
+
+  if quote(account, ids, early, months) returns first
+      and quote(account, ids, late, later_months) returns second {
+    prove first.kept == second.kept
+    settling_later_costs_no_more(
+      account, first.kept, early, late, first.settlement, second.settlement,
+    )
+  }
 }
 
 fn quote_without(account: Account, dropped: [Service], from: YearMonth, months: Months) -> Quote {

@@ -137,6 +137,71 @@ pub spec fn stays_within_gifts(settlement: Settlement, account: Account) -> Bool
   }
 }
 
+// The total is no larger, and nor is the repayment of any one gift.
+pub spec fn Settlement.costs_no_more_than(self, other: Settlement) -> Bool {
+  opaque
+
+  @total <= other.total and every standing in @gifts {
+    other.gifts.any(
+      each => each.agreement == standing.agreement and (standing.owed else 0) <= (each.owed else 0)
+    )
+  }
+}
+
+pub proof fn settling_later_costs_no_more(
+  account: Account,
+  kept: [Service],
+  early: YearMonth,
+  late: YearMonth,
+  first: Settlement,
+  second: Settlement,
+) {
+  require early <= late
+  require is_settled(first, account, kept, early), is_settled(second, account, kept, late)
+
+  claim second.costs_no_more_than(first)
+
+  offers = account.catalog
+  home = account.household
+  prove every each in home.commitments {
+    fee_due(offers, each, late).cents <= fee_due(offers, each, early).cents
+  } by {
+    dues_never_grow(offers, each, early, late)
+  }
+
+  prove every each in home.gifts {
+    repayment_due(offers, each, late).cents <= repayment_due(offers, each, early).cents
+      and repayment_due(offers, each, late).months_left
+        <= repayment_due(offers, each, early).months_left
+  } by {
+    dues_never_grow(offers, each, early, late)
+  }
+
+  prove cents_owed(home.commitments, kept, each => fee_due(offers, each, late))
+    <= cents_owed(home.commitments, kept, each => fee_due(offers, each, early))
+  prove cents_owed(home.gifts, kept, each => repayment_due(offers, each, late))
+    <= cents_owed(home.gifts, kept, each => repayment_due(offers, each, early))
+  prove every standing in second.gifts {
+    home.gifts
+      .filter(each => repayment_due(offers, each, late).months_left > 0)
+      .has(standing.agreement)
+  }
+
+  prove every standing in second.gifts {
+    first.gifts.map(each => each.agreement).has(standing.agreement)
+  }
+}
+
+proof fn dues_never_grow(offers: Catalog, agreement: Agreement, early: YearMonth, late: YearMonth) {
+  require early <= late
+
+  claim fee_due(offers, agreement, late).cents <= fee_due(offers, agreement, early).cents
+  claim repayment_due(offers, agreement, late).cents
+    <= repayment_due(offers, agreement, early).cents
+  claim repayment_due(offers, agreement, late).months_left
+    <= repayment_due(offers, agreement, early).months_left
+}
+
 fn commitment_standing(
   account: Account,
   agreement: Agreement,
