@@ -2,7 +2,7 @@
 import time { YearMonth }
 import ./account { Account, others }
 import ./catalog { Bundle }
-import ./grouping { Award, Line, can_support, regroup, respects_exclusions }
+import ./grouping { Award, Line, are_given_once, regroup, respects_exclusions }
 import ./household { Service, are_distinct, meets_all, qualify }
 import ./money { Amount }
 import ./terms { months_left }
@@ -20,9 +20,9 @@ pub spec fn is_fair(bill: Bill, account: Account, active: [Service]) -> Bool {
 
   bill.lines.map(line => line.service) == active
     and respects_exclusions(bill.awards)
+    and are_given_once(bill.awards)
     and every award in bill.awards {
-      account.catalog.bundles.has(award.bundle)
-        and can_support(award.services, award.bundle, bill.lines)
+      account.catalog.bundles.has(award.bundle) and award.is_earned(bill.lines)
     }
 }
 

@@ -4,8 +4,8 @@
 // It decides one bundle at a time, splits the undecided ones into contests that can't affect each
 // other, and remembers what each contest is worth.
 import graph { UnionFind }
-import ./catalog { Bundle }
-import ./groups { qualifying_groups }
+import ./catalog { Bundle, are_unique }
+import ./groups { is_minimal, qualifying_groups }
 import ./household { Service, are_distinct, meets_all, qualify }
 import ./money { Amount }
 
@@ -16,9 +16,32 @@ pub data Line { service: Service, price: Amount }
 pub data Award { bundle: Bundle, services: List<Service>, discount: Amount }
 
 pub spec fn can_support(group: [Service], bundle: Bundle, lines: [Line]) -> Bool {
-  qualify(group, bundle.needs) and are_distinct(group) and every service in group {
-    any line in lines { line.service == service }
+  qualify(group, bundle.needs)
+    and is_minimal(group, bundle.needs)
+    and are_distinct(group)
+    and every service in group {
+      any line in lines { line.service == service }
+    }
+}
+
+// The cents that a bundle's terms take off the prices of these services.
+pub spec fn discount_due(bundle: Bundle, group: [Service], lines: [Line]) -> Int {
+  price = lines.filter(line => group.has(line.service)).sum(line => line.price.units)
+  match bundle.discount {
+    :amount(amount) => min(amount.units, price)
+    :percent(percent) => price * percent.units / 100_00
   }
+}
+
+pub spec fn Award.is_earned(self, lines: [Line]) -> Bool {
+  opaque
+
+  can_support(@services, @bundle, lines)
+    and @discount.units == discount_due(@bundle, @services, lines)
+}
+
+pub spec fn are_given_once(awards: [Award]) -> Bool {
+  are_unique(awards.map(award => award.bundle.id))
 }
 
 pub spec fn respects_exclusions(awards: [Award]) -> Bool {
@@ -33,26 +56,28 @@ pub spec fn respects_exclusions(awards: [Award]) -> Bool {
 
 pub fn regroup(offered: [Bundle], lines: [Line]) -> List<Award> {
   proved require are_distinct(lines.map(line => line.service))
+  proved require are_unique(offered.map(bundle => bundle.id))
 
   claim if succeeds {
-    every award in result {
-      offered.has(award.bundle) and can_support(award.services, award.bundle, lines)
-    }
+    every award in result { offered.has(award.bundle) and award.is_earned(lines) }
   }
 
   claim if succeeds { respects_exclusions(result) }
+  claim if succeeds { are_given_once(result) }
 
   services = lines.map(line => line.service)
   search = Search(offered.filter(bundle => meets_all(services, bundle.needs)), lines)
   var open = lines.map(line => search.bundles_listing(line.service.plan))
   var known = Known(), awards = List<Award>()
   while search.contests(open).first() is some(contest) {
-    invariant every award in awards {
-      offered.has(award.bundle) and can_support(award.services, award.bundle, lines)
-    }
+    invariant every award in awards { offered.has(award.bundle) and award.is_earned(lines) }
 
     // Groups only come from open lines, so this is what keeps rivals apart.
     invariant every award in awards { search.shuts_out_rivals(open, award.bundle, award.services) }
+
+    // Likewise, this is what keeps a bundle from being given again.
+    invariant every award in awards { search.is_closed(open, award.bundle) }
+    invariant are_given_once(awards)
 
     at = contest.hub
     bundle = search.bundles[at]
@@ -61,6 +86,10 @@ pub fn regroup(offered: [Bundle], lines: [Line]) -> List<Award> {
       if are_rivals(award.bundle, bundle) {
         every service in group { not award.services.has(service) }
       }
+    }
+
+    prove if not group.is_empty() { not search.is_closed(open, bundle) } by {
+      prove group.has(group[0])
     }
 
     open = search.after_choice(at, open, group)
@@ -74,6 +103,8 @@ pub fn regroup(offered: [Bundle], lines: [Line]) -> List<Award> {
 
 // A discount is never more than the price of the services that support it.
 fn discount_on(bundle: Bundle, group: [Service], lines: [Line]) -> Amount {
+  claim if succeeds { result.units == discount_due(bundle, group, lines) }
+
   price = money.total(lines.filter(line => group.has(line.service)).map(line => line.price))
   match bundle.discount {
     :amount(amount) => min(amount, price)
@@ -90,6 +121,7 @@ type Search {
   kinds: List<Int>,  // for each line, a number that it shares with those of the same plan and price
 }
   claim are_distinct(@lines.map(line => line.service))
+  claim are_unique(@bundles.map(bundle => bundle.id))
   claim @rivals.size == @bundles.size and every a, row in @rivals {
     row.size == @bundles.size
       and every b, is_rival in row { is_rival == are_rivals(@bundles[a], @bundles[b]) }
@@ -97,6 +129,7 @@ type Search {
 
 fn Search.new(bundles: [Bundle], lines: [Line]) -> Search {
   proved require are_distinct(lines.map(line => line.service))
+  proved require are_unique(bundles.map(bundle => bundle.id))
 
   var numbers = Map<(Text, Int), Int>()
   kinds =
@@ -134,6 +167,15 @@ spec fn Search.shuts_out_rivals(self, open: Open, bundle: Bundle, group: [Servic
       every other in open[at] {
         if 0 <= other < @bundles.size { not are_rivals(bundle, @bundles[other]) }
       }
+    }
+  }
+}
+
+// No line is open to `bundle`.
+spec fn Search.is_closed(self, open: Open, bundle: Bundle) -> Bool {
+  every bundles in open {
+    every other in bundles {
+      if 0 <= other < @bundles.size { @bundles[other].id != bundle.id }
     }
   }
 }
@@ -235,6 +277,7 @@ fn Search.after_choice(self, bundle: Int, open: Open, group: [Service]) -> Open 
   }
 
   claim if 0 <= bundle < @bundles.size { @shuts_out_rivals(result, @bundles[bundle], group) }
+  claim if 0 <= bundle < @bundles.size { @is_closed(result, @bundles[bundle]) }
 
   List.filled_by(@lines.size, at => {
     is_used = group.has(@lines[at].service)

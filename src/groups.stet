@@ -2,6 +2,15 @@
 import ./catalog { Need }
 import ./household { Service, are_distinct, matching, meets_all, qualify }
 
+// Each service counts toward some need that would go unmet without it.
+pub spec fn is_minimal(group: [Service], needs: [Need]) -> Bool {
+  every service in group {
+    any need in needs {
+      need.plans.has(service.plan) and group.count(each => need.plans.has(each.plan)) <= need.count
+    }
+  }
+}
+
 // Returns the groups from `pool` that meet the needs and have no service to spare. Where services
 // side by side in the pool are alike, only groups that use the first of them are listed, so that
 // many similar phone lines don't multiply the choices.
@@ -14,6 +23,7 @@ pub fn qualifying_groups(
     qualify(group, needs) and every service in group { pool.has(service) }
   }
 
+  claim every group in result { is_minimal(group, needs) }
   claim if are_distinct(pool) {
     every group in result { are_distinct(group) }
   }
@@ -55,6 +65,8 @@ data Partial { chosen: List<Service>, next: Int }
 
 // A service is spare if each need that it counts toward has more than enough.
 fn has_spare(group: [Service], needs: [Need]) -> Bool {
+  claim result == not is_minimal(group, needs)
+
   group.any(service => {
     needs.all(need => not need.plans.has(service.plan) or matching(group, need) > need.count)
   })
