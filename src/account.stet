@@ -61,6 +61,11 @@ pub fn Account.select(self, ids: [Text]) -> List<Service> {
   @household.services.filter(service => ids.has(service.id))
 }
 
+// What the claims mean by a service's plan. It's only none for a service from another household.
+pub spec fn Account.listed_plan(self, service: Service) -> Plan? {
+  @catalog.plans.first_where(plan => plan.id == service.plan)
+}
+
 pub fn Account.plan(self, service: Service) -> read Plan {
   claim result.id == service.plan and @catalog.plans.has(result)
 

@@ -14,22 +14,69 @@ pub data Bill {
   total: Amount,
 }
 
-// The bill is for just these services, and has no discount that they don't earn.
-pub spec fn is_fair(bill: Bill, account: Account, active: [Service]) -> Bool {
+pub spec fn qualifies_as_free(account: Account, service: Service, active: [Service]) -> Bool {
+  account.listed_plan(service) is some(plan)
+    and plan.free_with is some(needs)
+    and qualify(active.filter(other => other.id != service.id), needs)
+}
+
+// The cents that a service costs in a month, before any bundle.
+pub spec fn price_due(
+  account: Account,
+  service: Service,
+  active: [Service],
+  month: YearMonth,
+) -> Int {
+  plan = account.listed_plan(service) else return 0
+  if qualifies_as_free(account, service, active) { return 0 }
+  if plan.intro is some(intro) and service.since.months_until(month) < intro.months {
+    return intro.price.units
+  }
+
+  plan.price.units
+}
+
+// There's a line for each of these services and no other, at the price that's due.
+pub spec fn Bill.has_right_lines(
+  self,
+  account: Account,
+  active: [Service],
+  month: YearMonth,
+) -> Bool {
+  @lines.map(line => line.service) == active
+    and @free_extras == active.filter(service => qualifies_as_free(account, service, active))
+    and every line in @lines {
+      line.price.units == price_due(account, line.service, active, month)
+    }
+}
+
+// Every discount is on offer in this month, and is earned by the bill's own lines.
+pub spec fn Bill.has_permitted_awards(self, account: Account, month: YearMonth) -> Bool {
+  respects_exclusions(@awards) and are_given_once(@awards) and every award in @awards {
+    account.catalog.bundles.has(award.bundle)
+      and award.is_earned(@lines)
+      and if award.bundle.through is some(last) { month <= last }
+  }
+}
+
+pub spec fn Bill.adds_up(self) -> Bool {
+  @total.units
+    == max(0, @lines.sum(line => line.price.units) - @awards.sum(award => award.discount.units))
+}
+
+// All that's proved of a bill. It doesn't say that no other grouping would give more.
+pub spec fn is_fair(bill: Bill, account: Account, active: [Service], month: YearMonth) -> Bool {
   opaque
 
-  bill.lines.map(line => line.service) == active
-    and respects_exclusions(bill.awards)
-    and are_given_once(bill.awards)
-    and every award in bill.awards {
-      account.catalog.bundles.has(award.bundle) and award.is_earned(bill.lines)
-    }
+  bill.has_right_lines(account, active, month)
+    and bill.has_permitted_awards(account, month)
+    and bill.adds_up()
 }
 
 pub fn bill_for(account: Account, active: [Service], month: YearMonth) -> Bill {
   proved require are_distinct(active)
 
-  claim if succeeds { is_fair(result, account, active) }
+  claim if succeeds { is_fair(result, account, active, month) }
 
   lines = active.map(service => Line { service, price: price_of(account, service, active, month) })
   awards = regroup(account.catalog.bundles.filter(bundle => is_offered(bundle, month)), lines)
@@ -44,6 +91,8 @@ pub fn bill_for(account: Account, active: [Service], month: YearMonth) -> Bill {
 
 fn price_of(account: Account, service: Service, active: [Service], month: YearMonth) -> Amount {
   spec listed = account.plan(service)
+
+  claim result.units == price_due(account, service, active, month)
 
   // A service is billed at one of its plan's prices, unless other services qualify it to be free.
   claim result == listed.price
@@ -61,6 +110,8 @@ fn price_of(account: Account, service: Service, active: [Service], month: YearMo
 }
 
 fn is_free(account: Account, service: Service, active: [Service]) -> Bool {
+  claim result == qualifies_as_free(account, service, active)
+
   account.plan(service).free_with is some(needs) and meets_all(others(service, active), needs)
 }
 

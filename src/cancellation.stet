@@ -50,8 +50,8 @@ pub spec fn follows_rules(answer: Quote, account: Account) -> Bool {
   is_settled(answer.settlement, account, answer.kept, answer.from)
     and stays_within_gifts(answer.settlement, account)
     and answer.kept.all(service => services.has(service))
-    and answer.periods.all(period => is_fair(period.old_bill, account, services))
-    and answer.periods.all(period => is_fair(period.new_bill, account, answer.kept))
+    and answer.periods.all(period => is_fair(period.old_bill, account, services, period.from))
+    and answer.periods.all(period => is_fair(period.new_bill, account, answer.kept, period.from))
 }
 
 // Works out what happens if the services with these ids aren't billed from the month `from` on.
