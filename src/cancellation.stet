@@ -3,7 +3,7 @@ import json
 import time { YearMonth }
 import ./account { Account }
 import ./billing { Bill, bill_for, is_fair, price_changes }
-import ./eligibility { Stranded, drop_services }
+import ./eligibility { Stranded, drop_services, is_outcome }
 import ./household { Household, Service }
 import ./money { Amount, Money }
 import ./payback { first_month_ahead }
@@ -47,7 +47,8 @@ pub BadDate is Shown {
 
 pub spec fn follows_rules(answer: Quote, account: Account) -> Bool {
   services = account.household.services
-  is_settled(answer.settlement, account, answer.kept, answer.from)
+  is_outcome(account, answer.dropped, answer.kept, answer.stranded)
+    and is_settled(answer.settlement, account, answer.kept, answer.from)
     and stays_within_gifts(answer.settlement, account)
     and answer.kept.all(service => services.has(service))
     and answer.periods.all(period => is_fair(period.old_bill, account, services, period.from))
@@ -57,6 +58,10 @@ pub spec fn follows_rules(answer: Quote, account: Account) -> Bool {
 // Works out what happens if the services with these ids aren't billed from the month `from` on.
 pub fn quote(account: Account, ids: [Text], from: YearMonth, months: Months = 24) -> Quote {
   claim if succeeds { result.from == from and follows_rules(result, account) }
+  claim if succeeds {
+    result.dropped == account.household.services.filter(service => ids.has(service.id))
+  }
+
   claim if succeeds {
     every service in result.kept { not ids.has(service.id) }
   }
@@ -107,6 +112,7 @@ pub proof fn waiting_never_costs_more(
 
 fn quote_without(account: Account, dropped: [Service], from: YearMonth, months: Months) -> Quote {
   claim if succeeds { result.from == from and follows_rules(result, account) }
+  claim if succeeds { result.dropped == dropped }
   claim if succeeds {
     every service in result.kept { not dropped.has(service) }
   }

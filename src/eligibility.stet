@@ -11,18 +11,64 @@ pub data Outcome {
 // A service that wasn't dropped, but ends because one of its requirements is no longer met.
 pub data Stranded { service: Service, unmet: Need }
 
+// The other active services meet all that this one requires.
+pub spec fn is_supported(account: Account, service: Service, active: [Service]) -> Bool {
+  account.listed_plan(service) is some(plan)
+    and qualify(active.filter(other => other.id != service.id), plan.requires)
+}
+
+// These services could all go on together without the dropped ones.
+pub spec fn could_survive(account: Account, dropped: [Service], group: [Service]) -> Bool {
+  are_distinct(group) and every service in group {
+    is_supported(account, service, group)
+      and account.household.services.has(service)
+      and not dropped.has(service)
+  }
+}
+
+// The kept services include all that could survive, and the rest are listed as stranded.
+pub spec fn is_outcome(
+  account: Account,
+  dropped: [Service],
+  kept: [Service],
+  stranded: [Stranded],
+) -> Bool {
+  opaque
+
+  could_survive(account, dropped, kept)
+    and is_permutation(
+      kept + stranded.map(each => each.service),
+      account.household.services.filter(service => not dropped.has(service)),
+    )
+    and every group: List<Service> {
+      if could_survive(account, dropped, group) { group.all(service => kept.has(service)) }
+    }
+}
+
 pub fn drop_services(account: Account, dropped: [Service]) -> Outcome {
   spec services = account.household.services
 
   claim are_distinct(result.kept)
   claim every service in result.kept { services.has(service) and not dropped.has(service) }
-  claim every service in result.kept {
-    qualify(result.kept.filter(other => other.id != service.id), account.plan(service).requires)
-  }
+  claim is_outcome(account, dropped, result.kept, result.stranded)
 
   var kept = account.household.services.filter(service => not dropped.has(service))
   var stranded = List<Stranded>()
   while first_unsupported(account, kept) is some((at, unmet)) {
+    invariant is_permutation(
+      kept + stranded.map(each => each.service),
+      services.filter(service => not dropped.has(service)),
+    )
+    invariant every group: List<Service> {
+      if could_survive(account, dropped, group) { group.all(service => kept.has(service)) }
+    }
+
+    prove every group: List<Service> {
+      if could_survive(account, dropped, group) { not group.has(kept[at]) }
+    } by {
+      fewer_services_support_less(account, group, kept, kept[at])
+    }
+
     stranded.push(Stranded { service: kept.remove(at), unmet })
   }
 
@@ -30,9 +76,48 @@ pub fn drop_services(account: Account, dropped: [Service]) -> Outcome {
 }
 
 fn first_unsupported(account: Account, active: [Service]) -> (Int, Need)? {
+  claim if result is some((at, _)) {
+    0 <= at < active.size and not is_supported(account, active[at], active)
+  } else {
+    active.all(service => is_supported(account, service, active))
+  }
+
   for at, service in active {
     if account.unmet_need(service, active) is some(need) { return (at, need) }
   }
 
   none
+}
+
+proof fn fewer_services_support_less(
+  account: Account,
+  few: [Service],
+  many: [Service],
+  service: Service,
+) {
+  require are_distinct(few), few.all(each => many.has(each))
+
+  claim if is_supported(account, service, few) { is_supported(account, service, many) }
+
+  few_others = few.filter(other => other.id != service.id)
+  many_others = many.filter(other => other.id != service.id)
+  if account.listed_plan(service) is some(plan) {
+    prove every need in plan.requires {
+      few_others.count(each => need.plans.has(each.plan))
+        <= many_others.count(each => need.plans.has(each.plan))
+    } by {
+      fewer_services_match_less(few_others, many_others, need)
+    }
+  }
+}
+
+proof fn fewer_services_match_less(few: [Service], many: [Service], need: Need) {
+  require are_distinct(few), few.all(each => many.has(each))
+
+  claim few.count(each => need.plans.has(each.plan))
+    <= many.count(each => need.plans.has(each.plan))
+
+  if few.last() is some(last) and many.find(last) is some(at) {
+    fewer_services_match_less(few[..few.size - 1], many.without(at), need)
+  }
 }
