@@ -119,9 +119,30 @@ fn is_offered(bundle: Bundle, month: YearMonth) -> Bool {
   if bundle.through is some(last) { month <= last } else { true }
 }
 
+// An introductory price or a bundle ran out with the month before this one.
+pub spec fn is_price_change(account: Account, month: YearMonth) -> Bool {
+  account.household.services.any(
+    service => account.listed_plan(service) is some(plan)
+      and plan.intro is some(intro)
+      and service.since.months_until(month) == intro.months
+  )
+    or account.catalog.bundles.any(
+      bundle => bundle.through is some(last) and last.months_until(month) == 1
+    )
+}
+
 // Returns, in order, `from` and each later month in which an introductory price or a bundle has
 // just run out. From one of these to the next, the same services get the same bill.
 pub fn price_changes(account: Account, from: YearMonth) -> List<YearMonth> {
+  claim result.size > 0 and result[0] == from
+  claim every i in 0..result.size {
+    every j in 0..i { result[j] < result[i] }
+  }
+
+  claim every month: YearMonth {
+    if month > from and is_price_change(account, month) { result.has(month) }
+  }
+
   intros = account.household.services.filter_map(service => {
     service.since.plus_months((try account.plan(service).intro).months)
   })
@@ -131,4 +152,40 @@ pub fn price_changes(account: Account, from: YearMonth) -> List<YearMonth> {
   var months = [from] + (intros + bundles).filter(month => month > from).sorted()
   months.dedup()
   months
+}
+
+pub proof fn bill_lasts_until_a_change(
+  bill: Bill,
+  account: Account,
+  active: [Service],
+  start: YearMonth,
+  month: YearMonth,
+) {
+  require is_fair(bill, account, active, start), start <= month
+  require active.all(service => account.household.services.has(service))
+  require every change: YearMonth {
+    if start < change <= month { not is_price_change(account, change) }
+  }
+
+  claim is_fair(bill, account, active, month)
+
+  prove every line in bill.lines {
+    price_due(account, line.service, active, month)
+      == price_due(account, line.service, active, start)
+  } by {
+    prove account.household.services.has(line.service)
+    if account.listed_plan(line.service) is some(plan)
+        and plan.intro is some(intro)
+        and line.service.since.plus_months(intro.months) is some(change) {
+      prove is_price_change(account, change)
+    }
+  }
+
+  prove every award in bill.awards {
+    if award.bundle.through is some(last) { month <= last }
+  } by {
+    if award.bundle.through is some(last) and last.plus_months(1) is some(change) {
+      prove is_price_change(account, change)
+    }
+  }
 }

@@ -2,9 +2,11 @@
 import json
 import time { YearMonth }
 import ./account { Account }
-import ./billing { Bill, bill_for, is_fair, price_changes }
+import ./billing {
+  Bill, bill_for, bill_lasts_until_a_change, is_fair, is_price_change, price_changes,
+}
 import ./eligibility { Stranded, drop_services, is_outcome }
-import ./household { Household, Service }
+import ./household { Household, Service, are_distinct }
 import ./money { Amount, Money }
 import ./payback { first_month_ahead }
 import ./settlement {
@@ -45,14 +47,49 @@ pub BadDate is Shown {
   }
 }
 
+pub spec fn are_in_order(periods: [Period]) -> Bool {
+  periods.size > 0 and every i in 0..periods.size {
+    every j in 0..i { periods[j].from < periods[i].from }
+  }
+}
+
+// The period that's in force this many months after the first one begins.
+pub spec fn period_after(periods: [Period], passed: Int) -> Period? {
+  first = try periods.first()
+  periods.last_where(period => first.from.months_until(period.from) <= passed)
+}
+
+pub spec fn Period.is_fair_in(self, month: YearMonth, account: Account, kept: [Service]) -> Bool {
+  is_fair(@old_bill, account, account.household.services, month)
+    and is_fair(@new_bill, account, kept, month)
+}
+
+// Each period's bills are right in its first month, and in every other month that it covers.
+pub spec fn cover_every_month(
+  periods: [Period],
+  account: Account,
+  kept: [Service],
+  from: YearMonth,
+) -> Bool {
+  opaque
+
+  periods.all(period => period.is_fair_in(period.from, account, kept)) and every month: YearMonth {
+    if month >= from {
+      period_after(periods, from.months_until(month)) is some(period)
+        and period.is_fair_in(month, account, kept)
+    }
+  }
+}
+
 pub spec fn follows_rules(answer: Quote, account: Account) -> Bool {
   services = account.household.services
   is_outcome(account, answer.dropped, answer.kept, answer.stranded)
     and is_settled(answer.settlement, account, answer.kept, answer.from)
     and stays_within_gifts(answer.settlement, account)
     and answer.kept.all(service => services.has(service))
-    and answer.periods.all(period => is_fair(period.old_bill, account, services, period.from))
-    and answer.periods.all(period => is_fair(period.new_bill, account, answer.kept, period.from))
+    and are_in_order(answer.periods)
+    and answer.periods[0].from == answer.from
+    and cover_every_month(answer.periods, account, answer.kept, answer.from)
 }
 
 // Works out what happens if the services with these ids aren't billed from the month `from` on.
@@ -122,11 +159,7 @@ fn quote_without(account: Account, dropped: [Service], from: YearMonth, months: 
 
   outcome = drop_services(account, dropped)
   settlement = settle(account, outcome.kept, from)
-  periods = price_changes(account, from).map(month => Period {
-    from: month,
-    old_bill: bill_for(account, account.household.services, month),
-    new_bill: bill_for(account, outcome.kept, month),
-  })
+  periods = periods_from(account, outcome.kept, from)
 
   Quote {
     from,
@@ -149,6 +182,61 @@ fn check_started(home: Household, from: YearMonth) {
 
   for agreement in home.commitments + home.gifts {
     if agreement.since > from { fail BadDate.not_started(agreement.terms, agreement.since) }
+  }
+}
+
+fn periods_from(account: Account, kept: [Service], from: YearMonth) -> List<Period> {
+  proved require are_distinct(kept) and kept.all(service => account.household.services.has(service))
+
+  claim if succeeds { are_in_order(result) and result[0].from == from }
+  claim if succeeds { cover_every_month(result, account, kept, from) }
+
+  starts = price_changes(account, from)
+  periods = starts.map(month => Period {
+    from: month,
+    old_bill: bill_for(account, account.household.services, month),
+    new_bill: bill_for(account, kept, month),
+  })
+
+  prove every change: YearMonth {
+    if starts.has(change) { periods.any(period => period.from == change) }
+  }
+
+  proof periods_last_until_the_next(periods, account, kept, from)
+  periods
+}
+
+proof fn periods_last_until_the_next(
+  periods: [Period],
+  account: Account,
+  kept: [Service],
+  from: YearMonth,
+) {
+  require are_in_order(periods), periods[0].from == from
+  require kept.all(service => account.household.services.has(service))
+  require periods.all(period => period.is_fair_in(period.from, account, kept))
+  require every change: YearMonth {
+    if change > from and is_price_change(account, change) {
+      periods.any(period => period.from == change)
+    }
+  }
+
+  claim cover_every_month(periods, account, kept, from)
+
+  prove every month: YearMonth {
+    if month >= from {
+      period_after(periods, from.months_until(month)) is some(period)
+        and period.is_fair_in(month, account, kept)
+    }
+  } by {
+    if period_after(periods, from.months_until(month)) is some(period) {
+      prove from <= period.from <= month
+      prove every other in periods { other.from <= period.from or other.from > month }
+      bill_lasts_until_a_change(
+        period.old_bill, account, account.household.services, period.from, month,
+      )
+      bill_lasts_until_a_change(period.new_bill, account, kept, period.from, month)
+    }
   }
 }
 
