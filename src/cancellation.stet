@@ -81,6 +81,31 @@ pub spec fn cover_every_month(
   }
 }
 
+pub spec fn saving_after(periods: [Period], passed: Int) -> Int {
+  period = period_after(periods, passed) else return 0
+  period.old_bill.total.units - period.new_bill.total.units
+}
+
+// The cents saved in that month and those before it, after the exit charges.
+pub spec fn total_saved_after(periods: [Period], charges: Amount, passed: Int) -> Int {
+  range_list(0, passed + 1).sum(each => saving_after(periods, each)) - charges.units
+}
+
+pub spec fn Month.is_row(self, passed: Int, periods: [Period], charges: Amount) -> Bool {
+  period_after(periods, passed) is some(period)
+    and periods[0].from.months_until(@month) == passed
+    and @old_bill == period.old_bill.total
+    and @new_bill == period.new_bill.total
+    and @exit_charges == (if passed == 0 { charges } else { 0 })
+    and @total_saved.units == total_saved_after(periods, charges, passed)
+}
+
+pub spec fn is_table(months: [Month], periods: [Period], charges: Amount) -> Bool {
+  opaque
+
+  every passed, month in months { month.is_row(passed, periods, charges) }
+}
+
 pub spec fn follows_rules(answer: Quote, account: Account) -> Bool {
   services = account.household.services
   is_outcome(account, answer.dropped, answer.kept, answer.stranded)
@@ -90,11 +115,13 @@ pub spec fn follows_rules(answer: Quote, account: Account) -> Bool {
     and are_in_order(answer.periods)
     and answer.periods[0].from == answer.from
     and cover_every_month(answer.periods, account, answer.kept, answer.from)
+    and is_table(answer.months, answer.periods, answer.settlement.total)
 }
 
 // Works out what happens if the services with these ids aren't billed from the month `from` on.
 pub fn quote(account: Account, ids: [Text], from: YearMonth, months: Months = 24) -> Quote {
-  claim if succeeds { result.from == from and follows_rules(result, account) }
+  claim if succeeds { follows_rules(result, account) }
+  claim if succeeds { result.from == from and result.months.size == months }
   claim if succeeds {
     result.dropped == account.household.services.filter(service => ids.has(service.id))
   }
@@ -148,7 +175,8 @@ pub proof fn waiting_never_costs_more(
 }
 
 fn quote_without(account: Account, dropped: [Service], from: YearMonth, months: Months) -> Quote {
-  claim if succeeds { result.from == from and follows_rules(result, account) }
+  claim if succeeds { follows_rules(result, account) }
+  claim if succeeds { result.from == from and result.months.size == months }
   claim if succeeds { result.dropped == dropped }
   claim if succeeds {
     every service in result.kept { not dropped.has(service) }
@@ -241,8 +269,19 @@ proof fn periods_last_until_the_next(
 }
 
 fn month_by_month(periods: [Period], charges: Amount, last: YearMonth) -> List<Month> {
+  proved require are_in_order(periods) and periods[0].from <= last
+
+  claim if succeeds { result.size == periods[0].from.months_until(last) + 1 }
+  claim if succeeds { is_table(result, periods, charges) }
+
   var months = List<Month>(), total_saved: Money = 0
-  for month in periods[0].from.through(last) {
+  for passed, month in periods[0].from.through(last) {
+    invariant months.size == passed
+    invariant every at, row in months { row.is_row(at, periods, charges) }
+    invariant total_saved.units
+      == if passed == 0 { 0 } else { total_saved_after(periods, charges, passed - 1) }
+
+    prove periods[0].from.months_until(month) == passed
     period = period_of(periods, month)
     exit_charges: Amount = if months.is_empty() { charges } else { 0 }
     total_saved = money.add(total_saved, money.add(period.saving(), -exit_charges))
@@ -259,6 +298,8 @@ fn month_by_month(periods: [Period], charges: Amount, last: YearMonth) -> List<M
 }
 
 fn first_saving_month(periods: [Period], exit_charges: Amount) -> YearMonth? {
+  proved require are_in_order(periods)
+
   from = periods[0].from
   last_change = periods[periods.size - 1].from
   savings = from.through(last_change).map(month => period_of(periods, month).saving())
@@ -266,6 +307,10 @@ fn first_saving_month(periods: [Period], exit_charges: Amount) -> YearMonth? {
 }
 
 fn period_of(periods: [Period], month: YearMonth) -> read Period {
+  proved require are_in_order(periods) and periods[0].from <= month
+
+  claim period_after(periods, periods[0].from.months_until(month)) == result
+
   periods[periods.partition_point(period => period.from <= month) - 1]
 }
 
