@@ -8,7 +8,7 @@ import ./billing {
 import ./eligibility { Stranded, drop_services, is_outcome }
 import ./household { Household, Service, are_distinct }
 import ./money { Amount, Money }
-import ./payback { first_month_ahead }
+import ./payback { first_month_ahead, saved_by }
 import ./settlement {
   Settlement, is_settled, settle, settling_later_costs_no_more, stays_within_gifts,
 }
@@ -106,6 +106,24 @@ pub spec fn is_table(months: [Month], periods: [Period], charges: Amount) -> Boo
   every passed, month in months { month.is_row(passed, periods, charges) }
 }
 
+// The month that's named is the first from which the total saved stays above zero. None is named
+// only if the new bill ends up as the higher one, or the family isn't ahead when the calendar ends.
+pub spec fn is_payback(saves_from: YearMonth?, periods: [Period], charges: Amount) -> Bool {
+  opaque
+
+  opening = periods.first() else return false
+  first = saves_from else {
+    end = opening.from.months_until(YearMonth { year: 9999, month: 12 })
+    return saving_after(periods, end) < 0 or total_saved_after(periods, charges, end) <= 0
+  }
+
+  wait = opening.from.months_until(first)
+  (wait == 0 or (wait > 0 and total_saved_after(periods, charges, wait - 1) <= 0))
+    and every passed: Int {
+      if passed >= wait { total_saved_after(periods, charges, passed) > 0 }
+    }
+}
+
 pub spec fn follows_rules(answer: Quote, account: Account) -> Bool {
   services = account.household.services
   is_outcome(account, answer.dropped, answer.kept, answer.stranded)
@@ -116,6 +134,7 @@ pub spec fn follows_rules(answer: Quote, account: Account) -> Bool {
     and answer.periods[0].from == answer.from
     and cover_every_month(answer.periods, account, answer.kept, answer.from)
     and is_table(answer.months, answer.periods, answer.settlement.total)
+    and is_payback(answer.saves_from, answer.periods, answer.settlement.total)
 }
 
 // Works out what happens if the services with these ids aren't billed from the month `from` on.
@@ -128,6 +147,13 @@ pub fn quote(account: Account, ids: [Text], from: YearMonth, months: Months = 24
 
   claim if succeeds {
     every service in result.kept { not ids.has(service.id) }
+  }
+
+  // The table never shows the family behind once it's been told that it saves money.
+  claim if succeeds and result.saves_from is some(first) {
+    every row in result.months {
+      if row.month >= first { row.total_saved > 0 }
+    }
   }
 
   quote_without(account, account.select(ids), from, months)
@@ -300,10 +326,36 @@ fn month_by_month(periods: [Period], charges: Amount, last: YearMonth) -> List<M
 fn first_saving_month(periods: [Period], exit_charges: Amount) -> YearMonth? {
   proved require are_in_order(periods)
 
+  claim if succeeds { is_payback(result, periods, exit_charges) }
+
   from = periods[0].from
   last_change = periods[periods.size - 1].from
   savings = from.through(last_change).map(month => period_of(periods, month).saving())
+  prove savings.size == from.months_until(last_change) + 1
+  prove every passed, saving in savings { saving.units == saving_after(periods, passed) }
+  prove every passed: Int {
+    if passed >= 0 {
+      saved_by(passed, exit_charges, savings) == total_saved_after(periods, exit_charges, passed)
+    }
+  } by {
+    last_saving_repeats(periods, exit_charges, savings, passed)
+  }
+
+  spec end = from.months_until(YearMonth { year: 9999, month: 12 })
+  proof last_saving_repeats(periods, exit_charges, savings, end)
   from.plus_months(try first_month_ahead(exit_charges, savings))
+}
+
+proof fn last_saving_repeats(periods: [Period], charges: Amount, savings: [Money], passed: Int) {
+  require are_in_order(periods), passed >= 0
+  require savings.size == periods[0].from.months_until(periods[periods.size - 1].from) + 1
+  require every at, saving in savings { saving.units == saving_after(periods, at) }
+  decreases passed
+
+  claim saving_after(periods, passed) == savings[min(passed, savings.size - 1)].units
+  claim saved_by(passed, charges, savings) == total_saved_after(periods, charges, passed)
+
+  if passed > 0 { last_saving_repeats(periods, charges, savings, passed - 1) }
 }
 
 fn period_of(periods: [Period], month: YearMonth) -> read Period {

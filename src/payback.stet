@@ -25,6 +25,11 @@ pub fn first_month_ahead(exit_charges: Amount, savings: [Money]) -> Int? {
     saved_by(first - 1, exit_charges, savings) <= 0
   }
 
+  // Once the saving is steady, the total can only get ahead once.
+  claim if succeeds and result is some(first) {
+    every month in savings.size - 1..first { saved_by(month, exit_charges, savings) <= 0 }
+  }
+
   // There's no such month only if the total falls forever, or stands still without being ahead.
   claim if succeeds and result is none {
     savings[savings.size - 1] < 0
