@@ -7,7 +7,7 @@ import ./billing {
 }
 import ./eligibility { Stranded, drop_services, is_outcome }
 import ./household { Household, Service, are_distinct }
-import ./money { Amount, Money }
+import ./money { Amount, Money, TooLarge }
 import ./payback { first_month_ahead, saved_by }
 import ./settlement {
   Settlement, is_settled, settle, settling_later_costs_no_more, stays_within_gifts,
@@ -137,8 +137,32 @@ pub spec fn follows_rules(answer: Quote, account: Account) -> Bool {
     and is_payback(answer.saves_from, answer.periods, answer.settlement.total)
 }
 
+pub spec fn have_started(home: Household, from: YearMonth) -> Bool {
+  home.services.all(service => service.since <= from)
+    and home.commitments.all(agreement => agreement.since <= from)
+    and home.gifts.all(agreement => agreement.since <= from)
+}
+
+// The ids are the household's, everything has started by `from`, and the table fits the calendar.
+pub spec fn is_valid_request(
+  home: Household,
+  ids: [Text],
+  from: YearMonth,
+  months: Months,
+) -> Bool {
+  ids.all(id => home.services.any(service => service.id == id))
+    and have_started(home, from)
+    and months <= from.months_until(YearMonth { year: 9999, month: 12 }) + 1
+}
+
 // Works out what happens if the services with these ids aren't billed from the month `from` on.
 pub fn quote(account: Account, ids: [Text], from: YearMonth, months: Months = 24) -> Quote {
+  claim if is_valid_request(account.household, ids, from, months) {
+    succeeds or fails TooLarge
+  } else {
+    fails
+  }
+
   claim if succeeds { follows_rules(result, account) }
   claim if succeeds { result.from == from and result.months.size == months }
   claim if succeeds {
@@ -230,6 +254,8 @@ fn quote_without(account: Account, dropped: [Service], from: YearMonth, months: 
 // A service that starts later would be billed too early, and could support a discount before it's
 // there.
 fn check_started(home: Household, from: YearMonth) {
+  claim succeeds == have_started(home, from)
+
   for service in home.services {
     if service.since > from { fail BadDate.not_started(service.id, service.since) }
   }
