@@ -1,4 +1,6 @@
 // What becomes of the household's commitments and welcome gifts when services end.
+part proofs/settlement
+
 import time { YearMonth }
 import ./account { Account }
 import ./catalog { Catalog }
@@ -74,6 +76,29 @@ pub spec fn is_settled(
         + cents_owed(home.gifts, kept, each => repayment_due(offers, each, month))
 }
 
+pub spec fn stays_within_gifts(settlement: Settlement, account: Account) -> Bool {
+  opaque
+
+  every standing in settlement.gifts {
+    if standing.owed is some(owed) {
+      any gift in account.catalog.gifts {
+        gift.id == standing.agreement.terms and owed <= gift.value
+      }
+    }
+  }
+}
+
+// The total is no larger, and nor is the repayment of any one gift.
+pub spec fn Settlement.costs_no_more_than(self, other: Settlement) -> Bool {
+  opaque
+
+  @total <= other.total and every standing in @gifts {
+    other.gifts.any(
+      each => each.agreement == standing.agreement and (standing.owed else 0) <= (each.owed else 0)
+    )
+  }
+}
+
 // Settles the agreements if only the `kept` services are billed from `month` on.
 pub fn settle(account: Account, kept: [Service], month: YearMonth) -> Settlement {
   claim if succeeds { is_settled(result, account, kept, month) }
@@ -99,107 +124,6 @@ pub fn settle(account: Account, kept: [Service], month: YearMonth) -> Settlement
   gifts = all_gifts.filter(standing => standing.months_left > 0)
   total = money.total((commitments + gifts).map(standing => standing.owed else 0))
   Settlement { commitments, gifts, total }
-}
-
-proof fn finished_terms_owe_nothing(
-  standings: [Standing],
-  agreements: [Agreement],
-  kept: [Service],
-  due: fn(Agreement) -> Due,
-) {
-  require standings.size == agreements.size
-  require every at, agreement in agreements {
-    standings[at].agreement == agreement
-      and standings[at].shows(due(agreement), kept)
-      and (due(agreement).months_left > 0 or due(agreement).cents == 0)
-  }
-
-  spec running = standings.filter(standing => standing.months_left > 0)
-
-  claim are_listed(running, agreements, kept, due)
-  claim running.sum(standing => (standing.owed else 0).units) == cents_owed(agreements, kept, due)
-
-  last = standings.size - 1
-  if last >= 0 {
-    finished_terms_owe_nothing(standings[..last], agreements[..last], kept, due)
-  }
-}
-
-pub spec fn stays_within_gifts(settlement: Settlement, account: Account) -> Bool {
-  opaque
-
-  every standing in settlement.gifts {
-    if standing.owed is some(owed) {
-      any gift in account.catalog.gifts {
-        gift.id == standing.agreement.terms and owed <= gift.value
-      }
-    }
-  }
-}
-
-// The total is no larger, and nor is the repayment of any one gift.
-pub spec fn Settlement.costs_no_more_than(self, other: Settlement) -> Bool {
-  opaque
-
-  @total <= other.total and every standing in @gifts {
-    other.gifts.any(
-      each => each.agreement == standing.agreement and (standing.owed else 0) <= (each.owed else 0)
-    )
-  }
-}
-
-pub proof fn settling_later_costs_no_more(
-  account: Account,
-  kept: [Service],
-  early: YearMonth,
-  late: YearMonth,
-  first: Settlement,
-  second: Settlement,
-) {
-  require early <= late
-  require is_settled(first, account, kept, early), is_settled(second, account, kept, late)
-
-  claim second.costs_no_more_than(first)
-
-  offers = account.catalog
-  home = account.household
-  prove every each in home.commitments {
-    fee_due(offers, each, late).cents <= fee_due(offers, each, early).cents
-  } by {
-    dues_never_grow(offers, each, early, late)
-  }
-
-  prove every each in home.gifts {
-    repayment_due(offers, each, late).cents <= repayment_due(offers, each, early).cents
-      and repayment_due(offers, each, late).months_left
-        <= repayment_due(offers, each, early).months_left
-  } by {
-    dues_never_grow(offers, each, early, late)
-  }
-
-  prove cents_owed(home.commitments, kept, each => fee_due(offers, each, late))
-    <= cents_owed(home.commitments, kept, each => fee_due(offers, each, early))
-  prove cents_owed(home.gifts, kept, each => repayment_due(offers, each, late))
-    <= cents_owed(home.gifts, kept, each => repayment_due(offers, each, early))
-  prove every standing in second.gifts {
-    home.gifts
-      .filter(each => repayment_due(offers, each, late).months_left > 0)
-      .has(standing.agreement)
-  }
-
-  prove every standing in second.gifts {
-    first.gifts.map(each => each.agreement).has(standing.agreement)
-  }
-}
-
-proof fn dues_never_grow(offers: Catalog, agreement: Agreement, early: YearMonth, late: YearMonth) {
-  require early <= late
-
-  claim fee_due(offers, agreement, late).cents <= fee_due(offers, agreement, early).cents
-  claim repayment_due(offers, agreement, late).cents
-    <= repayment_due(offers, agreement, early).cents
-  claim repayment_due(offers, agreement, late).months_left
-    <= repayment_due(offers, agreement, early).months_left
 }
 
 fn commitment_standing(
