@@ -5,6 +5,7 @@ import time { YearMonth }
 import ./account { Account, Unsupported }
 import ./cancellation { quote }
 import ./catalog { Bundle, Catalog, Intro, Need, Percent, Plan }
+import ./helpers { household_on }
 import ./household { Agreement, Household, Service }
 import ./money { Money }
 import ./settlement { Settlement, Standing }
@@ -236,6 +237,10 @@ test "a quote matches the model, in any order of the dropped services" (seed: u6
   expect answer.kept == world.members(kept).map(at => world.home.services[at])
   expect answer.stranded.map(each => each.service.id).sorted()
     == world.members(left - kept).map(at => "s{at}")
+  expect answer.stranded.all(each => {
+    at = world.home.services.find(each.service) else return false
+    world.plan(at).requires.has(each.unmet) and not world.satisfies(kept, [each.unmet])
+  })
 
   settled = world.settlement(kept)
   expect answer.settlement == settled
@@ -259,4 +264,31 @@ test "a quote matches the model, in any order of the dropped services" (seed: u6
 
   expect answer.saves_from
     == if saved > 0 { some(month_at(cancel_month + first_ahead)) } else { none }
+}
+
+// Many alike services and many rivals, which is where the search takes its shortcuts.
+fn draw_crowded_world(edit rng: Rng) -> World {
+  plans = List.filled_by(2, at => Plan { id: "p{at}", price: draw_money(edit rng) })
+  var bundles = List<Bundle>()
+  for at in 0..6 {
+    bundles.push(Bundle {
+      id: "b{at}",
+      needs: [Need { plans: draw_ids(edit rng, "p", 2), count: 1 + rng.below(3) }],
+      discount: :amount(draw_money(edit rng)),
+      excludes: bundles.filter(_ => rng.below(4) != 0).map(earlier => earlier.id),
+    })
+  }
+
+  World {
+    offers: Catalog { plans, bundles },
+    home: household_on(List.filled_by(6, _ => "p{rng.below(2)}")),
+  }
+}
+
+test "a crowded household gets the model's best discount" (seed: u64) {
+  var rng = random.new(seed)
+  world = draw_crowded_world(edit rng)
+  row = quote(Account(world.offers, world.home), ["s0"], month_at(cancel_month), 1).months[0]
+  expect row.old_bill.units == world.bill(world.everyone(), cancel_month)
+  expect row.new_bill.units == world.bill(without(world.everyone(), 0), cancel_month)
 }
