@@ -17,7 +17,7 @@ const far_future = 4_000        // At a cent a month, this repays the largest dr
 const bundle_count = 5
 const terms_count = 3  // Commitments and gifts have the same ids, so that a mix-up goes unrefused.
 
-data World { offers: Catalog, home: Household }
+pub data World { offers: Catalog, home: Household }
 
 fn number(month: YearMonth) -> Int { month.year * 12 + month.month - 1 }
 fn month_at(count: Int) -> YearMonth { YearMonth { year: count / 12, month: count % 12 + 1 } }
@@ -188,7 +188,7 @@ fn draw_agreements(edit rng: Rng, service_count: Int) -> List<Agreement> {
   })
 }
 
-fn draw_world(edit rng: Rng) -> World {
+pub fn draw_world(edit rng: Rng) -> World {
   var offers = Catalog {
     plans: List.filled_by(3, at => draw_plan(edit rng, "p{at}")),
     bundles: List.filled_by(bundle_count, at => draw_bundle(edit rng, "b{at}")),
