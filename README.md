@@ -93,6 +93,23 @@ Only tested, mostly against a model that tries every subset: that the grouping i
 service ends needlessly, the amounts on the bills and of the exit fees, reading the files, and the
 report. That no bill is below zero is a rule of its type, and is checked at run time where needed.
 
-The search for the best grouping is exact, and its time can grow exponentially with the bundles that
-compete for the same services. With random exclusions, 14 services that qualified for 20 bundles took
-up to half a second, and 12 that qualified for 40 took up to six seconds.
+## How long it takes
+
+The search for the best grouping is exact, and has no limit on its time or memory. Both grow
+exponentially with the bundles that compete for the same services, and it runs again for each month in
+which a price changes. **A dozen services and 20 competing bundles can take minutes.**
+
+[slow/timing.py](slow/timing.py) draws services on 8 plans, each plan with a 12-month introductory
+price. Each bundle has two or three needs of three plans each, about half are percentages, and each
+pair exclude each other with a chance of 0.3. These are from ten draws of each size, on one machine,
+and other catalogs of the same size can be slower:
+
+| Services | Bundles | Fastest | Median | Slowest | Most memory |
+|-:|-:|-:|-:|-:|-:|
+| 8 | 10 | under 0.01 s | 0.01 s | 0.05 s | 14 MB |
+| 12 | 10 | 0.01 s | 0.03 s | 0.12 s | 14 MB |
+| 8 | 20 | 0.02 s | 0.4 s | 6 s | 37 MB |
+| 12 | 15 | 0.07 s | 0.8 s | 7 s | 32 MB |
+| 12 | 20 | 0.3 s | 32 s | three were stopped after 2 minutes | about 1 GB by then |
+
+So a caller that can't wait, or that doesn't choose the catalog, has to set its own limit.

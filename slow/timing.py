@@ -1,0 +1,75 @@
+#!/usr/bin/env python3
+"""Measures the times that README.md gives. Usage: slow/timing.py PROGRAM
+
+It takes about ten minutes, and stops each quote after two.
+"""
+import json
+import os
+import random
+import subprocess
+import sys
+import tempfile
+import time
+
+SIZES = [(8, 10), (12, 10), (8, 20), (12, 15), (12, 20)]  # services and bundles
+DRAWS = 10
+LIMIT_SECONDS = 120
+TIMED_OUT = 124  # the exit code of `timeout`
+PLANS = [f"p{number}" for number in range(8)]
+
+
+def draw_plan(rng, name):
+    return {
+        "id": name,
+        "price": rng.randint(10, 90),
+        "intro": {"price": rng.randint(5, 40), "months": 12},
+    }
+
+
+def draw_bundle(rng, number):
+    return {
+        "id": f"b{number}",
+        "needs": [{"plans": rng.sample(PLANS, 3)} for _ in range(rng.choice([2, 3]))],
+        "discount": (
+            {"percent": rng.randint(5, 25)} if rng.random() < 0.5 else {"amount": rng.randint(5, 30)}
+        ),
+        "excludes": [f"b{other}" for other in range(number) if rng.random() < 0.3],
+    }
+
+
+def draw_service(rng, number):
+    return {"id": f"s{number}", "plan": rng.choice(PLANS), "since": f"2026-{rng.randint(2, 12):02}"}
+
+
+def measure(program, seed, service_count, bundle_count):
+    """Returns a quote's seconds, or infinity if it was stopped, and its peak megabytes."""
+    rng = random.Random(seed)
+    catalog = {
+        "plans": [draw_plan(rng, name) for name in PLANS],
+        "bundles": [draw_bundle(rng, number) for number in range(bundle_count)],
+    }
+    household = {"services": [draw_service(rng, number) for number in range(service_count)]}
+
+    with tempfile.TemporaryDirectory() as folder:
+        for name, contents in [("catalog", catalog), ("household", household)]:
+            with open(os.path.join(folder, name), "w") as file:
+                json.dump(contents, file)
+
+        command = ["timeout", str(LIMIT_SECONDS), program]
+        command += "catalog household s0 --from 2027-01".split()
+        start = time.monotonic()
+        child = subprocess.Popen(command, cwd=folder, stdout=subprocess.DEVNULL)
+        _, status, usage = os.wait4(child.pid, 0)
+        seconds = time.monotonic() - start
+
+    exit_code = os.waitstatus_to_exitcode(status)
+    assert exit_code in (0, TIMED_OUT), f"seed {seed} exited with {exit_code}"
+    return (seconds if exit_code == 0 else float("inf")), usage.ru_maxrss // 1024
+
+
+program = os.path.abspath(sys.argv[1])
+for service_count, bundle_count in SIZES:
+    runs = sorted(measure(program, seed, service_count, bundle_count) for seed in range(DRAWS))
+    times = " ".join(f"{seconds:.2f}" for seconds, _ in runs)
+    megabytes = max(peak for _, peak in runs)
+    print(f"{service_count} services, {bundle_count} bundles: {times} s, {megabytes} MB", flush=True)
