@@ -92,15 +92,13 @@ pub fn bill_for(account: Account, active: [Service], month: YearMonth) -> Bill {
 }
 
 fn price_of(account: Account, service: Service, active: [Service], month: YearMonth) -> Amount {
-  spec listed = account.plan(service)
-
   claim result.units == price_due(account, service, active, month)
 
   // A service is billed at one of its plan's prices, unless other services qualify it to be free.
-  claim result == listed.price
-    or (listed.intro is some(intro) and result == intro.price)
-    or (listed.free_with is some(needs)
-      and qualify(active.filter(other => other.id != service.id), needs))
+  claim account.listed_plan(service) is some(listed)
+    and (result == listed.price
+      or (listed.intro is some(intro) and result == intro.price)
+      or qualifies_as_free(account, service, active))
 
   plan = account.plan(service)
   if is_free(account, service, active) { return 0 }

@@ -65,6 +65,7 @@ pub fn drop_services(account: Account, dropped: [Service]) -> Outcome {
       if could_survive(account, dropped, group) { group.all(service => kept.has(service)) }
     }
 
+    // A service that lacks support here lacks it in any smaller group too.
     prove every group: List<Service> {
       if could_survive(account, dropped, group) { not group.has(kept[at]) }
     } by {

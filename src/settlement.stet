@@ -107,6 +107,8 @@ pub fn settle(account: Account, kept: [Service], month: YearMonth) -> Settlement
   home = account.household
   all_commitments = home.commitments.map(each => commitment_standing(account, each, kept, month))
   all_gifts = home.gifts.map(each => gift_standing(account, each, kept, month))
+
+  // Leaving out the agreements whose terms are over takes nothing off the total.
   proof finished_terms_owe_nothing(
     all_commitments,
     home.commitments,
