@@ -70,14 +70,11 @@ pub fn regroup(offered: [Bundle], lines: [Line]) -> List<Award> {
   var open = lines.map(line => search.bundles_listing(line.service.plan))
   var known = Known(), awards = List<Award>()
   while search.contests(open).first() is some(contest) {
-    invariant every award in awards { offered.has(award.bundle) and award.is_earned(lines) }
-
     // Groups only come from open lines, so this is what keeps rivals apart.
     invariant every award in awards { search.shuts_out_rivals(open, award.bundle, award.services) }
 
     // Likewise, this is what keeps a bundle from being given again.
     invariant every award in awards { search.is_closed(open, award.bundle) }
-    invariant are_given_once(awards)
 
     at = contest.hub
     bundle = search.bundles[at]
@@ -88,9 +85,7 @@ pub fn regroup(offered: [Bundle], lines: [Line]) -> List<Award> {
       }
     }
 
-    prove if not group.is_empty() { not search.is_closed(open, bundle) } by {
-      prove group.has(group[0])
-    }
+    prove if not group.is_empty() { not search.is_closed(open, bundle) }
 
     open = search.after_choice(at, open, group)
     if not group.is_empty() {

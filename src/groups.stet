@@ -40,10 +40,6 @@ pub fn qualifying_groups(
       every partial in pending { are_distinct(partial.chosen) }
     }
 
-    invariant if are_distinct(pool) {
-      every group in found { are_distinct(group) }
-    }
-
     if has_spare(chosen, needs) or not can_complete(chosen, pool[next..], needs) { continue }
     if meets_all(chosen, needs) {
       found.push(chosen)

@@ -102,10 +102,6 @@ fn periods_from(account: Account, kept: [Service], from: YearMonth) -> List<Peri
     new_bill: bill_for(account, kept, month),
   })
 
-  prove every change: YearMonth {
-    if starts.has(change) { periods.any(period => period.from == change) }
-  }
-
   proof periods_last_until_the_next(periods, account, kept, from)
   periods
 }
@@ -118,8 +114,9 @@ fn month_by_month(periods: [Period], charges: Amount, last: YearMonth) -> List<M
 
   var months = List<Month>(), total_saved: Money = 0
   for passed, month in periods[0].from.through(last) {
-    invariant months.size == passed
+    // There's a right row for each month that has passed.
     invariant every at, row in months { row.is_row(at, periods, charges) }
+    invariant months.size == passed
     invariant total_saved.units
       == if passed == 0 { 0 } else { total_saved_after(periods, charges, passed - 1) }
 

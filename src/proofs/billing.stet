@@ -20,7 +20,6 @@ pub proof fn bill_lasts_until_a_change(
     price_due(account, line.service, active, month)
       == price_due(account, line.service, active, start)
   } by {
-    prove account.household.services.has(line.service)
     if account.listed_plan(line.service) is some(plan)
         and plan.intro is some(intro)
         and line.service.since.plus_months(intro.months) is some(change) {

@@ -25,8 +25,6 @@ proof fn periods_last_until_the_next(
     }
   } by {
     if period_after(periods, from.months_until(month)) is some(period) {
-      prove from <= period.from <= month
-      prove every other in periods { other.from <= period.from or other.from > month }
       bill_lasts_until_a_change(
         period.old_bill, account, account.household.services, period.from, month,
       )
