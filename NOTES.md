@@ -13,13 +13,18 @@ SPEC.md is a brief, so these were decided without the owner.
   the provider. An extra that ends is listed, and one that stops being free is billed.
 
 ## Rules that must always hold
-1. I never get a discount without the services that qualify for it.
+1. I never get a discount, or an extra for free, without the services that qualify for it.
 2. None of my services supports two bundles that exclude each other.
 3. I never repay more than a gift's value, and waiting never makes me repay more.
 4. The services that I drop together give the same result in any order.
-5. I'm never billed for a service that I dropped, or for one that can't work without it.
+5. I'm never billed for a service that I dropped, or for one that can't work without it. I lose
+   no other service.
 6. My remaining services get the largest discount that's permitted, and no bill is below zero.
 7. From the month when I'm told that canceling saves money, I'm ahead and I stay ahead.
+8. My bill is its prices less its discounts, and the month-by-month table shows those same bills.
+9. I get a bundle at most once on a bill, and never after its last month.
+10. I'm charged once for each agreement that I break, on its own terms, and for no other. Waiting
+    never raises those charges.
 
 ## Other rules
 - Time goes by whole months. Nothing is charged for part of one, and there's no notice period.

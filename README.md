@@ -74,24 +74,43 @@ month `since`, and the `services` that all have to be kept.
 ## What's proved, and what's tested
 
 Proved, for every quote that the library returns:
-- Every discount comes from a bundle in the catalog, and is supported by different services on that
-  same bill that meet the bundle's needs.
-- No service supports two bundles that exclude each other.
-- A dropped service is on none of the new bills.
-- No gift's repayment is more than its value.
+- **Services.** A dropped service is on none of the new bills. Every service that survives has the
+  services that it requires, and none ends that could have gone on. The rest are listed as stranded.
+- **Prices.** A bill has one line for each of its services. An extra is free just when other services
+  on that bill qualify it. Otherwise a service costs its introductory price for its first months, and
+  its plan's price after them.
+- **Discounts.** Each comes from a bundle in the catalog, and is supported by different services on
+  that same bill that meet the bundle's needs, with none to spare. Its amount is what the bundle's
+  terms take off those services' prices. A bundle is on a bill at most once, and never after its last
+  month. No service supports two bundles that exclude each other.
+- **Totals.** A bill's total is its lines less its discounts, or zero if they come to more. All of this
+  holds of both bills, in every month from the cancellation to the end of the calendar.
+- **Exit charges.** Every agreement that's still running is listed once. It's charged just when one of
+  its services ends, on the terms that it names, and the total is the sum over all the household's
+  broken agreements. No gift's repayment is more than its value, and no fee is above its cap.
+- **The table** has a row for each month that was asked for, with the totals of that month's bills, the
+  exit charges in the first row alone, and the running sum of what's saved.
+- **The month that's named** is the first from which that sum stays above zero for good, even past the
+  table. None is named only if the new bill ends up the higher one, or the sum isn't above zero in
+  9999-12.
+
+Proved of two quotes for one account:
 - The dropped services give the same quote in any order.
+- Dropping the same services later never raises a gift's repayment, or the exit charges' total.
 
-Proved of single steps, while the way that a quote puts them together is only tested:
-- A gift's repayment is never larger in a later month.
-- An exit fee is never above its cap, and is zero once the term is over.
-- Every service that survives has the services that it requires.
-- A service costs one of its plan's prices, unless other services qualify it to be free.
-- Given the exit charges and each month's saving, the month that's found is the first from which the
-  total saved stays above zero, and "never" is the answer only if there's no such month.
+It's also proved that an unknown service, a month before something starts and a table that runs past
+9999-12 are refused, and that the only other refusal of a quote is that its amounts are too large.
 
-Only tested, mostly against a model that tries every subset: that the grouping is the best one, that no
-service ends needlessly, the amounts on the bills and of the exit fees, reading the files, and the
-report. That no bill is below zero is a rule of its type, and is checked at run time where needed.
+Where the proofs stop:
+- **That the grouping is the best one is only tested,** against a model that tries every subset, on up
+  to six services and six bundles, and on a few large accounts with known answers. A bill that left out
+  a discount would meet the claims, and the saving is only as right as the bills.
+- Also only tested: when amounts count as too large, the need that's given as the reason why a service
+  is stranded, which catalogs and households are accepted, reading the files, and the printed report.
+- It isn't proved that a quote finishes, or that it never panics. An index, a sum or a range that the
+  compiler can't show to be safe is checked at run time.
+
+The claims are on `quote` and the two lemmas below it. `stet prove --list-claims` prints them.
 
 ## How long it takes
 
