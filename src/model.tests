@@ -136,7 +136,8 @@ fn draw_ids(edit rng: Rng, prefix: Str, below: Int) -> List<Text> {
 }
 
 fn draw_needs(edit rng: Rng) -> List<Need> {
-  List.filled_by(1 + rng.below(2), _ => Need {
+  most = if rng.below(4) == 0 { 5 } else { 2 }  // Long lists are seldom met, so they're kept rare.
+  List.filled_by(1 + rng.below(most), _ => Need {
     plans: draw_ids(edit rng, "p", 3),
     count: 1 + rng.below(4) / 3,
   })
