@@ -1,5 +1,6 @@
 import ./catalog { Need }
 import ./helpers { household_on }
+import ./money { Money }
 
 // Makes a bundle that needs one service on each of these plans.
 fn offer(id: Str, plans: [Text], amount: Amount, excludes: List<Text> = []) -> Bundle {
@@ -46,4 +47,12 @@ test "a bundle isn't given without its services, or when it's worth nothing" {
 test "a discount stops at its services' price, and a percentage is rounded down" {
   half = Bundle { ..offer("y", ["b"], 0), discount: :percent(50) }
   expect regrouped([offer("x", ["a"], 50), half], ["a", "b"]) == ["x s0 33.33", "y s1 16.66"]
+}
+
+test "a discount on any 12 of 24 channels goes to the 12 dearest" {
+  channels = List.filled_by(24, at => "channel-{at}")
+  services = household_on(channels).services
+  lines = List.filled_by(24, at => Line { service: services[at], price: Money.units(100 * at) })
+  pack = Bundle { id: "pack", needs: [Need { plans: channels, count: 12 }], discount: :percent(20) }
+  expect regroup([pack], lines).map(award => award.discount) == [42.00]  // of 12 + 13 + ... + 23
 }
