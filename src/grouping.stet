@@ -2,7 +2,8 @@
 //
 // Taking the best bundle first can block two that are worth more together, so the search is exact.
 // It decides one bundle at a time, splits the undecided ones into contests that can't affect each
-// other, and remembers what each contest is worth.
+// other, and remembers what each contest is worth. Services that the undecided bundles can't tell
+// apart are tried just once, even if they're on different plans.
 import graph { UnionFind }
 import ./catalog { Bundle, are_unique }
 import ./groups { is_minimal, qualifying_groups }
@@ -78,7 +79,7 @@ pub fn regroup(offered: [Bundle], lines: [Line]) -> List<Award> {
 
     at = contest.hub
     bundle = search.bundles[at]
-    group = search.best_choice(at, open, edit known).group
+    group = search.best_choice(at, contest.open, edit known).group
     prove every award in awards {
       if are_rivals(award.bundle, bundle) {
         every service in group { not award.services.has(service) }
@@ -107,13 +108,24 @@ fn discount_on(bundle: Bundle, group: [Service], lines: [Line]) -> Amount {
   }
 }
 
+// Returns false only if every group of these lines would get the same discount.
+fn depends_on_prices(bundle: Bundle, lines: [Line]) -> Bool {
+  :amount(amount) = bundle.discount else return true
+  bundle.needs.all(need => {
+    prices = lines.filter(line => need.plans.has(line.service.plan)).map(line => line.price)
+    money.total(prices.sorted().first_items(need.count)) < amount
+  })
+}
+
 fn are_rivals(a: Bundle, b: Bundle) -> Bool { a.excludes.has(b.id) or b.excludes.has(a.id) }
 
 type Search {
   bundles: List<Bundle>,
   lines: List<Line>,
   rivals: List<List<Bool>>,  // by the positions of two bundles
-  kinds: List<Int>,  // for each line, a number that it shares with those of the same plan and price
+  // For each bundle and line, a number for that bundle and the needs that the line counts toward.
+  roles: List<List<Int>>,
+  depends_on_prices: List<Bool>,  // for each bundle
 }
   claim are_distinct(@lines.map(line => line.service))
   claim are_unique(@bundles.map(bundle => bundle.id))
@@ -126,17 +138,26 @@ fn Search.new(bundles: [Bundle], lines: [Line]) -> Search {
   proved require are_distinct(lines.map(line => line.service))
   proved require are_unique(bundles.map(bundle => bundle.id))
 
-  var numbers = Map<(Text, Int), Int>()
-  kinds =
-    lines.map(line => numbers.get_or_insert((line.service.plan, line.price.units), numbers.size))
-  Search { bundles, lines, rivals: bundles.map(a => bundles.map(b => are_rivals(a, b))), kinds }
+  var numbers = Map<(Text, List<Bool>), Int>()
+  roles = bundles.map(bundle => lines.map(line => {
+    counts_toward = bundle.needs.map(need => need.plans.has(line.service.plan))
+    numbers.get_or_insert((bundle.id, counts_toward), numbers.size)
+  }))
+
+  Search {
+    bundles,
+    lines,
+    rivals: bundles.map(a => bundles.map(b => are_rivals(a, b))),
+    roles,
+    depends_on_prices: bundles.map(bundle => depends_on_prices(bundle, lines)),
+  }
 }
 
 // For each line, the positions of the undecided bundles that it may still support, in order.
 type Open = List<List<Int>>
 
-// All that the undecided bundles can see of a line: its kind and its entry in Open.
-// Lines with the same profile are interchangeable.
+// All that some bundles can see of a line: its price, or 0 if none of them depends on that, and its
+// role in each. To those bundles, lines with the same profile are interchangeable.
 type Profile = (Int, List<Int>)
 
 // The most that each contest can be worth, by its lines' sorted profiles.
@@ -203,7 +224,7 @@ fn Search.best_total(self, open: Open, edit known: Known) -> Amount {
 }
 
 fn Search.contest_total(self, contest: Contest, edit known: Known) -> Amount {
-  key = @profiles(contest.open).sorted()
+  key = List.filled_by(@lines.size, at => @profile(at, contest.open[at])).sorted()
   if known.get(key) is some(total) { return total }
 
   total = @best_choice(contest.hub, contest.open, edit known).total
@@ -212,11 +233,17 @@ fn Search.contest_total(self, contest: Contest, edit known: Known) -> Amount {
 }
 
 // Undecided bundles that compete for lines with each other, and with no other bundle. `hub` is the
-// one with the most rivals, since deciding that first is likeliest to split the rest.
+// one to decide first.
 data Contest { open: Open, hub: Int }
 
 // Leaves out the bundles that too few lines are open to.
 fn Search.contests(self, open: Open) -> List<Contest> {
+  claim every contest in result {
+    contest.open.size == open.size and every at, bundles in contest.open {
+      every bundle in bundles { open[at].has(bundle) }
+    }
+  }
+
   live = positions(@bundles.size).filter(bundle => @is_within_reach(bundle, open))
   var linked = UnionFind(), rival_counts = List.filled(@bundles.size, 0)
   for at, a in live {
@@ -232,8 +259,15 @@ fn Search.contests(self, open: Open) -> List<Contest> {
   labels = linked.labels(@bundles.size)
   live.group_by(bundle => labels[bundle]).map((label, members) => Contest {
     open: open.map(bundles => bundles.filter(bundle => labels[bundle] == label)),
-    hub: members.max_by(bundle => rival_counts[bundle]) else panic("a group has a member"),
+    hub: members.max_by(bundle => @urgency(bundle, rival_counts[bundle]))
+      else panic("a group has a member"),
   })
+}
+
+// Deciding the bundle with the most rivals is likeliest to split the rest. Among those, one that
+// depends on prices makes its rivals tell lines apart, and a small one has fewer groups to try.
+fn Search.urgency(self, bundle: Int, rival_count: Int) -> (Int, Bool, Int) {
+  (rival_count, @depends_on_prices[bundle], -@bundles[bundle].needs.sum(need => need.count))
 }
 
 fn Search.is_within_reach(self, bundle: Int, open: Open) -> Bool {
@@ -247,12 +281,19 @@ fn Search.is_within_reach(self, bundle: Int, open: Open) -> Bool {
   })
 }
 
+// Of lines that have the same role in `bundle` and leave the same behind, the dearest are never
+// worse to take, so only groups that take those first are listed.
 fn Search.candidates(self, bundle: Int, open: Open) -> List<List<Service>> {
   claim every group in result { @is_allowed(bundle, open, group) }
 
-  profiles = @profiles(open)
+  kinds = List.filled_by(@lines.size, at => (@roles[bundle][at], @at_stake(bundle, at, open[at])))
   var free = positions(@lines.size).filter(at => open[at].has(bundle))
-  free.sort_with((a, b) => profiles[a] < profiles[b])
+  free.sort_with((a, b) => if kinds[a] == kinds[b] {
+    @lines[a].price > @lines[b].price
+  } else {
+    kinds[a] < kinds[b]
+  })
+
   prove every i in 0..free.size {
     every j in 0..i { free[i] != free[j] }
   }
@@ -260,8 +301,15 @@ fn Search.candidates(self, bundle: Int, open: Open) -> List<List<Service>> {
   qualifying_groups(
     @bundles[bundle].needs,
     free.map(at => @lines[at].service),
-    at => profiles[free[at]] == profiles[free[at - 1]],
+    at => kinds[free[at]] == kinds[free[at - 1]],
   )
+}
+
+// A line's profile for the other bundles that it's open to. If none of them is a rival, they lose
+// nothing when `bundle` takes the line, and so it's the profile for no bundles.
+fn Search.at_stake(self, bundle: Int, line: Int, open_to: [Int]) -> Profile {
+  others = open_to.filter(other => other != bundle)
+  @profile(line, if others.any(other => @rivals[bundle][other]) { others } else { [] })
 }
 
 // Closes `bundle` to every line, and its rivals to the lines in `group`.
@@ -280,8 +328,14 @@ fn Search.after_choice(self, bundle: Int, open: Open, group: [Service]) -> Open 
   })
 }
 
-fn Search.profiles(self, open: Open) -> List<Profile> {
-  List.filled_by(@lines.size, at => (@kinds[at], open[at]))
+fn Search.profile(self, line: Int, bundles: [Int]) -> Profile {
+  price = if bundles.any(bundle => @depends_on_prices[bundle]) {
+    @lines[line].price.units
+  } else {
+    0
+  }
+
+  (price, bundles.map(bundle => @roles[bundle][line]))
 }
 
 fn positions(size: Size) -> List<Int> { List.filled_by(size, at => at) }

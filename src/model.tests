@@ -293,3 +293,36 @@ test "a crowded household gets the model's best discount" (seed: u64) {
   expect row.old_bill.units == world.bill(world.everyone(), cancel_month)
   expect row.new_bill.units == world.bill(without(world.everyone(), 0), cancel_month)
 }
+
+// Each service is on a plan of its own, and a need lists most of them. So the search has to tell
+// which differences in plan and price matter, including to an amount that stops at the price.
+fn draw_varied_world(edit rng: Rng) -> World {
+  plans = List.filled_by(6, at => Plan { id: "p{at}", price: Money.units(7 * rng.below(5)) })
+  ids = plans.map(plan => plan.id)
+  var bundles = List<Bundle>()
+  for at in 0..4 {
+    bundles.push(Bundle {
+      id: "b{at}",
+      needs: List.filled_by(1 + rng.below(2), _ => Need {
+        plans: draw_ids(edit rng, "p", ids.size) + ids.filter(_ => rng.below(3) != 0),
+        count: 1 + rng.below(3),
+      }),
+      discount: if rng.below(3) == 0 {
+        :percent(Percent.units(rng.below(100_01)))
+      } else {
+        :amount(draw_money(edit rng))
+      },
+      excludes: bundles.filter(_ => rng.below(4) != 0).map(earlier => earlier.id),
+    })
+  }
+
+  World { offers: Catalog { plans, bundles }, home: household_on(ids) }
+}
+
+test "a household on many plans gets the model's best discount" (seed: u64) {
+  var rng = random.new(seed)
+  world = draw_varied_world(edit rng)
+  bill = quote(Account(world.offers, world.home), [], month_at(cancel_month), 1).periods[0].old_bill
+  expect bill.awards.sum(award => award.discount.units)
+    == world.best_discount(world.everyone(), cancel_month, [])
+}

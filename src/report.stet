@@ -61,7 +61,7 @@ fn bills_table(period: Period) -> Text {
 
   var discounts = Map<(Text, Text), Row>()
   for column, bill in bills {
-    for award in bill.awards {
+    for award in bill.awards.sorted_by(each => each.bundle.id[..]) {
       key = (award.bundle.id, names(award.services))
       discounts.get_or_insert(key, ["-", "-"])[column] = "-{award.discount}"
     }
