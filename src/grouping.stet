@@ -207,11 +207,14 @@ fn Search.best_choice(self, bundle: Int, open: Open, edit known: Known) -> Choic
 
   without = @best_total(@after_choice(bundle, open, []), edit known)
   var best = Choice { group: [], total: without }
-  for group in @candidates(bundle, open) {
-    discount = discount_on(@bundles[bundle], group, @lines)
+  groups = @candidates(bundle, open)
+  discounts = groups.map(group => discount_on(@bundles[bundle], group, @lines))
+  for at in positions(groups.size).sorted_by(each => -discounts[each].units) {
+    group = groups[at]
+    discount = discounts[at]
 
     // Giving a bundle can't make the later ones worth more than they are without it.
-    if discount <= best.total - without { continue }
+    if discount <= best.total - without { break }
     total = money.add(discount, @best_total(@after_choice(bundle, open, group), edit known))
     if total > best.total { best = Choice { group, total } }
   }
