@@ -56,3 +56,41 @@ test "a discount on any 12 of 24 channels goes to the 12 dearest" {
   pack = Bundle { id: "pack", needs: [Need { plans: channels, count: 12 }], discount: :percent(20) }
   expect regroup([pack], lines).map(award => award.discount) == [42.00]  // of 12 + 13 + ... + 23
 }
+
+// Makes a bundle that needs one service on any of these plans.
+fn offer_on_any(id: Str, plans: List<Text>, amount: Amount, excludes: List<Text> = []) -> Bundle {
+  Bundle { id, needs: [Need { plans }], discount: :amount(amount), excludes }
+}
+
+// The cents that the best grouping takes off services on plans a, b and so on, at these prices.
+fn cents_off(bundles: [Bundle], prices: [Amount]) -> Int {
+  services = household_on(List.filled_by(prices.size, at => "{Char(u8('a' + at))}")).services
+  lines = List.filled_by(prices.size, at => Line { service: services[at], price: prices[at] })
+  regroup(bundles, lines).sum(award => award.discount.units)
+}
+
+test "an amount leaves the dearer service to a rival, whichever is decided first" {
+  half = Bundle { ..offer_on_any("half", ["a", "b", "c"], 0), discount: :percent(50) }
+  bundles = [
+    offer_on_any("hub", ["a", "b", "c"], 5, ["half", "x", "y"]),
+    half,
+    offer_on_any("x", ["a", "b", "c"], 3),
+    offer_on_any("y", ["a", "b", "c"], 2),
+  ]
+
+  expect cents_off(bundles, each([40.00, 10.00], [10.00, 40.00])) == 30_00
+}
+
+// All six fit only if hub shares a service with s, and leaves the other one to r.
+test "services differ if a rival's rival wants only one of them" {
+  bundles = [
+    offer_on_any("p", ["c"], 1),
+    offer_on_any("hub", ["a", "b", "c"], 9, ["p", "q", "r"]),
+    offer_on_any("q", ["c"], 1),
+    offer_on_any("r", ["a", "b"], 5, ["s"]),
+    offer_on_any("s", [each("a", "b")], 4),
+    offer_on_any("t", ["a", "b"], 1, ["s"]),
+  ]
+
+  expect cents_off(bundles, [10.00, 10.00, 10.00]) == 21_00
+}
