@@ -1,3 +1,4 @@
+import ./catalog { Bundle, Need }
 import ./helpers { example_account, month }
 
 test "the family drops television, and keeps its internet and three lines" {
@@ -37,4 +38,18 @@ test "dates have to be after every start, and inside the calendar" {
     "tablet",
     _,
   )
+}
+
+test "an offer that the family doesn't get starts no new period when it ends" {
+  account = example_account()
+  var offers = account.catalog
+  offers.bundles.push(Bundle {
+    id: "five-lines",
+    needs: [Need { plans: ["mobile-basic"], count: 5 }],
+    discount: :amount(20),
+    through: month("2027-08"),
+  })
+
+  answer = quote(Account(offers, account.household), ["tv"], month("2027-02"))
+  expect answer.periods.map(period => period.from) == [month("2027-02"), month("2027-05")]
 }
