@@ -46,6 +46,7 @@ pub spec fn follows_rules(answer: Quote, account: Account) -> Bool {
     and stays_within_gifts(answer.settlement, account)
     and answer.kept.all(service => services.has(service))
     and are_in_order(answer.periods)
+    and have_no_repeats(answer.periods)
     and answer.periods[0].from == answer.from
     and cover_every_month(answer.periods, account, answer.kept, answer.from)
     and is_table(answer.months, answer.periods, answer.settlement.total)

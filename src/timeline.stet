@@ -18,6 +18,16 @@ pub spec fn are_in_order(periods: [Period]) -> Bool {
   }
 }
 
+// A period only begins when one of the bills changes.
+pub spec fn have_no_repeats(periods: [Period]) -> Bool {
+  opaque
+
+  every at in 1..periods.size {
+    periods[at].old_bill != periods[at - 1].old_bill
+      or periods[at].new_bill != periods[at - 1].new_bill
+  }
+}
+
 // The period that's in force this many months after the first one begins.
 pub spec fn period_after(periods: [Period], passed: Int) -> Period? {
   first = try periods.first()
@@ -94,6 +104,7 @@ fn periods_from(account: Account, kept: [Service], from: YearMonth) -> List<Peri
 
   claim if succeeds { are_in_order(result) and result[0].from == from }
   claim if succeeds { cover_every_month(result, account, kept, from) }
+  claim if succeeds { have_no_repeats(result) }
 
   starts = price_changes(account, from)
   periods = starts.map(month => Period {
