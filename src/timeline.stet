@@ -114,7 +114,34 @@ fn periods_from(account: Account, kept: [Service], from: YearMonth) -> List<Peri
   })
 
   proof periods_last_until_the_next(periods, account, kept, from)
-  periods
+  changes = without_repeats(periods)
+  proof same_bills_cover_every_month(periods, changes, account, kept, from)
+  changes
+}
+
+// A price or a bundle can run out without changing either bill, as when the family never had it.
+fn without_repeats(periods: [Period]) -> List<Period> {
+  proved require are_in_order(periods)
+
+  claim are_in_order(result) and result[0] == periods[0] and have_no_repeats(result)
+  claim result.all(period => periods.has(period))
+  claim every period in periods { is_covered(period, result) }
+
+  var changes: List<Period> = [periods[0]]
+  for at in 1..periods.size {
+    invariant are_in_order(changes) and changes[0] == periods[0] and have_no_repeats(changes)
+    invariant changes.all(period => periods[..at].has(period))
+    invariant changes[changes.size - 1].from <= periods[at - 1].from
+    invariant every period in periods[..at] { is_covered(period, changes) }
+
+    if not periods[at].has_same_bills(changes[changes.size - 1]) { changes.push(periods[at]) }
+  }
+
+  changes
+}
+
+fn Period.has_same_bills(self, other: Period) -> Bool {
+  @old_bill == other.old_bill and @new_bill == other.new_bill
 }
 
 fn month_by_month(periods: [Period], charges: Amount, last: YearMonth) -> List<Month> {

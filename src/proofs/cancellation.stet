@@ -44,3 +44,42 @@ proof fn last_saving_repeats(periods: [Period], charges: Amount, savings: [Money
 
   if passed > 0 { last_saving_repeats(periods, charges, savings, passed - 1) }
 }
+
+// The last of `changes` to begin by the time that this period does has the same bills.
+spec fn is_covered(period: Period, changes: [Period]) -> Bool {
+  any at, change in changes {
+    change.from <= period.from
+      and period.has_same_bills(change)
+      and (at + 1 == changes.size or period.from < changes[at + 1].from)
+  }
+}
+
+proof fn same_bills_cover_every_month(
+  periods: [Period],
+  changes: [Period],
+  account: Account,
+  kept: [Service],
+  from: YearMonth,
+) {
+  require are_in_order(periods), are_in_order(changes)
+  require periods[0].from == from, changes[0].from == from
+  require cover_every_month(periods, account, kept, from)
+  require changes.all(change => periods.has(change))
+  require every period in periods { is_covered(period, changes) }
+
+  claim cover_every_month(changes, account, kept, from)
+
+  prove every month: YearMonth {
+    if month >= from {
+      period_after(changes, from.months_until(month)) is some(change)
+        and change.is_fair_in(month, account, kept)
+    }
+  } by {
+    if period_after(periods, from.months_until(month)) is some(period)
+        and period_after(changes, from.months_until(month)) is some(change) {
+      prove change.from <= period.from
+      prove is_covered(period, changes)
+      prove period.has_same_bills(change)
+    }
+  }
+}
