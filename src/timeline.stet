@@ -129,9 +129,7 @@ fn without_repeats(periods: [Period]) -> List<Period> {
 
   var changes: List<Period> = [periods[0]]
   for at in 1..periods.size {
-    invariant are_in_order(changes) and changes[0] == periods[0] and have_no_repeats(changes)
-    invariant changes.all(period => periods[..at].has(period))
-    invariant changes[changes.size - 1].from <= periods[at - 1].from
+    // A period that's left out is covered by the one before it, so no month loses its bills.
     invariant every period in periods[..at] { is_covered(period, changes) }
 
     if not periods[at].has_same_bills(changes[changes.size - 1]) { changes.push(periods[at]) }

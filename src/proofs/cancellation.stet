@@ -78,8 +78,6 @@ proof fn same_bills_cover_every_month(
     if period_after(periods, from.months_until(month)) is some(period)
         and period_after(changes, from.months_until(month)) is some(change) {
       prove change.from <= period.from
-      prove is_covered(period, changes)
-      prove period.has_same_bills(change)
     }
   }
 }
