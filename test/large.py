@@ -44,3 +44,9 @@ circle = [
     {"id": f"p{n}", "price": 1, "requires": [{"plans": [f"p{(n + 1) % 300}"]}]} for n in range(300)
 ]
 assert first_bills(circle, [], [plan["id"] for plan in circle]) == ["300.00", "0.00"]
+
+# Sixty channels cost 1 to 60, and a fifth off the dearest 30 comes to 273.
+channels = [{"id": f"c{n}", "price": n} for n in range(1, 61)]
+names = [channel["id"] for channel in channels]
+pack = {"id": "pack", "needs": [{"plans": names, "count": 30}], "discount": {"percent": 20}}
+assert first_bills(channels, [pack], names) == ["1557.00", "1556.00"]
