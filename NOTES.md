@@ -11,6 +11,16 @@ SPEC.md is a brief, so these were decided without the owner.
 - **How much of a gift is repaid?** An equal share for each month left of its term, rounded down.
 - **Does the true saving put a value on what the family gives up?** No, it counts only money paid to
   the provider. An extra that ends is listed, and one that stops being free is billed.
+- **Can stacked bundles take off more than their services cost?** Yes. Three bundles of 10.00 on one
+  line of 10.00 also take 20.00 off the rest of the bill. They could stop at the line's price instead.
+- **Is an agreement that's listed twice a mistake?** It's taken as two, so a gift of 120.00 that's
+  entered twice is repaid with up to 240.00. Refusing it would also refuse two like gifts in one month.
+- **Can two extras make each other free?** Yes, so two lines that are each "free with another line"
+  both cost nothing. The alternative is that only a paid service qualifies an extra.
+- **How far ahead does "the long run" look?** Without limit. A family that saves 9.00 a month until an
+  offer ends in 2099, and then loses 1.00 a month, is told that canceling doesn't save money.
+- **How long may a quote take?** There's no limit, and README.md's slow catalogs take minutes. A limit
+  would have to refuse them, or give a grouping that may not be the best.
 
 ## Rules that must always hold
 1. I never get a discount, or an extra for free, without the services that qualify for it.

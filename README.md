@@ -82,12 +82,15 @@ Proved, for every quote that the library returns:
 - **Discounts.** Each comes from a bundle in the catalog, and is supported by different services on
   that same bill that meet the bundle's needs, with none to spare. Its amount is what the bundle's
   terms take off those services' prices. A bundle is on a bill at most once, and never after its last
-  month. No service supports two bundles that exclude each other.
+  month. No service supports two bundles that exclude each other. Bundles that do share a service can
+  together take off more than it costs.
 - **Totals.** A bill's total is its lines less its discounts, or zero if they come to more. All of this
-  holds of both bills, in every month from the cancellation to the end of the calendar.
+  holds of both bills, in every month from the cancellation to the end of the calendar. They're only
+  listed again from a month in which one of them changes.
 - **Exit charges.** Every agreement that's still running is listed once. It's charged just when one of
   its services ends, on the terms that it names, and the total is the sum over all the household's
-  broken agreements. No gift's repayment is more than its value, and no fee is above its cap.
+  broken agreements. No gift's repayment is more than its value, and no fee is above its cap. An
+  agreement that the household lists twice counts as two, and is charged twice.
 - **The table** has a row for each month that was asked for, with the totals of that month's bills, the
   exit charges in the first row alone, and the running sum of what's saved.
 - **The month that's named** is the first from which that sum stays above zero for good, even past the
@@ -103,8 +106,8 @@ It's also proved that an unknown service, a month before something starts and a 
 
 Where the proofs stop:
 - **That the grouping is the best one is only tested,** against a model that tries every subset, on up
-  to six services and six bundles, and on a few large accounts with known answers. A bill that left out
-  a discount would meet the claims, and the saving is only as right as the bills.
+  to six services and six bundles, and on large accounts with known answers. A bill that left out a
+  discount would meet the claims, and the saving is only as right as the bills.
 - Also only tested: when amounts count as too large, the need that's given as the reason why a service
   is stranded, which catalogs and households are accepted, reading the files, and the printed report.
 - It isn't proved that a quote finishes, or that it never panics. An index, a sum or a range that the
@@ -116,7 +119,13 @@ The claims are on `quote` and the two lemmas below it. `stet prove --list-claims
 
 The search for the best grouping is exact, and has no limit on its time or memory. Both grow
 exponentially with the bundles that compete for the same services, and it runs again for each month in
-which a price changes. **A dozen services and 20 competing bundles can take minutes.**
+which an introductory price or any of the catalog's bundles runs out. **A dozen services and 20
+competing bundles can take minutes.**
+
+One pack such as "any 15 of 30 channels" takes about 0.01 s, and so do a few tiers of it that take off
+fixed amounts. **Percentage tiers that exclude each other are slow if the channels' prices all differ.**
+On 20 such channels, tiers of 5 and 10 took a second, and tiers of 5, 10 and 15 were stopped after 2
+minutes. With only four different prices, those three took 0.1 s.
 
 [slow/timing.py](slow/timing.py) draws services on 8 plans, each plan with a 12-month introductory
 price. Each bundle has two or three needs of three plans each, about half are percentages, and each
@@ -125,10 +134,10 @@ and other catalogs of the same size can be slower:
 
 | Services | Bundles | Fastest | Median | Slowest | Most memory |
 |-:|-:|-:|-:|-:|-:|
-| 8 | 10 | under 0.01 s | 0.01 s | 0.05 s | 14 MB |
-| 12 | 10 | 0.01 s | 0.03 s | 0.12 s | 14 MB |
-| 8 | 20 | 0.02 s | 0.4 s | 6 s | 37 MB |
-| 12 | 15 | 0.07 s | 0.8 s | 7 s | 32 MB |
-| 12 | 20 | 0.3 s | 32 s | three were stopped after 2 minutes | about 1 GB by then |
+| 8 | 10 | 0.01 s | 0.03 s | 0.05 s | 14 MB |
+| 12 | 10 | 0.02 s | 0.05 s | 0.18 s | 14 MB |
+| 8 | 20 | 0.02 s | 0.8 s | 8 s | 33 MB |
+| 12 | 15 | 0.16 s | 0.8 s | 4 s | 14 MB |
+| 12 | 20 | 0.3 s | 27 s | two were stopped after 2 minutes | about 700 MB by then |
 
 So a caller that can't wait, or that doesn't choose the catalog, has to set its own limit.
