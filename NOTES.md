@@ -21,6 +21,8 @@ SPEC.md is a brief, so these were decided without the owner.
   offer ends in 2099, and then loses 1.00 a month, is told that canceling doesn't save money.
 - **How long may a quote take?** There's no limit, and README.md's slow catalogs take minutes. A limit
   would have to refuse them, or give a grouping that may not be the best.
+- **Who calls the library?** Only modules in src/. Another project can't `stet add` it until it's laid
+  out as a package, which means choosing its name and its public modules.
 
 ## Rules that must always hold
 1. I never get a discount, or an extra for free, without the services that qualify for it.
