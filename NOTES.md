@@ -1,28 +1,7 @@
 # Notes
 
 ## Open questions
-SPEC.md is a brief, so these were decided without the owner.
-- **Can two bundles that exclude each other both apply?** Yes, if no service supports both. The spec
-  puts the rule on the service, and not on the household.
-- **Which grouping does the provider choose?** The one with the largest discount, in every month,
-  whether or not the family cancels. A family on a worse grouping today would save more than shown.
-- **When does canceling "start to save money"?** In the first month from which the total saved, after
-  exit charges, is above zero and stays there for good.
-- **How much of a gift is repaid?** An equal share for each month left of its term, rounded down.
-- **Does the true saving put a value on what the family gives up?** No, it counts only money paid to
-  the provider. An extra that ends is listed, and one that stops being free is billed.
-- **Can stacked bundles take off more than their services cost?** Yes. Three bundles of 10.00 on one
-  line of 10.00 also take 20.00 off the rest of the bill. They could stop at the line's price instead.
-- **Is an agreement that's listed twice a mistake?** It's taken as two, so a gift of 120.00 that's
-  entered twice is repaid with up to 240.00. Refusing it would also refuse two like gifts in one month.
-- **Can two extras make each other free?** Yes, so two lines that are each "free with another line"
-  both cost nothing. The alternative is that only a paid service qualifies an extra.
-- **How far ahead does "the long run" look?** Without limit. A family that saves 9.00 a month until an
-  offer ends in 2099, and then loses 1.00 a month, is told that canceling doesn't save money.
-- **How long may a quote take?** There's no limit, and README.md's slow catalogs take minutes. A limit
-  would have to refuse them, or give a grouping that may not be the best.
-- **Who calls the library?** Only modules in src/. Another project can't `stet add` it until it's laid
-  out as a package, which means choosing its name and its public modules.
+None.
 
 ## Rules that must always hold
 1. I never get a discount, or an extra for free, without the services that qualify for it.
@@ -39,6 +18,18 @@ SPEC.md is a brief, so these were decided without the owner.
     never raises those charges.
 
 ## Other rules
+- Two bundles that exclude each other can both be given, if no service supports both.
+- The provider gives the grouping with the largest discount in every month, whether or not the family
+  cancels. A family that's on a worse grouping today would save more than is shown.
+- Canceling starts to save money in the first month from which the total saved, after exit charges,
+  is above zero and stays there for good. The long run has no end, so a family that saves 9.00 a month
+  until an offer ends in 2099, and then loses 1.00 a month, is told that it doesn't save money.
+- The saving counts only money that's paid to the provider. An extra that ends is listed, and one that
+  stops being free is billed.
+- A gift is repaid by an equal share for each month that's left of its term, rounded down.
+- Stacked bundles are credits on the whole bill, so together they may exceed their services' prices.
+  Three bundles of 10.00 on one line of 10.00 also take 20.00 off the rest of the bill. A provider
+  prevents that by `excludes`.
 - Time goes by whole months. Nothing is charged for part of one, and there's no notice period.
 - Exit charges are paid in the first month without the services, as are those of any that end too.
 - A percentage is rounded down to a cent. A bundle's discount stops at the price of its services,
