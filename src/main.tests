@@ -1,6 +1,6 @@
 // These tests run the real main on a simulated machine.
 import server/scenarios { CommandResult, run_command, write_file }
-import ./helpers { catalog_json, household_json }
+import ./helpers { catalog_json, household_json, household_on }
 
 const example_report: Str = embed "../examples/drop-tv.txt"
 
@@ -72,6 +72,18 @@ test "a household or a date that can't be right is explained" with scenarios {
     write_file("no-tv", household_json.replace(`"plan": "tv"`, `"plan": "fiber"`))
     expect run_command("offers no-tv ben --from 2027-02")
       == refusal(`"sports" requires services that the household lacks`)
+  })
+}
+
+test "two lines can't make each other free" with scenarios {
+  with_tool(() => {
+    write_file(
+      "offers",
+      `{"plans": [{"id": "line", "price": 30, "free_with": [{"plans": ["line"]}]}]}`,
+    )
+    write_file("home", json.encode(household_on(["line", "line"])))
+    expect run_command("offers home s0 --from 2027-02")
+      == refusal(`the free_with of the plan "line" leads back to that plan`)
   })
 }
 
