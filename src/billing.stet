@@ -22,6 +22,17 @@ pub spec fn qualifies_as_free(account: Account, service: Service, active: [Servi
     and qualify(active.filter(other => other.id != service.id), needs)
 }
 
+// Going from a free extra to a service that qualifies it, at most `steps` times, reaches a service
+// that isn't a free extra.
+pub spec fn leads_back(account: Account, service: Service, active: [Service], steps: Int) -> Bool {
+  decreases steps
+
+  if not qualifies_as_free(account, service, active) { return true }
+  steps > 0 and account.listed_plan(service) is some(plan) and any other in active {
+    plan.is_free_with(other.plan) and leads_back(account, other, active, steps - 1)
+  }
+}
+
 // The cents that a service costs in a month, before any bundle.
 pub spec fn price_due(
   account: Account,
@@ -73,6 +84,9 @@ pub spec fn is_fair(bill: Bill, account: Account, active: [Service], month: Year
   bill.has_right_lines(account, active, month)
     and bill.has_permitted_awards(account, month)
     and bill.adds_up()
+    and every extra in bill.free_extras {
+      leads_back(account, extra, active, account.catalog.plans.size)
+    }
 }
 
 pub fn bill_for(account: Account, active: [Service], month: YearMonth) -> Bill {

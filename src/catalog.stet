@@ -22,6 +22,11 @@ pub data Plan {
   free_with: Needs? = none,   // the service is free while the others meet all of these
 }
 
+// A service on the other plan counts toward making this one free.
+pub spec fn Plan.is_free_with(self, other: Text) -> Bool {
+  @free_with is some(needs) and needs.any(need => need.plans.has(other))
+}
+
 // The price for a service's first months.
 pub data Intro { price: Amount, months: Months }
 
