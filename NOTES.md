@@ -16,6 +16,7 @@ None.
 9. I get a bundle at most once on a bill, and never after its last month.
 10. I'm charged once for each agreement that I break, on its own terms, and for no other. Waiting
     never raises those charges.
+11. Every free extra leads back to a service that isn't itself a free extra.
 
 ## Other rules
 - Two bundles that exclude each other can both be given, if no service supports both.

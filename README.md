@@ -67,6 +67,14 @@ A need such as `{"plans": ["a", "b"], "count": 2}` asks for at least two service
 line and two more of any kind" is written as one premium line and three of any kind. A bundle is given
 at most once, so write each tier or repeat of an offer as a bundle of its own that excludes the others.
 
+A catalog is refused if a plan's `free_with` leads back to that plan, directly or through other plans'
+`free_with`, whatever the household has. So write a free second line as a plan of its own:
+
+```json
+{"id": "line", "price": 30},
+{"id": "second-line", "price": 30, "free_with": [{"plans": ["line"]}]}
+```
+
 The [household](examples/household.json) has `services`, each with an `id`, a `plan` and the month
 `since` which it's billed. Its `commitments?` and `gifts?` each name their `terms` in the catalog, a
 month `since`, and the `services` that all have to be kept.
@@ -77,8 +85,8 @@ Proved, for every quote that the library returns:
 - **Services.** A dropped service is on none of the new bills. Every service that survives has the
   services that it requires, and none ends that could have gone on. The rest are listed as stranded.
 - **Prices.** A bill has one line for each of its services. An extra is free just when other services
-  on that bill qualify it. Otherwise a service costs its introductory price for its first months, and
-  its plan's price after them.
+  on that bill qualify it, and following those always leads back to one that isn't a free extra.
+  Otherwise a service costs its introductory price for its first months, and its plan's price after.
 - **Discounts.** Each comes from a bundle in the catalog, and is supported by different services on
   that same bill that meet the bundle's needs, with none to spare. Its amount is what the bundle's
   terms take off those services' prices. A bundle is on a bill at most once, and never after its last

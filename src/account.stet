@@ -6,6 +6,7 @@ import ./terms { Commitment, Gift }
 
 pub type Account { pub readonly catalog: Catalog, pub readonly household: Household }
   claim are_distinct(@household.services)
+  claim @catalog.has_no_free_circle()
   // Each service and agreement names exactly one entry of the catalog.
   claim @catalog.has_unique_ids()
   claim every service in @household.services { @catalog.plans.any(plan => plan.id == service.plan) }
@@ -29,6 +30,7 @@ pub Unsupported is Shown {
 
 pub fn Account.new(take offers: Catalog, take home: Household) -> Account {
   offers.check_ids()
+  offers.check_free_with()
   services = unique_ids(:service, home.services.map(service => service.id))
   plans = Set.of(offers.plans.map(plan => plan.id))
   check_known(:plan, home.services.map(service => service.plan), plans)

@@ -1,4 +1,4 @@
-import ./catalog { BadId }
+import ./catalog { BadId, FreeCircle }
 import ./helpers { example_account, example_catalog, household_json, household_on }
 
 fn open_edited(before: Str, after: Str) -> Account {
@@ -25,6 +25,13 @@ test "a service's requirements have to be met by other services" {
   offers = Catalog { plans: [Plan { id: "twin", price: 1, requires: [Need { plans: ["twin"] }] }] }
   expect Account(offers, household_on(["twin"])) fails Unsupported { service: "s0" }
   expect Account(offers, household_on(["twin", "twin"])).household.services.size == 2
+}
+
+test "extras that are free with each other are refused, even if the household has neither" {
+  var offers = example_catalog()
+  offers.plans.push(Plan { id: "music", price: 10, free_with: [Need { plans: ["video"] }] })
+  offers.plans.push(Plan { id: "video", price: 10, free_with: [Need { plans: ["music"] }] })
+  expect Account(offers, household_on(["fiber"])) fails FreeCircle { plan: "music" | "video" }
 }
 
 test "services are selected in the household's order, and an unknown one is refused" {

@@ -102,6 +102,7 @@ pub fn bill_for(account: Account, active: [Service], month: YearMonth) -> Bill {
   // Bundles that share services can add up to more than their prices, but nobody is paid to stay.
   total = prices - min(discounts, prices)
   free_extras = active.filter(service => is_free(account, service, active))
+  proof extras_lead_back(account, active)
   Bill { lines, free_extras, awards, total }
 }
 

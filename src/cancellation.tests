@@ -1,5 +1,5 @@
-import ./catalog { Bundle, Need }
-import ./helpers { example_account, month }
+import ./catalog { Bundle, Catalog, Need, Plan }
+import ./helpers { example_account, household_on, month }
 
 test "the family drops television, and keeps its internet and three lines" {
   answer = quote(example_account(), ["tv"], month("2027-02"), 9)
@@ -52,4 +52,27 @@ test "an offer that the family doesn't get starts no new period when it ends" {
 
   answer = quote(Account(offers, account.household), ["tv"], month("2027-02"))
   expect answer.periods.map(period => period.from) == [month("2027-02"), month("2027-05")]
+}
+
+test "a free extra can make another one free" {
+  plans = [
+    Plan { id: "fiber", price: 60 },
+    Plan { id: "music", price: 10, free_with: [Need { plans: ["fiber"] }] },
+    Plan { id: "podcasts", price: 4, free_with: [Need { plans: ["music"] }] },
+  ]
+
+  account = Account(Catalog { plans }, household_on(["fiber", "music", "podcasts"]))
+  row = quote(account, ["s0"], month("2027-02")).months[0]
+  expect row.old_bill == 60.00 and row.new_bill == 10.00
+}
+
+test "a free second line is a plan of its own" {
+  plans = [
+    Plan { id: "line", price: 30 },
+    Plan { id: "second-line", price: 30, free_with: [Need { plans: ["line"] }] },
+  ]
+
+  account = Account(Catalog { plans }, household_on(["line", "second-line"]))
+  row = quote(account, [each("s0", "s1")], month("2027-02")).months[0]
+  expect row.old_bill == 30.00 and row.new_bill == 30.00
 }

@@ -37,6 +37,30 @@ test "a repeated id is refused in every list" {
   )
 }
 
+fn free_with(id: Str, plans: List<Text>) -> Plan {
+  Plan { id, price: 1, free_with: [Need { plans }] }
+}
+
+test "a plan that's free with itself is refused, even if another plan would do too" {
+  offers = Catalog {
+    plans: [Plan { id: "fiber", price: 60 }, free_with("line", each(["line"], ["fiber", "line"]))],
+  }
+
+  expect offers.check_free_with() fails FreeCircle { plan: "line" }
+}
+
+test "the plan that's named is in the circle, and doesn't just lead to it" {
+  offers = Catalog {
+    plans: [
+      free_with("news", ["music"]),
+      free_with("music", ["video"]),
+      free_with("video", ["music"]),
+    ],
+  }
+
+  expect offers.check_free_with() fails FreeCircle { plan: "music" | "video" }
+}
+
 test "a value out of its range is refused as it's read" {
   (before, after) = each(
     (`"price": 60`, `"price": -0.01`),

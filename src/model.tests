@@ -4,7 +4,7 @@ import random { Rng }
 import time { YearMonth }
 import ./account { Account, Unsupported }
 import ./cancellation { quote }
-import ./catalog { Bundle, Catalog, Intro, Need, Percent, Plan }
+import ./catalog { Bundle, Catalog, FreeCircle, Intro, Need, Percent, Plan }
 import ./helpers { household_on }
 import ./household { Agreement, Household, Service }
 import ./money { Money }
@@ -14,6 +14,7 @@ import ./terms { Commitment, Gift }
 const cancel_month = 2027 * 12  // Months are counted from January of year 0.
 const months_shown = 8          // Every drawn price and bundle has run out by the last of these.
 const far_future = 4_000        // At a cent a month, this repays the largest drawn loss.
+const plan_count = 3
 const bundle_count = 5
 const terms_count = 3  // Commitments and gifts have the same ids, so that a mix-up goes unrefused.
 
@@ -49,6 +50,22 @@ fn World.survivors(self, left: Int) -> Int {
   subsets(left)
       .last_where(set => @members(set).all(at => @satisfies(without(set, at), @plan(at).requires)))
     else panic("the empty set requires nothing")
+}
+
+// The plans that following `free_with` leads back to. No circle is longer than the list of plans.
+fn World.plans_in_circles(self) -> List<Text> {
+  @offers.plans.map(plan => plan.id).filter(start => {
+    var reached = List<Text>()
+    for _ in @offers.plans {
+      for plan in @offers.plans {
+        if (plan.id == start or reached.has(plan.id)) and plan.free_with is some(needs) {
+          for need in needs { reached += need.plans }
+        }
+      }
+    }
+
+    reached.has(start)
+  })
 }
 
 fn World.price(self, at: Int, active: Int, month: Int) -> Int {
@@ -135,22 +152,29 @@ fn draw_ids(edit rng: Rng, prefix: Str, below: Int) -> List<Text> {
   List.filled_by(1 + rng.below(2), _ => "{prefix}{rng.below(below)}")
 }
 
-fn draw_needs(edit rng: Rng) -> List<Need> {
+fn draw_needs(edit rng: Rng, below: Int = plan_count) -> List<Need> {
   most = if rng.below(4) == 0 { 5 } else { 2 }  // Long lists are seldom met, so they're kept rare.
   List.filled_by(1 + rng.below(most), _ => Need {
-    plans: draw_ids(edit rng, "p", 3),
+    plans: draw_ids(edit rng, "p", below),
     count: 1 + rng.below(4) / 3,
   })
 }
 
-fn draw_plan(edit rng: Rng, id: Str) -> Plan {
-  var plan = Plan { id, price: draw_money(edit rng) }
+fn draw_plan(edit rng: Rng, at: Int) -> Plan {
+  var plan = Plan { id: "p{at}", price: draw_money(edit rng) }
   if rng.below(2) == 0 {
     plan.intro = Intro { price: draw_money(edit rng), months: draw_term(edit rng) }
   }
 
   if rng.below(3) == 0 { plan.requires = draw_needs(edit rng) }
-  if rng.below(4) == 0 { plan.free_with = draw_needs(edit rng) }
+
+  // Most extras are free with earlier plans only, so that few catalogs are refused for a circle.
+  if rng.below(12) == 0 {
+    plan.free_with = draw_needs(edit rng)
+  } else if at > 0 and rng.below(3) == 0 {
+    plan.free_with = draw_needs(edit rng, below: at)
+  }
+
   plan
 }
 
@@ -191,7 +215,7 @@ fn draw_agreements(edit rng: Rng, service_count: Int) -> List<Agreement> {
 
 pub fn draw_world(edit rng: Rng) -> World {
   var offers = Catalog {
-    plans: List.filled_by(3, at => draw_plan(edit rng, "p{at}")),
+    plans: List.filled_by(plan_count, at => draw_plan(edit rng, at)),
     bundles: List.filled_by(bundle_count, at => draw_bundle(edit rng, "b{at}")),
     commitments: List.filled_by(terms_count, at => draw_commitment(edit rng, "t{at}")),
     gifts: List.filled_by(terms_count, at => draw_gift(edit rng, "t{at}")),
@@ -204,7 +228,7 @@ pub fn draw_world(edit rng: Rng) -> World {
   home = Household {
     services: List.filled_by(size, at => Service {
       id: "s{at}",
-      plan: "p{rng.below(3)}",
+      plan: "p{rng.below(plan_count)}",
       since: draw_start(edit rng),
     }),
     commitments: draw_agreements(edit rng, size),
@@ -217,6 +241,11 @@ pub fn draw_world(edit rng: Rng) -> World {
 test "a quote matches the model, in any order of the dropped services" (seed: u64) {
   var rng = random.new(seed)
   world = draw_world(edit rng)
+  if not world.plans_in_circles().is_empty() {
+    expect Account(world.offers, world.home) fails FreeCircle { .. }
+    return
+  }
+
   if world.survivors(world.everyone()) != world.everyone() {
     expect Account(world.offers, world.home) fails Unsupported { .. }
     return
@@ -265,6 +294,26 @@ test "a quote matches the model, in any order of the dropped services" (seed: u6
 
   expect answer.saves_from
     == if saved > 0 { some(month_at(cancel_month + first_ahead)) } else { none }
+}
+
+test "a catalog is refused just when free_with has a circle, and a plan in it is named" (
+  seed: u64,
+) {
+  var rng = random.new(seed)
+  plans = List.filled_by(8, at => Plan {
+    id: "p{at}",
+    price: 1,
+    requires: draw_needs(edit rng, below: 8),
+    free_with: if rng.below(3) == 0 { draw_needs(edit rng, below: 8) } else { none },
+  })
+
+  world = World { offers: Catalog { plans }, home: household_on([]) }
+  _ = Account(world.offers, world.home) catch FreeCircle { plan } {
+    expect world.plans_in_circles().has(plan)
+    return
+  }
+
+  expect world.plans_in_circles().is_empty()
 }
 
 // Many alike services and many rivals, which is where the search takes its shortcuts.

@@ -1,6 +1,7 @@
 import random
 import ./account { Account, Unsupported }
 import ./cancellation
+import ./catalog { FreeCircle }
 import ./helpers { month }
 import ./model { draw_world }
 import ./money { Money }
@@ -22,7 +23,10 @@ fn cents_in(rows: [Row], column: Int) -> List<Int> {
 test "a report prints the quote's amounts, and they add up to its totals" (seed: u64) {
   var rng = random.new(seed)
   world = draw_world(edit rng)
-  account = Account(world.offers, world.home) catch Unsupported { .. } { return }
+  account = Account(world.offers, world.home) catch Unsupported { .. } | FreeCircle { .. } {
+    return
+  }
+
   answer = cancellation.quote(account, ["s0"], month("2027-01"), 8)
   report = describe(answer)
 

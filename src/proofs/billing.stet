@@ -35,3 +35,49 @@ pub proof fn bill_lasts_until_a_change(
     }
   }
 }
+
+proof fn extras_lead_back(account: Account, active: [Service]) {
+  spec plans = account.catalog.plans
+
+  claim every service in active { leads_back(account, service, active, plans.size) }
+
+  prove account.catalog.has_no_free_circle()
+  prove every ranks: List<Int> {
+    if account.catalog.is_ranked_by(ranks) {
+      every service in active { leads_back(account, service, active, plans.size) }
+    }
+  } by {
+    prove every service in active { leads_back(account, service, active, plans.size) } by {
+      ranks_lead_back(account, ranks, service, active, plans.size)
+    }
+  }
+}
+
+// Each step goes to a plan of a lower rank, so the steps can't run out.
+proof fn ranks_lead_back(
+  account: Account,
+  ranks: [Int],
+  service: Service,
+  active: [Service],
+  steps: Int,
+) {
+  require account.catalog.is_ranked_by(ranks)
+  require every at, plan in account.catalog.plans {
+    if plan.id == service.plan { ranks[at] < steps }
+  }
+
+  decreases steps
+
+  claim leads_back(account, service, active, steps)
+
+  if qualifies_as_free(account, service, active)
+      and account.listed_plan(service) is some(plan)
+      and plan.free_with is some(needs) {
+    others = active.filter(other => other.id != service.id)
+    prove others.count(other => needs[0].plans.has(other.plan)) >= 1
+    if others.first_where(other => needs[0].plans.has(other.plan)) is some(other) {
+      prove plan.is_free_with(other.plan)
+      ranks_lead_back(account, ranks, other, active, steps - 1)
+    }
+  }
+}
