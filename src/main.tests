@@ -1,6 +1,7 @@
 // These tests run the real main on a simulated machine.
 import server/scenarios { CommandResult, run_command, write_file }
-import ./helpers { catalog_json, household_json, household_on }
+import ./helpers { catalog_json, example_account, household_json, household_on, month }
+import ./household { Agreement }
 
 const example_report: Str = embed "../examples/drop-tv.txt"
 
@@ -84,6 +85,23 @@ test "two lines can't make each other free" with scenarios {
     write_file("home", json.encode(household_on(["line", "line"])))
     expect run_command("offers home s0 --from 2027-02")
       == refusal(`the free_with of the plan "line" leads back to that plan`)
+  })
+}
+
+test "an agreement that's entered twice isn't charged twice" with scenarios {
+  kind = each("gift", "commitment")
+  with_tool(() => {
+    write_file("offers", catalog_json.replace("tv-contract", "tablet"))
+    var home = Household { services: example_account().household.services }
+    twice = [
+      Agreement { terms: "tablet", since: month("2027-02"), services: ["tv", "internet"] },
+      Agreement { terms: "tablet", since: month("2027-02"), services: ["internet", "tv"] },
+    ]
+
+    if kind == "gift" { home.gifts = twice } else { home.commitments = twice }
+    write_file("home", json.encode(home))
+    expect run_command("offers home tv --from 2027-02")
+      == refusal(`the ` + kind + ` "tablet" is listed twice, for the same month and services`)
   })
 }
 
