@@ -12,7 +12,8 @@ import ./household { Household, Service, are_distinct }
 import ./money { Amount, Money, TooLarge }
 import ./payback { first_month_ahead, saved_by }
 import ./settlement {
-  Settlement, is_settled, settle, settling_later_costs_no_more, stays_within_gifts,
+  Settlement, charges_nothing_twice, is_settled, settle, settling_later_costs_no_more,
+  stays_within_gifts,
 }
 import ./terms { Months }
 
@@ -44,6 +45,7 @@ pub spec fn follows_rules(answer: Quote, account: Account) -> Bool {
   is_outcome(account, answer.dropped, answer.kept, answer.stranded)
     and is_settled(answer.settlement, account, answer.kept, answer.from)
     and stays_within_gifts(answer.settlement, account)
+    and charges_nothing_twice(answer.settlement)
     and answer.kept.all(service => services.has(service))
     and are_in_order(answer.periods)
     and have_no_repeats(answer.periods)

@@ -43,3 +43,14 @@ pub spec fn are_distinct(services: [Service]) -> Bool {
     every j in 0..i { services[i].id != services[j].id }
   }
 }
+
+// No two have the same terms, the same start and the same services, in whatever order.
+pub spec fn are_different(agreements: [Agreement]) -> Bool {
+  every i, a in agreements {
+    every j, b in agreements {
+      if i != j and a.terms == b.terms and a.since == b.since {
+        a.services.any(id => not b.services.has(id)) or b.services.any(id => not a.services.has(id))
+      }
+    }
+  }
+}

@@ -4,7 +4,7 @@ part proofs/settlement
 import time { YearMonth }
 import ./account { Account }
 import ./catalog { Catalog }
-import ./household { Agreement, Service }
+import ./household { Agreement, Service, are_different }
 import ./money { Amount }
 import ./terms
 
@@ -88,6 +88,13 @@ pub spec fn stays_within_gifts(settlement: Settlement, account: Account) -> Bool
   }
 }
 
+pub spec fn charges_nothing_twice(settlement: Settlement) -> Bool {
+  opaque
+
+  are_different(settlement.commitments.map(standing => standing.agreement))
+    and are_different(settlement.gifts.map(standing => standing.agreement))
+}
+
 // The total is no larger, and nor is the repayment of any one gift.
 pub spec fn Settlement.costs_no_more_than(self, other: Settlement) -> Bool {
   opaque
@@ -103,6 +110,7 @@ pub spec fn Settlement.costs_no_more_than(self, other: Settlement) -> Bool {
 pub fn settle(account: Account, kept: [Service], month: YearMonth) -> Settlement {
   claim if succeeds { is_settled(result, account, kept, month) }
   claim if succeeds { stays_within_gifts(result, account) }
+  claim if succeeds { charges_nothing_twice(result) }
 
   home = account.household
   all_commitments = home.commitments.map(each => commitment_standing(account, each, kept, month))
