@@ -38,7 +38,8 @@ None.
 - A bundle that's worth nothing isn't shown. Of two groupings that are worth the same, either may be.
 - A free extra counts toward conditions like any other service. Two services that require each other
   last until one of them ends.
-- A service that's named twice is dropped once.
+- A service that's named twice is dropped once. It counts once in an agreement too, so a gift for "tv"
+  and a like one for "tv, tv" are refused as the same gift.
 - A cancellation is refused if any service or agreement starts after it, and a household is refused
   if one of its services already lacks what it requires.
 - The calendar ends in 9999-12. A saving that would start later counts as never starting.

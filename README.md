@@ -77,7 +77,9 @@ A catalog is refused if a plan's `free_with` leads back to that plan, directly o
 
 The [household](examples/household.json) has `services`, each with an `id`, a `plan` and the month
 `since` which it's billed. Its `commitments?` and `gifts?` each name their `terms` in the catalog, a
-month `since`, and the `services` that all have to be kept.
+month `since`, and the `services` that all have to be kept. Two commitments, or two gifts, with the same
+`terms`, `since` and `services` in any order are refused as one that was entered twice. So two like
+gifts in one month, for the same services, need two ids in the catalog.
 
 ## What's proved, and what's tested
 
@@ -97,8 +99,8 @@ Proved, for every quote that the library returns:
   listed again from a month in which one of them changes.
 - **Exit charges.** Every agreement that's still running is listed once. It's charged just when one of
   its services ends, on the terms that it names, and the total is the sum over all the household's
-  broken agreements. No gift's repayment is more than its value, and no fee is above its cap. An
-  agreement that the household lists twice counts as two, and is charged twice.
+  broken agreements. No gift's repayment is more than its value, and no fee is above its cap. No two
+  commitments that are listed, and no two gifts, have the same terms, start and services.
 - **The table** has a row for each month that was asked for, with the totals of that month's bills, the
   exit charges in the first row alone, and the running sum of what's saved.
 - **The month that's named** is the first from which that sum stays above zero for good, even past the

@@ -1,11 +1,13 @@
 // A household together with its provider's catalog, checked to fit each other.
 import json
+import time { YearMonth }
 import ./catalog { Catalog, Kind, Need, Plan, check_known, unique_ids }
-import ./household { Agreement, Household, Service, are_distinct, meets }
+import ./household { Agreement, Household, Service, are_different, are_distinct, meets }
 import ./terms { Commitment, Gift }
 
 pub type Account { pub readonly catalog: Catalog, pub readonly household: Household }
   claim are_distinct(@household.services)
+  claim are_different(@household.commitments) and are_different(@household.gifts)
   claim @catalog.has_no_free_circle()
   // Each service and agreement names exactly one entry of the catalog.
   claim @catalog.has_unique_ids()
@@ -28,6 +30,16 @@ pub Unsupported is Shown {
   }
 }
 
+// A commitment or a gift is listed twice with the same terms, start and services, and so would be
+// charged twice.
+pub data RepeatedAgreement { kind: Kind, terms: Text }
+
+pub RepeatedAgreement is Shown {
+  fn text(self) -> Text {
+    "the {@kind.name} {json.quote(@terms)} is listed twice, for the same month and services"
+  }
+}
+
 pub fn Account.new(take offers: Catalog, take home: Household) -> Account {
   offers.check_ids()
   offers.check_free_with()
@@ -36,6 +48,8 @@ pub fn Account.new(take offers: Catalog, take home: Household) -> Account {
   check_known(:plan, home.services.map(service => service.plan), plans)
   check_agreements(:commitment, home.commitments, offers.commitments.map(each => each.id), services)
   check_agreements(:gift, home.gifts, offers.gifts.map(gift => gift.id), services)
+  check_listed_once(:commitment, home.commitments)
+  check_listed_once(:gift, home.gifts)
 
   account = Account { catalog: offers, household: home }
   for service in account.household.services {
@@ -50,6 +64,40 @@ pub fn Account.new(take offers: Catalog, take home: Household) -> Account {
 fn check_agreements(kind: Kind, agreements: [Agreement], offered: [Text], services: Set<Text>) {
   check_known(kind, agreements.map(agreement => agreement.terms), Set.of(offered))
   for agreement in agreements { check_known(:service, agreement.services, services) }
+}
+
+fn check_listed_once(kind: Kind, agreements: [Agreement]) {
+  claim if succeeds { are_different(agreements) }
+
+  keys = agreements.map(agreement => (agreement.terms, agreement.since, id_set(agreement.services)))
+  var seen = Set<(Text, YearMonth, List<Text>)>()
+  for key in keys {
+    if not seen.add(key) { fail RepeatedAgreement { kind, terms: key.0 } }
+  }
+
+  prove every i in 0..keys.size {
+    every j in 0..i { keys[i] != keys[j] }
+  }
+
+  prove every a in agreements {
+    every b in agreements {
+      if a.services.all(id => b.services.has(id)) and b.services.all(id => a.services.has(id)) {
+        id_set(a.services) == id_set(b.services)
+      }
+    }
+  } by {
+    same_members_sorted(id_set(a.services), id_set(b.services), (x, y) => x < y)
+  }
+}
+
+// Gives the same list for the same ids, in whatever order and however often they're named.
+fn id_set(ids: [Text]) -> List<Text> {
+  claim result.strictly_sorted((a, b) => a < b)
+  claim every id: Text { result.has(id) == ids.has(id) }
+
+  var sorted = ids.sorted()
+  sorted.dedup()
+  sorted
 }
 
 // Returns the named services in the household's order, so that the order of `ids` leaves no trace.

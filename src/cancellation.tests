@@ -1,5 +1,7 @@
 import ./catalog { Bundle, Catalog, Need, Plan }
 import ./helpers { example_account, household_on, month }
+import ./household { Agreement }
+import ./terms { Gift }
 
 test "the family drops television, and keeps its internet and three lines" {
   answer = quote(example_account(), ["tv"], month("2027-02"), 9)
@@ -75,4 +77,21 @@ test "a free second line is a plan of its own" {
   account = Account(Catalog { plans }, household_on(["line", "second-line"]))
   row = quote(account, [each("s0", "s1")], month("2027-02")).months[0]
   expect row.old_bill == 30.00 and row.new_bill == 30.00
+}
+
+test "like gifts from different months are both repaid" {
+  offers = Catalog {
+    plans: [Plan { id: "tv", price: 30 }, Plan { id: "internet", price: 60 }],
+    gifts: [Gift { id: "tablet", value: 120, months: 12 }],
+  }
+
+  var home = household_on(["tv", "internet"])
+  home.gifts = [
+    Agreement { terms: "tablet", since: month("2027-02"), services: ["s0", "s1"] },
+    Agreement { terms: "tablet", since: month("2027-01"), services: ["s1", "s0"] },
+  ]
+
+  settlement = quote(Account(offers, home), ["s0"], month("2027-02")).settlement
+  expect settlement.gifts.map(gift => gift.owed else 0) == [120.00, 110.00]
+  expect settlement.total == 230.00
 }

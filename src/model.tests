@@ -2,7 +2,7 @@
 // calls none of the library's logic. Its sets of services are bit masks, and its money is cents.
 import random { Rng }
 import time { YearMonth }
-import ./account { Account, Unsupported }
+import ./account { Account, RepeatedAgreement, Unsupported }
 import ./cancellation { quote }
 import ./catalog { Bundle, Catalog, FreeCircle, Intro, Need, Percent, Plan }
 import ./helpers { household_on }
@@ -126,6 +126,17 @@ fn World.standing(
   }
 }
 
+// The terms of the agreements that are listed more than once.
+fn repeated_terms(agreements: [Agreement]) -> List<Text> {
+  repeated = agreements.filter(
+    a => 1 < agreements.count(b => {
+      (a.terms, a.since) == (b.terms, b.since) and Set.of(a.services) == Set.of(b.services)
+    })
+  )
+
+  repeated.map(agreement => agreement.terms)
+}
+
 fn World.settlement(self, kept: Int) -> Settlement {
   commitments = @home.commitments.filter_map(agreement => {
     commitment = @offers.commitments.filter(offer => offer.id == agreement.terms)[0]
@@ -246,6 +257,11 @@ test "a quote matches the model, in any order of the dropped services" (seed: u6
     return
   }
 
+  if repeated_terms(world.home.commitments) + repeated_terms(world.home.gifts) != [] {
+    expect Account(world.offers, world.home) fails RepeatedAgreement { .. }
+    return
+  }
+
   if world.survivors(world.everyone()) != world.everyone() {
     expect Account(world.offers, world.home) fails Unsupported { .. }
     return
@@ -314,6 +330,36 @@ test "a catalog is refused just when free_with has a circle, and a plan in it is
   }
 
   expect world.plans_in_circles().is_empty()
+}
+
+test "a household is refused just when an agreement is repeated, and its terms are named" (
+  seed: u64,
+) {
+  var rng = random.new(seed)
+  offers = Catalog {
+    plans: [Plan { id: "p0", price: 1 }],
+    commitments: List.filled_by(2, at => draw_commitment(edit rng, "t{at}")),
+    gifts: List.filled_by(2, at => draw_gift(edit rng, "t{at}")),
+  }
+
+  agreements = List.filled_by(6, _ => Agreement {
+    terms: "t{rng.below(2)}",
+    since: month_at(cancel_month - rng.below(2)),
+    services: draw_ids(edit rng, "s", 2),
+  })
+
+  home = Household {
+    ..household_on(["p0", "p0"]),
+    commitments: agreements[..3],
+    gifts: agreements[3..],
+  }
+
+  _ = Account(offers, home) catch RepeatedAgreement { kind, terms } {
+    expect repeated_terms(if kind == :gift { home.gifts } else { home.commitments }).has(terms)
+    return
+  }
+
+  expect repeated_terms(home.commitments) == [] and repeated_terms(home.gifts) == []
 }
 
 // Many alike services and many rivals, which is where the search takes its shortcuts.

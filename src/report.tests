@@ -1,5 +1,5 @@
 import random
-import ./account { Account, Unsupported }
+import ./account { Account, RepeatedAgreement, Unsupported }
 import ./cancellation
 import ./catalog { FreeCircle }
 import ./helpers { month }
@@ -23,7 +23,9 @@ fn cents_in(rows: [Row], column: Int) -> List<Int> {
 test "a report prints the quote's amounts, and they add up to its totals" (seed: u64) {
   var rng = random.new(seed)
   world = draw_world(edit rng)
-  account = Account(world.offers, world.home) catch Unsupported { .. } | FreeCircle { .. } {
+  account = Account(world.offers, world.home) catch Unsupported { .. }
+      | FreeCircle { .. }
+      | RepeatedAgreement { .. } {
     return
   }
 
