@@ -2,7 +2,8 @@
 // A search that tries every group of services runs out of time on these.
 import random { Rng }
 import ./account { Account }
-import ./cancellation { quote }
+import ./billing { Bill }
+import ./cancellation { Quote, quote }
 import ./catalog { Bundle, Catalog, Need, Percent, Plan }
 import ./helpers { household_on, month }
 import ./money { Money }
@@ -67,4 +68,44 @@ test "packs of any size get the best of many differently priced channels" (seed:
     expect bill.awards.sum(award => award.discount.units)
       == best_tiers(tiers, billed, billed.size) + worth(bonus, billed)
   }
+}
+
+// Makes tiers that exclude each other, from the count and the percentage of each.
+fn percent_tiers(channels: [Text], terms: [(Int, Percent)]) -> List<Bundle> {
+  ids = List.filled_by(terms.size, at => "tier{at}")
+  List.filled_by(terms.size, at => Bundle {
+    id: ids[at],
+    needs: [Need { plans: channels, count: terms[at].0 }],
+    discount: :percent(terms[at].1),
+    excludes: ids.filter(id => id != ids[at]),
+  })
+}
+
+// Quotes dropping the last of these channels, whose prices are in cents.
+fn drop_last_channel(prices: [Int], terms: [(Int, Percent)]) -> Quote {
+  plans = List.filled_by(prices.size, at => Plan { id: "c{at}", price: Money.units(prices[at]) })
+  channels = plans.map(plan => plan.id)
+  offers = Catalog { plans, bundles: percent_tiers(channels, terms) }
+  quote(Account(offers, household_on(channels)), ["s{prices.size - 1}"], month("2027-02"), 1)
+}
+
+// Each award's discount, and the prices of its cheapest and its dearest channel.
+fn spans(bill: Bill) -> List<Text> {
+  bill.awards.sorted_by(award => award.bundle.id[..]).map(award => {
+    prices = bill.lines.filter(line => award.services.has(line.service)).map(line => line.price)
+    "{award.discount} off {prices[0]} to {prices[prices.size - 1]}"
+  })
+}
+
+test "three percentage tiers on 20 channels" {
+  terms: List<(Int, Percent)> = [(5, 10), (10, 15), (15, 20)]
+  answer = drop_last_channel(List.filled_by(20, at => 1_00 * (at + 1)), terms)
+  period = answer.periods[0]
+  expect period.old_bill.total == 169.50 and period.new_bill.total == 154.00
+  expect spans(period.old_bill) == ["1.50 off 1.00 to 5.00", "39.00 off 6.00 to 20.00"]
+  expect spans(period.new_bill) == ["36.00 off 5.00 to 19.00"]
+  expect answer.saves_from == month("2027-02")
+
+  row = drop_last_channel(List.filled_by(20, at => 1_00 * (at + 1) + 99), terms).months[0]
+  expect row.old_bill == 185.84 and row.new_bill == 169.84
 }
