@@ -109,3 +109,74 @@ test "three percentage tiers on 20 channels" {
   row = drop_last_channel(List.filled_by(20, at => 1_00 * (at + 1) + 99), terms).months[0]
   expect row.old_bill == 185.84 and row.new_bill == 169.84
 }
+
+// Tries every five channels, in the rest of which there's only room for one more tier. `prices` are
+// in descending order, and `five` holds the positions that have been chosen so far.
+fn best_of_three_tiers(percents: [Percent], prices: [Int], five: [Int]) -> Int {
+  var best = 0
+  if five.size < 5 {
+    for at in (five.last() else -1) + 1..prices.size {
+      best = max(best, best_of_three_tiers(percents, prices, five + [at]))
+    }
+  }
+
+  if five.size == 0 or five.size == 5 {
+    first = five.sum(at => prices[at]) * percents[0].units / 100_00
+    var count = 0, sum = 0
+    for at, price in prices {
+      if five.has(at) { continue }
+      count += 1
+      sum += price
+      if count == 10 or count == 15 {
+        best = max(best, first + sum * percents[count / 5 - 1].units / 100_00)
+      }
+    }
+  }
+
+  best
+}
+
+// Each tier is rounded down by itself, so where prices or percentages are close, giving the dearest
+// channels to the highest percentage can lose a cent.
+test "any percentages off 5, 10 or 15 of 20 channels are exact, whatever they cost" (seed: u64) {
+  set_time_limit(120s)
+  var rng = random.new(seed)
+  lowest = rng.below(30_00)
+  step = [1, 1, 50, 1_00][rng.below(4)]
+  spread = [3, 20, 40, 1_000][rng.below(4)]
+  prices = List.filled_by(20, _ => lowest + step * rng.below(spread))
+  percents = List.filled_by(3, _ => Percent.units(match rng.below(3) {
+    0 => 5_00 * (1 + rng.below(4))
+    1 => 15_00 + rng.below(3)
+    else => rng.below(100_01)
+  }))
+
+  terms = List.filled_by(3, at => (5 * (at + 1), percents[at]))
+  period = drop_last_channel(prices, terms).periods[0]
+  for (bill, billed) in [(period.old_bill, prices[..]), (period.new_bill, prices[..19])] {
+    expect bill.awards.sum(award => award.discount.units)
+      == best_of_three_tiers(percents, billed.sorted().reversed(), [])
+  }
+}
+
+// With nothing lost to rounding, each tier that's given takes the dearest channels that those with
+// higher percentages have left. `terms` and `prices` are both in descending order.
+fn best_unrounded(terms: [(Int, Percent)], prices: [Int]) -> Int {
+  (count, percent) = terms.first() else return 0
+  without = best_unrounded(terms[1..], prices)
+  if count > prices.size { return without }
+
+  off = prices[..count].sum() * percent.units / 100_00
+  max(without, off + best_unrounded(terms[1..], prices[count..]))
+}
+
+test "percentage tiers of any size get the best of many differently priced channels" (seed: u64) {
+  var rng = random.new(seed)
+  prices = List.filled_by(20 + rng.below(21), _ => 1_00 * rng.below(100))
+  terms =
+    List.filled_by(2 + rng.below(4), _ => (1 + rng.below(20), Percent.units(1_00 * rng.below(40))))
+
+  bill = drop_last_channel(prices, terms).periods[0].old_bill
+  expect bill.awards.sum(award => award.discount.units)
+    == best_unrounded(terms.sorted_by(each => -each.1.units), prices.sorted().reversed())
+}
