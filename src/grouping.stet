@@ -4,9 +4,12 @@
 // It decides one bundle at a time, splits the undecided ones into contests that can't affect each
 // other, and remembers what each contest is worth. Services that the undecided bundles can't tell
 // apart are tried just once, even if they're on different plans.
+part proofs/grouping
+
+import bitset { BitSet }
 import graph { UnionFind }
-import ./catalog { Bundle, are_unique }
-import ./groups { is_minimal, qualifying_groups }
+import ./catalog { Bundle, Need, are_unique }
+import ./groups { Quota, has_no_repeats, just_meets, qualifying_groups }
 import ./household { Service, are_distinct, meets_all, qualify }
 import ./money { Amount }
 
@@ -15,6 +18,15 @@ pub data Line { service: Service, price: Amount }
 
 // A bundle that's given, and the services that support it.
 pub data Award { bundle: Bundle, services: List<Service>, discount: Amount }
+
+// Each service counts toward some need that would go unmet without it.
+pub spec fn is_minimal(group: [Service], needs: [Need]) -> Bool {
+  every service in group {
+    any need in needs {
+      need.plans.has(service.plan) and group.count(each => need.plans.has(each.plan)) <= need.count
+    }
+  }
+}
 
 pub spec fn can_support(group: [Service], bundle: Bundle, lines: [Line]) -> Bool {
   qualify(group, bundle.needs)
@@ -68,7 +80,7 @@ pub fn regroup(offered: [Bundle], lines: [Line]) -> List<Award> {
 
   services = lines.map(line => line.service)
   search = Search(offered.filter(bundle => meets_all(services, bundle.needs)), lines)
-  var open = lines.map(line => search.bundles_listing(line.service.plan))
+  var open = List.filled_by(lines.size, at => search.bundles_listing(at))
   var known = Known(), awards = List<Award>()
   while search.contests(open).first() is some(contest) {
     // Groups only come from open lines, so this is what keeps rivals apart.
@@ -79,7 +91,9 @@ pub fn regroup(offered: [Bundle], lines: [Line]) -> List<Award> {
 
     at = contest.hub
     bundle = search.bundles[at]
-    group = search.best_choice(at, contest.open, edit known).group
+    chosen = search.best_choice(at, contest.open, edit known).group
+    group = chosen.map(line => lines[line].service)
+    proof quotas_stand_for_needs(search.quotas[at], bundle, chosen, lines)
     prove every award in awards {
       if are_rivals(award.bundle, bundle) {
         every service in group { not award.services.has(service) }
@@ -88,7 +102,7 @@ pub fn regroup(offered: [Bundle], lines: [Line]) -> List<Award> {
 
     prove if not group.is_empty() { not search.is_closed(open, bundle) }
 
-    open = search.after_choice(at, open, group)
+    open = search.after_choice(at, open, chosen)
     if not group.is_empty() {
       awards.push(Award { bundle, discount: discount_on(bundle, group, lines), services: group })
     }
@@ -97,11 +111,15 @@ pub fn regroup(offered: [Bundle], lines: [Line]) -> List<Award> {
   awards
 }
 
-// A discount is never more than the price of the services that support it.
 fn discount_on(bundle: Bundle, group: [Service], lines: [Line]) -> Amount {
   claim if succeeds { result.units == discount_due(bundle, group, lines) }
 
-  price = money.total(lines.filter(line => group.has(line.service)).map(line => line.price))
+  prices = lines.filter(line => group.has(line.service)).map(line => line.price)
+  taken_off(bundle, money.total(prices))
+}
+
+// A discount is never more than the price of the services that support it.
+fn taken_off(bundle: Bundle, price: Amount) -> Amount {
   match bundle.discount {
     :amount(amount) => min(amount, price)
     :percent(percent) => money.share(price, percent.units, 100_00)
@@ -119,16 +137,39 @@ fn depends_on_prices(bundle: Bundle, lines: [Line]) -> Bool {
 
 fn are_rivals(a: Bundle, b: Bundle) -> Bool { a.excludes.has(b.id) or b.excludes.has(a.id) }
 
+// There's a quota for each of the bundle's needs, with its count and the lines on its plans.
+spec fn are_quotas_of(quotas: [Quota], bundle: Bundle, lines: [Line]) -> Bool {
+  quotas.size == bundle.needs.size and every i, need in bundle.needs {
+    quotas[i].count == need.count
+      and every at, line in lines { quotas[i].lines.has(at) == need.plans.has(line.service.plan) }
+  }
+}
+
+fn quota_of(need: Need, lines: [Line]) -> Quota {
+  claim result.count == need.count
+  claim every at, line in lines { result.lines.has(at) == need.plans.has(line.service.plan) }
+
+  var listed = BitSet()
+  for at, line in lines {
+    if need.plans.has(line.service.plan) { listed.add(at) }
+  }
+
+  Quota { lines: listed, count: need.count }
+}
+
 type Search {
   bundles: List<Bundle>,
   lines: List<Line>,
-  rivals: List<List<Bool>>,  // by the positions of two bundles
+  quotas: List<List<Quota>>,  // for each bundle
+  rivals: List<List<Bool>>,   // by the positions of two bundles
   // For each bundle and line, a number for that bundle and the needs that the line counts toward.
   roles: List<List<Int>>,
   depends_on_prices: List<Bool>,  // for each bundle
 }
   claim are_distinct(@lines.map(line => line.service))
   claim are_unique(@bundles.map(bundle => bundle.id))
+  claim @quotas.size == @bundles.size
+    and every at, quotas in @quotas { are_quotas_of(quotas, @bundles[at], @lines) }
   claim @rivals.size == @bundles.size and every a, row in @rivals {
     row.size == @bundles.size
       and every b, is_rival in row { is_rival == are_rivals(@bundles[a], @bundles[b]) }
@@ -138,15 +179,17 @@ fn Search.new(bundles: [Bundle], lines: [Line]) -> Search {
   proved require are_distinct(lines.map(line => line.service))
   proved require are_unique(bundles.map(bundle => bundle.id))
 
-  var numbers = Map<(Text, List<Bool>), Int>()
-  roles = bundles.map(bundle => lines.map(line => {
-    counts_toward = bundle.needs.map(need => need.plans.has(line.service.plan))
-    numbers.get_or_insert((bundle.id, counts_toward), numbers.size)
+  quotas = bundles.map(bundle => bundle.needs.map(need => quota_of(need, lines)))
+  var numbers = Map<(Int, List<Bool>), Int>()
+  roles = List.filled_by(bundles.size, bundle => List.filled_by(lines.size, line => {
+    counts_toward = quotas[bundle].map(quota => quota.lines.has(line))
+    numbers.get_or_insert((bundle, counts_toward), numbers.size)
   }))
 
   Search {
     bundles,
     lines,
+    quotas,
     rivals: bundles.map(a => bundles.map(b => are_rivals(a, b))),
     roles,
     depends_on_prices: bundles.map(bundle => depends_on_prices(bundle, lines)),
@@ -163,16 +206,15 @@ type Profile = (Int, List<Int>)
 // The most that each contest can be worth, by its lines' sorted profiles.
 type Known = Map<List<Profile>, Amount>
 
-// The services for one bundle, or none to pass it up, and what it and the later ones then come to.
-data Choice { group: List<Service>, total: Amount }
+// The lines for one bundle, or none to pass it up, and what it and the later ones then come to.
+data Choice { group: List<Int>, total: Amount }
 
-spec fn Search.is_allowed(self, bundle: Int, open: Open, group: [Service]) -> Bool {
+spec fn Search.is_allowed(self, bundle: Int, open: Open, group: [Int]) -> Bool {
   0 <= bundle < @bundles.size
-    and can_support(group, @bundles[bundle], @lines)
-    and every service in group {
-      any at, line in @lines {
-        line.service == service and at < open.size and open[at].has(bundle)
-      }
+    and just_meets(group, @quotas[bundle])
+    and has_no_repeats(group)
+    and every at in group {
+      0 <= at < @lines.size and at < open.size and open[at].has(bundle)
     }
 }
 
@@ -196,8 +238,12 @@ spec fn Search.is_closed(self, open: Open, bundle: Bundle) -> Bool {
   }
 }
 
-fn Search.bundles_listing(self, plan: Str) -> List<Int> {
-  positions(@bundles.size).filter(at => @bundles[at].needs.any(need => need.plans.has(plan)))
+fn Search.bundles_listing(self, line: Int) -> List<Int> {
+  positions(@bundles.size).filter(at => @quotas[at].any(quota => quota.lines.has(line)))
+}
+
+fn Search.discount(self, bundle: Int, group: [Int]) -> Amount {
+  taken_off(@bundles[bundle], money.total(group.map(line => @lines[line].price)))
 }
 
 fn Search.best_choice(self, bundle: Int, open: Open, edit known: Known) -> Choice {
@@ -208,7 +254,7 @@ fn Search.best_choice(self, bundle: Int, open: Open, edit known: Known) -> Choic
   without = @best_total(@after_choice(bundle, open, []), edit known)
   var best = Choice { group: [], total: without }
   groups = @candidates(bundle, open)
-  discounts = groups.map(group => discount_on(@bundles[bundle], group, @lines))
+  discounts = groups.map(group => @discount(bundle, group))
   for at in positions(groups.size).sorted_by(each => -discounts[each].units) {
     group = groups[at]
     discount = discounts[at]
@@ -247,11 +293,19 @@ fn Search.contests(self, open: Open) -> List<Contest> {
     }
   }
 
-  live = positions(@bundles.size).filter(bundle => @is_within_reach(bundle, open))
+  var open_lines = List.filled(@bundles.size, BitSet())
+  for line, bundles in open {
+    for bundle in bundles { open_lines[bundle].add(line) }
+  }
+
+  live = positions(@bundles.size).filter(bundle => {
+    @quotas[bundle].all(quota => quota.lines.count_shared(open_lines[bundle]) >= quota.count)
+  })
+
   var linked = UnionFind(), rival_counts = List.filled(@bundles.size, 0)
   for at, a in live {
     for b in live[..at] {
-      if @rivals[a][b] and open.any(bundles => bundles.has(a) and bundles.has(b)) {
+      if @rivals[a][b] and open_lines[a].has_any(open_lines[b]) {
         _ = linked.union(a, b)
         rival_counts[a] += 1
         rival_counts[b] += 1
@@ -273,20 +327,9 @@ fn Search.urgency(self, bundle: Int, rival_count: Int) -> (Int, Bool, Int) {
   (rival_count, @depends_on_prices[bundle], -@bundles[bundle].needs.sum(need => need.count))
 }
 
-fn Search.is_within_reach(self, bundle: Int, open: Open) -> Bool {
-  @bundles[bundle].needs.all(need => {
-    var count = 0
-    for at, line in @lines {
-      if open[at].has(bundle) and need.plans.has(line.service.plan) { count += 1 }
-    }
-
-    count >= need.count
-  })
-}
-
 // Of lines that have the same role in `bundle` and leave the same behind, the dearest are never
 // worse to take, so only groups that take those first are listed.
-fn Search.candidates(self, bundle: Int, open: Open) -> List<List<Service>> {
+fn Search.candidates(self, bundle: Int, open: Open) -> List<List<Int>> {
   claim every group in result { @is_allowed(bundle, open, group) }
 
   kinds = List.filled_by(@lines.size, at => (@roles[bundle][at], @at_stake(bundle, at, open[at])))
@@ -301,11 +344,7 @@ fn Search.candidates(self, bundle: Int, open: Open) -> List<List<Service>> {
     every j in 0..i { free[i] != free[j] }
   }
 
-  qualifying_groups(
-    @bundles[bundle].needs,
-    free.map(at => @lines[at].service),
-    at => kinds[free[at]] == kinds[free[at - 1]],
-  )
+  qualifying_groups(@quotas[bundle], free, at => kinds[free[at]] == kinds[free[at - 1]])
 }
 
 // A line's profile for the other bundles that it's open to. If none of them is a rival, they lose
@@ -316,17 +355,20 @@ fn Search.at_stake(self, bundle: Int, line: Int, open_to: [Int]) -> Profile {
 }
 
 // Closes `bundle` to every line, and its rivals to the lines in `group`.
-fn Search.after_choice(self, bundle: Int, open: Open, group: [Service]) -> Open {
+fn Search.after_choice(self, bundle: Int, open: Open, group: [Int]) -> Open {
   claim result.size == @lines.size
   claim every at, bundles in result {
     every other in bundles { at < open.size and open[at].has(other) }
   }
 
-  claim if 0 <= bundle < @bundles.size { @shuts_out_rivals(result, @bundles[bundle], group) }
+  claim if 0 <= bundle < @bundles.size and group.all(at => 0 <= at < @lines.size) {
+    @shuts_out_rivals(result, @bundles[bundle], group.map(at => @lines[at].service))
+  }
+
   claim if 0 <= bundle < @bundles.size { @is_closed(result, @bundles[bundle]) }
 
   List.filled_by(@lines.size, at => {
-    is_used = group.has(@lines[at].service)
+    is_used = group.has(at)
     open[at].filter(other => other != bundle and not (is_used and @rivals[bundle][other]))
   })
 }

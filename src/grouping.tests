@@ -1,4 +1,3 @@
-import ./catalog { Need }
 import ./helpers { household_on }
 import ./money { Money }
 

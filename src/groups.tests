@@ -1,8 +1,15 @@
-import ./helpers { household_on }
+import ./catalog { Need }
 
+// Lists the groups of services on these plans, which are called s0, s1 and so on.
 fn groups_of(needs: [Need], plans: [Text], are_alike: Bool = false) -> List<Text> {
-  groups = qualifying_groups(needs, household_on(plans).services, _ => are_alike)
-  groups.map(group => group.map(service => service.id).join(" "))
+  pool = List.filled_by(plans.size, at => at)
+  quotas = needs.map(need => Quota {
+    lines: BitSet.of(pool.filter(at => need.plans.has(plans[at])).map(at => Size(at))),
+    count: need.count,
+  })
+
+  groups = qualifying_groups(quotas, pool, _ => are_alike)
+  groups.map(group => group.map(line => "s{line}").join(" "))
 }
 
 test "every group that's just large enough is listed" {
