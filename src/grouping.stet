@@ -9,7 +9,7 @@ part proofs/grouping
 import bitset { BitSet }
 import graph { UnionFind }
 import ./catalog { Bundle, Need, are_unique }
-import ./groups { Quota, has_no_repeats, just_meets, qualifying_groups }
+import ./groups { Groups, Quota, has_no_repeats, just_meets }
 import ./household { Service, are_distinct, meets_all, qualify }
 import ./money { Amount }
 
@@ -253,15 +253,16 @@ fn Search.best_choice(self, bundle: Int, open: Open, edit known: Known) -> Choic
 
   without = @best_total(@after_choice(bundle, open, []), edit known)
   var best = Choice { group: [], total: without }
-  groups = @candidates(bundle, open)
-  discounts = groups.map(group => @discount(bundle, group))
-  for at in positions(groups.size).sorted_by(each => -discounts[each].units) {
-    group = groups[at]
-    discount = discounts[at]
-
+  var groups = @candidates(bundle, open)
+  loop {
     // Giving a bundle can't make the later ones worth more than they are without it.
-    if discount <= best.total - without { break }
-    total = money.add(discount, @best_total(@after_choice(bundle, open, group), edit known))
+    group = groups.next(
+      i128(best.total.units) + 1,
+      (chosen, rest) => i128(@discount(bundle, chosen + rest).units) + without.units,
+    ) else break
+
+    later = @best_total(@after_choice(bundle, open, group), edit known)
+    total = money.add(@discount(bundle, group), later)
     if total > best.total { best = Choice { group, total } }
   }
 
@@ -328,9 +329,12 @@ fn Search.urgency(self, bundle: Int, rival_count: Int) -> (Int, Bool, Int) {
 }
 
 // Of lines that have the same role in `bundle` and leave the same behind, the dearest are never
-// worse to take, so only groups that take those first are listed.
-fn Search.candidates(self, bundle: Int, open: Open) -> List<List<Int>> {
-  claim every group in result { @is_allowed(bundle, open, group) }
+// worse to take, so only groups that take those first are tried.
+fn Search.candidates(self, bundle: Int, open: Open) -> Groups {
+  claim 0 <= bundle < @bundles.size and result.quotas == @quotas[bundle]
+  claim every at in result.pool {
+    0 <= at < @lines.size and at < open.size and open[at].has(bundle)
+  }
 
   kinds = List.filled_by(@lines.size, at => (@roles[bundle][at], @at_stake(bundle, at, open[at])))
   var free = positions(@lines.size).filter(at => open[at].has(bundle))
@@ -344,7 +348,9 @@ fn Search.candidates(self, bundle: Int, open: Open) -> List<List<Int>> {
     every j in 0..i { free[i] != free[j] }
   }
 
-  qualifying_groups(@quotas[bundle], free, at => kinds[free[at]] == kinds[free[at - 1]])
+  is_like_previous =
+    List.filled_by(free.size, at => at > 0 and kinds[free[at]] == kinds[free[at - 1]])
+  Groups(@quotas[bundle], free, is_like_previous)
 }
 
 // A line's profile for the other bundles that it's open to. If none of them is a rival, they lose

@@ -1,4 +1,4 @@
-// Lists the groups of lines that could support one bundle. A line is known by its position on the
+// Finds the groups of lines that could support one bundle. A line is known by its position on the
 // bill, so that the search compares no ids.
 import bitset { BitSet }
 import ./catalog { Count }
@@ -22,52 +22,93 @@ pub spec fn has_no_repeats(lines: [Int]) -> Bool {
   }
 }
 
-// Returns the groups from `pool` that meet the quotas and have no line to spare. Where lines side
-// by side in the pool are alike, only groups that use the first of them are listed, so that many
-// similar phone lines don't multiply the choices.
-pub fn qualifying_groups(
+// The groups from a pool of lines that meet some quotas and have no line to spare. There can be far
+// too many to list, so they're built a line at a time, and the most promising is always continued.
+pub type Groups {
+  pub readonly quotas: List<Quota>,
+  pub readonly pool: List<Int>,
+  // Where lines side by side in the pool are alike, only groups that use the first of them are
+  // built, so that many similar phone lines don't multiply the choices.
+  is_like_previous: List<Bool>,
+  pending: Heap<Partial>,
+}
+  claim has_no_repeats(@pool)
+
+// The start of a group, as positions in the pool, and the most that a group with that start can
+// lead to.
+type Partial { picks: List<Int>, ceiling: i128 }
+  claim every i in 0..@picks.size {
+    every j in 0..i { @picks[j] < @picks[i] }
+  }
+
+fn comes_first(a: Partial, b: Partial) -> Bool {
+  if a.ceiling == b.ceiling { a.picks < b.picks } else { a.ceiling > b.ceiling }
+}
+
+pub fn Groups.new(
   quotas: [Quota],
-  pool: [Int],
-  is_like_previous: fn(Int) -> Bool,
-) -> List<List<Int>> {
-  claim every group in result {
-    just_meets(group, quotas) and group.all(line => pool.has(line))
+  take pool: List<Int>,
+  take is_like_previous: List<Bool>,
+) -> Groups {
+  proved require has_no_repeats(pool)
+
+  claim result.quotas == quotas and result.pool == pool
+
+  pending = Heap.of([Partial { picks: [], ceiling: i128.max_value() }], comes_first)
+  Groups { quotas, pool, is_like_previous, pending }
+}
+
+// Returns the remaining group with the highest ceiling, unless that's below `goal`, which mustn't
+// fall from one call to the next. `ceiling_of` is given the lines that a group has, and those that
+// it may still take, and returns the most that it can lead to.
+pub fn Groups.next<E>(
+  edit self,
+  goal: i128,
+  ceiling_of: fn([Int], [Int]) -> i128 fails E,
+) -> List<Int>? fails E {
+  claim @quotas == old @quotas and @pool == old @pool
+  claim if succeeds and result is some(group) {
+    just_meets(group, @quotas) and has_no_repeats(group) and group.all(line => @pool.has(line))
   }
 
-  claim if has_no_repeats(pool) {
-    every group in result { has_no_repeats(group) }
-  }
+  while @pending.pop(comes_first) is some(partial) and partial.ceiling >= goal {
+    chosen = partial.picks.map(at => @pool[at])
+    if has_spare(chosen, @quotas) { continue }
+    if can_complete(chosen, [], @quotas) { return chosen }
 
-  var found = List<List<Int>>()
-  var pending: List<Partial> = [Partial { chosen: [], next: 0 }]
-  while pending.pop() is some(Partial { chosen, next }) {
-    invariant every partial in pending {
-      0 <= partial.next <= pool.size
-        and every line in partial.chosen { pool[..partial.next].has(line) }
-    }
+    options = @next_picks(chosen, (partial.picks.last() else -1) + 1)
+    for at in options {
+      group = copy chosen + [@pool[at]]
+      ceiling = if can_complete(group, [], @quotas) {
+        ceiling_of(group, [])
+      } else if options.size > 1 {
+        ceiling_of(group, @pool[at + 1..])
+      } else {
+        partial.ceiling
+      }
 
-    invariant if has_no_repeats(pool) {
-      every partial in pending { has_no_repeats(partial.chosen) }
-    }
-
-    if has_spare(chosen, quotas) or not can_complete(chosen, pool[next..], quotas) { continue }
-    if can_complete(chosen, [], quotas) {
-      found.push(chosen)
-      continue
-    }
-
-    for at in reverse next..pool.size {
-      if at == next or not is_like_previous(at) {
-        pending.push(Partial { chosen: chosen + [pool[at]], next: at + 1 })
+      if ceiling >= goal {
+        @pending.push(Partial { picks: partial.picks + [at], ceiling }, comes_first)
       }
     }
   }
 
-  found
+  none
 }
 
-// A group that may still take the lines from position `next` of the pool on.
-data Partial { chosen: List<Int>, next: Int }
+// The positions, from `first` on, at which a group can take its next line and still be completed.
+fn Groups.next_picks(self, chosen: [Int], first: Int) -> List<Int> {
+  claim every at in result { at >= first }
+
+  var picks = List<Int>()
+  for at in first..@pool.size {
+    if at > first and @is_like_previous[at] { continue }
+    if not can_complete(chosen, @pool[at..], @quotas) { break }
+    picks.push(at)
+  }
+
+  picks
+}
 
 // A line is spare if each quota that it counts toward has more than enough.
 fn has_spare(group: [Int], quotas: [Quota]) -> Bool {

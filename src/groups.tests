@@ -8,8 +8,12 @@ fn groups_of(needs: [Need], plans: [Text], are_alike: Bool = false) -> List<Text
     count: need.count,
   })
 
-  groups = qualifying_groups(quotas, pool, _ => are_alike)
-  groups.map(group => group.map(line => "s{line}").join(" "))
+  var groups = Groups(quotas, pool, pool.map(_ => are_alike)), found = List<Text>()
+  while groups.next(0, (_, _) => 0) is some(group) {
+    found.push(group.map(line => "s{line}").join(" "))
+  }
+
+  found
 }
 
 test "every group that's just large enough is listed" {
@@ -28,4 +32,17 @@ test "a service counts toward each need that lists its plan" {
 test "services that are alike give one group" {
   lines = List<Text>.filled(100, "line")
   expect groups_of([Need { plans: ["line"], count: 3 }], lines, are_alike: true) == ["s0 s1 s2"]
+}
+
+test "groups come in order of their ceilings, and the rest of a large pool isn't listed" {
+  pool = List.filled_by(60, at => at)
+  quota = Quota { lines: BitSet.of(pool.map(at => Size(at))), count: 30 }
+  var groups = Groups([quota], pool, pool.map(_ => false)), sums = List<Int>()
+  most = pool[30..].sum()
+  while groups.next(most - 3, (chosen, rest) => (chosen + rest.last_items(30 - chosen.size)).sum())
+      is some(group) {
+    sums.push(group.sum())
+  }
+
+  expect sums.map(sum => most - sum) == [0, 1, 2, 2, 3, 3, 3]
 }
