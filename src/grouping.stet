@@ -3,7 +3,8 @@
 // Taking the best bundle first can block two that are worth more together, so the search is exact.
 // It decides one bundle at a time, splits the undecided ones into contests that can't affect each
 // other, and remembers what each contest is worth. Services that the undecided bundles can't tell
-// apart are tried just once, even if they're on different plans.
+// apart are tried just once, even if they're on different plans, and a group isn't tried if its
+// ceiling shows that it can't beat the best so far.
 part proofs/grouping
 
 import bitset { BitSet }
@@ -12,6 +13,7 @@ import ./catalog { Bundle, Need, are_unique }
 import ./groups { Groups, Quota, has_no_repeats, just_meets }
 import ./household { Service, are_distinct, meets_all, qualify }
 import ./money { Amount }
+import ./tiers { Tier, Tiers, parts_per_cent }
 
 // A service, and its price in one month before any bundle.
 pub data Line { service: Service, price: Amount }
@@ -91,7 +93,7 @@ pub fn regroup(offered: [Bundle], lines: [Line]) -> List<Award> {
 
     at = contest.hub
     bundle = search.bundles[at]
-    chosen = search.best_choice(at, contest.open, edit known).group
+    chosen = search.best_choice(contest, edit known).group
     group = chosen.map(line => lines[line].service)
     proof quotas_stand_for_needs(search.quotas[at], bundle, chosen, lines)
     prove every award in awards {
@@ -246,28 +248,65 @@ fn Search.discount(self, bundle: Int, group: [Int]) -> Amount {
   taken_off(@bundles[bundle], money.total(group.map(line => @lines[line].price)))
 }
 
-fn Search.best_choice(self, bundle: Int, open: Open, edit known: Known) -> Choice {
+fn Search.best_choice(self, contest: Contest, edit known: Known) -> Choice {
   claim if succeeds {
-    result.group.is_empty() or @is_allowed(bundle, open, result.group)
+    result.group.is_empty() or @is_allowed(contest.hub, contest.open, result.group)
   }
 
-  without = @best_total(@after_choice(bundle, open, []), edit known)
+  Contest { open, hub, .. } = contest
+  without = @best_total(@after_choice(hub, open, []), edit known)
   var best = Choice { group: [], total: without }
-  var groups = @candidates(bundle, open)
+  var groups = @candidates(hub, open)
+  as_tiers = @as_tiers(contest)
   loop {
-    // Giving a bundle can't make the later ones worth more than they are without it.
-    group = groups.next(
-      i128(best.total.units) + 1,
-      (chosen, rest) => i128(@discount(bundle, chosen + rest).units) + without.units,
-    ) else break
+    goal = (i128(best.total.units) + 1) * parts_per_cent
+    group =
+      groups.next(goal, (chosen, rest) => @ceiling(hub, chosen, rest, without, as_tiers)) else break
 
-    later = @best_total(@after_choice(bundle, open, group), edit known)
-    total = money.add(@discount(bundle, group), later)
+    later = @best_total(@after_choice(hub, open, group), edit known)
+    total = money.add(@discount(hub, group), later)
     if total > best.total { best = Choice { group, total } }
   }
 
   best
 }
+
+// The most that a contest can come to, in parts of a cent, if `bundle` takes the `chosen` lines and
+// perhaps some of the `rest`. `without` is what it comes to if that bundle is passed up.
+fn Search.ceiling(
+  self,
+  bundle: Int,
+  chosen: [Int],
+  rest: [Int],
+  without: Amount,
+  as_tiers: Tiers?,
+) -> i128 {
+  // Giving a bundle can't make the later ones worth more than they are without it.
+  loose = (i128(@discount(bundle, chosen + rest).units) + without.units) * parts_per_cent
+  if as_tiers is some(all) {
+    min(loose, all.ceiling(@cents(chosen), @cents(rest).min() else 0))
+  } else {
+    loose
+  }
+}
+
+// Returns none unless there are several bundles, which have one need each and are all rivals.
+fn Search.as_tiers(self, contest: Contest) -> Tiers? {
+  members = contest.members
+  are_tiers = members.size > 1
+    and members.all(a => @quotas[a].size == 1 and members.all(b => a == b or @rivals[a][b]))
+  if not are_tiers { return none }
+
+  others = members.filter(bundle => bundle != contest.hub).map(bundle => @tier(bundle))
+  open_lines = positions(@lines.size).filter(line => not contest.open[line].is_empty())
+  Tiers(@tier(contest.hub), others, @cents(open_lines))
+}
+
+fn Search.tier(self, bundle: Int) -> Tier {
+  Tier { count: @quotas[bundle][0].count, discount: @bundles[bundle].discount }
+}
+
+fn Search.cents(self, lines: [Int]) -> List<Int> { lines.map(line => @lines[line].price.units) }
 
 fn Search.best_total(self, open: Open, edit known: Known) -> Amount {
   money.total(@contests(open).map(contest => @contest_total(contest, edit known)))
@@ -277,14 +316,14 @@ fn Search.contest_total(self, contest: Contest, edit known: Known) -> Amount {
   key = List.filled_by(@lines.size, at => @profile(at, contest.open[at])).sorted()
   if known.get(key) is some(total) { return total }
 
-  total = @best_choice(contest.hub, contest.open, edit known).total
+  total = @best_choice(contest, edit known).total
   known[key] = total
   total
 }
 
 // Undecided bundles that compete for lines with each other, and with no other bundle. `hub` is the
 // one to decide first.
-data Contest { open: Open, hub: Int }
+data Contest { members: List<Int>, open: Open, hub: Int }
 
 // Leaves out the bundles that too few lines are open to.
 fn Search.contests(self, open: Open) -> List<Contest> {
@@ -316,6 +355,7 @@ fn Search.contests(self, open: Open) -> List<Contest> {
 
   labels = linked.labels(@bundles.size)
   live.group_by(bundle => labels[bundle]).map((label, members) => Contest {
+    members,
     open: open.map(bundles => bundles.filter(bundle => labels[bundle] == label)),
     hub: members.max_by(bundle => @urgency(bundle, rival_counts[bundle]))
       else panic("a group has a member"),

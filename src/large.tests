@@ -180,3 +180,11 @@ test "percentage tiers of any size get the best of many differently priced chann
   expect bill.awards.sum(award => award.discount.units)
     == best_unrounded(terms.sorted_by(each => -each.1.units), prices.sorted().reversed())
 }
+
+// The dearest 15 and the cheapest 5 would get 30.60 and 5.04, which is a cent less.
+test "a dearer channel goes to the lower tier if rounding then loses less" {
+  terms: List<(Int, Percent)> = [(5, 10), (10, 15), (15, 20)]
+  prices = List.filled_by(18, at => 10_09 + at) + [10_06, 10_29]
+  bill = drop_last_channel(prices, terms).periods[0].old_bill
+  expect bill.awards.sum(award => award.discount.units) == 35_65
+}

@@ -421,3 +421,45 @@ test "a household on many plans gets the model's best discount" (seed: u64) {
   expect bill.awards.sum(award => award.discount.units)
     == world.best_discount(world.everyone(), cancel_month, [])
 }
+
+// Tiers on a few channels, whose prices and percentages are often so close that rounding decides.
+// Some are amounts, some leave out a channel, and now and then two of them aren't rivals.
+fn draw_tiered_world(edit rng: Rng) -> World {
+  lowest = rng.below(2_00)
+  step = [1, 1, 10, 25][rng.below(4)]
+  plans =
+    List.filled_by(7, at => Plan { id: "p{at}", price: Money.units(lowest + step * rng.below(9)) })
+  ids = plans.map(plan => plan.id)
+  var bundles = List<Bundle>()
+  for at in 0..2 + rng.below(3) {
+    bundles.push(Bundle {
+      id: "b{at}",
+      needs: [
+        Need {
+          plans: if rng.below(3) == 0 {
+            draw_ids(edit rng, "p", 7) + ids.filter(_ => rng.below(3) != 0)
+          } else {
+            ids
+          },
+          count: 1 + rng.below(4),
+        },
+      ],
+      discount: match rng.below(6) {
+        0 => :amount(draw_money(edit rng, 2_00))
+        1 => :percent(Percent.units(rng.below(100_01)))
+        else => :percent(Percent.units(5_00 * rng.below(8)))
+      },
+      excludes: bundles.filter(_ => rng.below(20) != 0).map(earlier => earlier.id),
+    })
+  }
+
+  World { offers: Catalog { plans, bundles }, home: household_on(ids) }
+}
+
+test "tiers get the model's best discount, to the cent" (seed: u64) {
+  var rng = random.new(seed)
+  world = draw_tiered_world(edit rng)
+  bill = quote(Account(world.offers, world.home), [], month_at(cancel_month), 1).periods[0].old_bill
+  expect bill.awards.sum(award => award.discount.units)
+    == world.best_discount(world.everyone(), cancel_month, [])
+}
