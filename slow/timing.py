@@ -41,15 +41,19 @@ def draw_service(rng, number):
     return {"id": f"s{number}", "plan": rng.choice(PLANS), "since": f"2026-{rng.randint(2, 12):02}"}
 
 
-def measure(program, seed, service_count, bundle_count):
-    """Returns a quote's seconds, or infinity if it was stopped, and its peak megabytes."""
+def draw_account(seed, service_count, bundle_count):
     rng = random.Random(seed)
     catalog = {
         "plans": [draw_plan(rng, name) for name in PLANS],
         "bundles": [draw_bundle(rng, number) for number in range(bundle_count)],
     }
     household = {"services": [draw_service(rng, number) for number in range(service_count)]}
+    return catalog, household
 
+
+def measure(program, seed, service_count, bundle_count):
+    """Returns a quote's seconds, or infinity if it was stopped, and its peak megabytes."""
+    catalog, household = draw_account(seed, service_count, bundle_count)
     with tempfile.TemporaryDirectory() as folder:
         for name, contents in [("catalog", catalog), ("household", household)]:
             with open(os.path.join(folder, name), "w") as file:
@@ -67,9 +71,10 @@ def measure(program, seed, service_count, bundle_count):
     return (seconds if exit_code == 0 else float("inf")), usage.ru_maxrss // 1024
 
 
-program = os.path.abspath(sys.argv[1])
-for service_count, bundle_count in SIZES:
-    runs = sorted(measure(program, seed, service_count, bundle_count) for seed in range(DRAWS))
-    times = " ".join(f"{seconds:.2f}" for seconds, _ in runs)
-    megabytes = max(peak for _, peak in runs)
-    print(f"{service_count} services, {bundle_count} bundles: {times} s, {megabytes} MB", flush=True)
+if __name__ == "__main__":
+    program = os.path.abspath(sys.argv[1])
+    for service_count, bundle_count in SIZES:
+        runs = sorted(measure(program, seed, service_count, bundle_count) for seed in range(DRAWS))
+        times = " ".join(f"{seconds:.2f}" for seconds, _ in runs)
+        megabytes = max(peak for _, peak in runs)
+        print(f"{service_count} services, {bundle_count} bundles: {times} s, {megabytes} MB", flush=True)

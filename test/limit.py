@@ -1,0 +1,62 @@
+#!/usr/bin/env python3
+"""Checks that the built program ends within 10 seconds, however many bundles compete."""
+import json
+import os
+import pathlib
+import subprocess
+import sys
+from concurrent.futures import ThreadPoolExecutor
+
+sys.dont_write_bytecode = True
+sys.path.append(str(pathlib.Path(__file__).resolve().parents[1] / "slow"))
+from timing import draw_account
+
+
+def quote(name, catalog, household):
+    """Drops the first service, and returns the report, or none if it's refused at the limit."""
+    for kind, contents in [("catalog", catalog), ("household", household)]:
+        with open(f"{name}.{kind}", "w") as file:
+            json.dump(contents, file)
+
+    # The seconds are the processor's, so that a busy machine doesn't fail the test.
+    command = ["sh", "-c", 'ulimit -t 10 && exec "$@"', "sh", os.environ["PROGRAM"]]
+    command += f"{name}.catalog {name}.household s0 --from 2027-01".split()
+    result = subprocess.run(command, capture_output=True, text=True)
+    if result.returncode == 0:
+        return result.stdout
+
+    assert (result.returncode, result.stdout) == (2, ""), f"{name} exited with {result.returncode}"
+    assert "too many bundles compete" in result.stderr and "--effort" in result.stderr, name
+    return None
+
+
+# Both bills in the first month and in the last, and the total saved, for each of slow/timing.py's
+# largest draws. They're from a search that had no limit and no ceilings, and took up to 3 minutes.
+AMOUNTS = [
+    "45.33 40.63 316.24 271.46 706.76",
+    "0.00 0.00 463.63 390.69 1317.36",
+    "7.47 14.74 394.94 387.93 214.29",
+    "93.61 82.72 391.23 334.73 1136.90",
+    "0.00 0.00 79.72 67.72 390.00",
+    "49.31 35.89 125.24 91.63 657.66",
+    "8.85 0.00 220.14 148.14 1430.31",
+    "51.54 43.54 203.63 137.13 1338.93",
+    "88.01 81.01 310.78 276.78 669.54",
+    "57.95 17.95 258.65 206.65 1151.85",
+]
+QUICK_DRAWS = [6, 8]  # That search answered these in under 2 seconds.
+
+
+def check_draw(seed):
+    account = draw_account(seed, 12, 20)
+    report = quote(f"draw{seed}", *account)
+    if report is None:
+        assert seed not in QUICK_DRAWS, f"draw {seed} was refused"
+        assert quote(f"draw{seed}", *account) is None, f"draw {seed} was only refused once"
+    else:
+        rows = [line.split() for line in report.splitlines()[-24:]]
+        assert rows[0][1:3] + rows[-1][1:3] + rows[-1][4:] == AMOUNTS[seed].split(), seed
+
+
+with ThreadPoolExecutor(3) as pool:
+    list(pool.map(check_draw, range(len(AMOUNTS))))
