@@ -3,6 +3,7 @@
 import json
 import os
 import pathlib
+import random
 import subprocess
 import sys
 from concurrent.futures import ThreadPoolExecutor
@@ -58,5 +59,51 @@ def check_draw(seed):
         assert rows[0][1:3] + rows[-1][1:3] + rows[-1][4:] == AMOUNTS[seed].split(), seed
 
 
+def hard_account(seed, channels, copies, bundles, needs, count, rivalry, months):
+    """Draws `copies` services on each channel, and bundles that run out over `months` months."""
+    rng = random.Random(seed)
+    names = [f"c{number}" for number in range(channels)]
+    plans = [{"id": name, "price": rng.randint(100, 3000) / 100} for name in names]
+    offers = [
+        {
+            "id": f"b{number}",
+            "needs": [
+                {"plans": rng.sample(names, (channels + 1) // 2), "count": count}
+                for _ in range(needs)
+            ],
+            "discount": {"percent": rng.randint(5, 25)},
+            "excludes": [f"b{other}" for other in range(number) if rng.random() < rivalry],
+            "through": f"{2028 + number % months // 12}-{1 + number % months % 12:02}",
+        }
+        for number in range(bundles)
+    ]
+    services = [
+        {"id": f"s{at}", "plan": plan, "since": "2026-01"} for at, plan in enumerate(names * copies)
+    ]
+    return {"plans": plans, "bundles": offers}, {"services": services}
+
+
+# Each of these makes a different part of the search the slow one.
+SHAPES = {
+    # name: channels, copies, bundles, needs, count, rivalry, months
+    "overlapping-needs": (44, 1, 1, 6, 11, 0, 1),
+    "many-needs": (40, 1, 1, 60, 5, 0, 1),
+    "large-groups": (60, 1, 3, 2, 10, 1, 1),
+    "many-tiers": (1, 400, 400, 1, 2, 1, 1),
+    "tangled-rivals": (1, 1, 160, 1, 1, 0.1, 1),
+    "many-lines": (8, 200, 20, 2, 20, 0.5, 1),
+    "many-bundles": (1, 5, 3000, 1, 1, 0, 1),
+    "many-months": (1, 3, 600, 1, 1, 0, 600),
+}
+
+
+def check_shape(name):
+    quote(name, *hard_account(0, *SHAPES[name]))
+
+
 with ThreadPoolExecutor(3) as pool:
-    list(pool.map(check_draw, range(len(AMOUNTS))))
+    checks = [pool.submit(check_shape, name) for name in SHAPES]
+    checks += [pool.submit(check_draw, seed) for seed in range(len(AMOUNTS))]
+
+failures = [str(check.exception()) for check in checks if check.exception()]
+assert not failures, "; ".join(failures)
