@@ -10,13 +10,16 @@ None.
 4. The services that I drop together give the same result in any order.
 5. I'm never billed for a service that I dropped, or for one that can't work without it. I lose
    no other service.
-6. My remaining services get the largest discount that's permitted, and no bill is below zero.
+6. My remaining services get the largest discount that's permitted, and no bill is below zero. If
+   that discount can't be found within the limit, I'm refused, and never given a guess.
 7. From the month when I'm told that canceling saves money, I'm ahead and I stay ahead.
 8. My bill is its prices less its discounts, and the month-by-month table shows those same bills.
 9. I get a bundle at most once on a bill, and never after its last month.
 10. I'm charged once for each agreement that I break, on its own terms, and for no other. Waiting
     never raises those charges.
 11. Every free extra leads back to a service that isn't itself a free extra.
+12. The same input and effort always give the same quote or refusal, in any order of the dropped
+    services. More effort never changes a quote that less effort gave.
 
 ## Other rules
 - Two bundles that exclude each other can both be given, if no service supports both.
@@ -43,4 +46,6 @@ None.
 - A cancellation is refused if any service or agreement starts after it, and a household is refused
   if one of its services already lacks what it requires.
 - The calendar ends in 9999-12. A saving that would start later counts as never starting.
+- The limit on the search covers both bills in every month in which a price or a bundle runs out, even
+  past the table, since those decide the long run. So showing fewer months doesn't avoid a refusal.
 - Amounts that add up to more than 64 bits of cents are refused.

@@ -22,6 +22,9 @@ keeps its internet and three phone lines, and its bill goes up at first:
 [The whole report](examples/drop-tv.txt) also lists what else ends, each exit charge, and both bills
 line by line. The exit code is 2 if the input is refused, and 3 if the output can't be written.
 
+If too many bundles compete, the quote is refused, with exit code 2 and no report. `--effort N`, from 1
+to 1000, allows the search N times [its usual work](#how-long-it-takes). It's 1 if it's left out.
+
 ## The library
 
 In a module in src/:
@@ -108,16 +111,20 @@ Proved, for every quote that the library returns:
   9999-12.
 
 Proved of two quotes for one account:
-- The dropped services give the same quote in any order.
+- The dropped services give the same quote in any order, and if one order is refused at the search's
+  limit, so is every other.
 - Dropping the same services later never raises a gift's repayment, or the exit charges' total.
 
 It's also proved that an unknown service, a month before something starts and a table that runs past
-9999-12 are refused, and that the only other refusal of a quote is that its amounts are too large.
+9999-12 are refused, and that the only other refusals of a quote are that its amounts are too large,
+and that its search reached the limit.
 
 Where the proofs stop:
 - **That the grouping is the best one is only tested,** against a model that tries every subset, on up
   to six services and six bundles, and on large accounts with known answers. A bill that left out a
   discount would meet the claims, and the saving is only as right as the bills.
+- **The limit is only tested:** that a search that's cut short is refused, that more effort gives the
+  same quote, that ordinary offers stay within the limit, and how soon a refusal comes.
 - Also only tested: when amounts count as too large, the need that's given as the reason why a service
   is stranded, which catalogs and households are accepted, reading the files, and the printed report.
 - It isn't proved that a quote finishes, or that it never panics. An index, a sum or a range that the

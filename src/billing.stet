@@ -3,6 +3,7 @@ part proofs/billing
 
 import time { YearMonth }
 import ./account { Account, others }
+import ./budget { Budget }
 import ./catalog { Bundle }
 import ./grouping { Award, Line, are_given_once, regroup, respects_exclusions }
 import ./household { Service, are_distinct, meets_all, qualify }
@@ -89,13 +90,19 @@ pub spec fn is_fair(bill: Bill, account: Account, active: [Service], month: Year
     }
 }
 
-pub fn bill_for(account: Account, active: [Service], month: YearMonth) -> Bill {
+pub fn bill_for(
+  account: Account,
+  active: [Service],
+  month: YearMonth,
+  edit budget: Budget,
+) -> Bill {
   proved require are_distinct(active)
 
   claim if succeeds { is_fair(result, account, active, month) }
 
   lines = active.map(service => Line { service, price: price_of(account, service, active, month) })
-  awards = regroup(account.catalog.bundles.filter(bundle => is_offered(bundle, month)), lines)
+  awards =
+    regroup(account.catalog.bundles.filter(bundle => is_offered(bundle, month)), lines, edit budget)
   prices = money.total(lines.map(line => line.price))
   discounts = money.total(awards.map(award => award.discount))
 

@@ -2,7 +2,8 @@ import ./catalog { Catalog, Need, Plan }
 import ./helpers { example_account, household_on, month }
 
 fn full_bill(account: Account, at: Str) -> Bill {
-  bill_for(account, account.household.services, month(at))
+  var budget = Budget(1)
+  bill_for(account, account.household.services, month(at), edit budget)
 }
 
 // Makes an account with one line at 10.00, and a bundle of 6.00 for each of these last months.
@@ -27,7 +28,9 @@ test "the family's bill rises when the introductory price runs out" {
 
 test "an extra is billed once a service that made it free is gone" {
   account = example_account()
-  bill = bill_for(account, account.select(["internet", "movies", "backup"]), month("2027-02"))
+  active = account.select(["internet", "movies", "backup"])
+  var budget = Budget(1)
+  bill = bill_for(account, active, month("2027-02"), edit budget)
   expect bill.free_extras.map(extra => extra.id) == ["backup"]
   expect bill.total == 72.00
 }

@@ -7,6 +7,7 @@ import ./account { Account }
 import ./billing {
   Bill, bill_for, bill_lasts_until_a_change, is_fair, is_price_change, price_changes,
 }
+import ./budget { Budget, Effort, TooManyBundles }
 import ./eligibility { Stranded, drop_services, is_outcome }
 import ./household { Household, Service, are_distinct }
 import ./money { Amount, Money, TooLarge }
@@ -74,9 +75,15 @@ pub spec fn is_valid_request(
 }
 
 // Works out what happens if the services with these ids aren't billed from the month `from` on.
-pub fn quote(account: Account, ids: [Text], from: YearMonth, months: Months = 24) -> Quote {
+pub fn quote(
+  account: Account,
+  ids: [Text],
+  from: YearMonth,
+  months: Months = 24,
+  effort: Effort = 1,
+) -> Quote {
   claim if is_valid_request(account.household, ids, from, months) {
-    succeeds or fails TooLarge
+    succeeds or fails TooLarge or fails TooManyBundles
   } else {
     fails
   }
@@ -98,7 +105,7 @@ pub fn quote(account: Account, ids: [Text], from: YearMonth, months: Months = 24
     }
   }
 
-  quote_without(account, account.select(ids), from, months)
+  quote_without(account, account.select(ids), from, months, effort)
 }
 
 pub proof fn order_is_ignored(
@@ -107,11 +114,16 @@ pub proof fn order_is_ignored(
   reordered: [Text],
   from: YearMonth,
   months: Months,
+  effort: Effort,
 ) {
   require is_permutation(ids, reordered)
 
-  claim if quote(account, ids, from, months) returns first {
-    quote(account, reordered, from, months) == first
+  claim if quote(account, ids, from, months, effort) returns first {
+    quote(account, reordered, from, months, effort) == first
+  }
+
+  claim if quote(account, ids, from, months, effort) fails TooManyBundles(_) {
+    quote(account, reordered, from, months, effort) fails TooManyBundles(_)
   }
 
   prove every id: Text { ids.has(id) == reordered.has(id) }
@@ -125,16 +137,18 @@ pub proof fn waiting_never_costs_more(
   late: YearMonth,
   months: Months,
   later_months: Months,
+  effort: Effort,
+  later_effort: Effort,
 ) {
   require early <= late
 
-  claim if quote(account, ids, early, months) returns first
-      and quote(account, ids, late, later_months) returns second {
+  claim if quote(account, ids, early, months, effort) returns first
+      and quote(account, ids, late, later_months, later_effort) returns second {
     second.settlement.costs_no_more_than(first.settlement)
   }
 
-  if quote(account, ids, early, months) returns first
-      and quote(account, ids, late, later_months) returns second {
+  if quote(account, ids, early, months, effort) returns first
+      and quote(account, ids, late, later_months, later_effort) returns second {
     prove first.kept == second.kept
     settling_later_costs_no_more(
       account, first.kept, early, late, first.settlement, second.settlement,
@@ -142,7 +156,13 @@ pub proof fn waiting_never_costs_more(
   }
 }
 
-fn quote_without(account: Account, dropped: [Service], from: YearMonth, months: Months) -> Quote {
+fn quote_without(
+  account: Account,
+  dropped: [Service],
+  from: YearMonth,
+  months: Months,
+  effort: Effort,
+) -> Quote {
   claim if succeeds { follows_rules(result, account) }
   claim if succeeds { result.from == from and result.months.size == months }
   claim if succeeds { result.dropped == dropped }
@@ -155,7 +175,7 @@ fn quote_without(account: Account, dropped: [Service], from: YearMonth, months: 
 
   outcome = drop_services(account, dropped)
   settlement = settle(account, outcome.kept, from)
-  periods = periods_from(account, outcome.kept, from)
+  periods = periods_from(account, outcome.kept, from, effort)
 
   Quote {
     from,

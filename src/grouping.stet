@@ -4,11 +4,12 @@
 // It decides one bundle at a time, splits the undecided ones into contests that can't affect each
 // other, and remembers what each contest is worth. Services that the undecided bundles can't tell
 // apart are tried just once, even if they're on different plans, and a group isn't tried if its
-// ceiling shows that it can't beat the best so far.
+// ceiling shows that it can't beat the best so far. If the budget runs out first, the search fails.
 part proofs/grouping
 
 import bitset { BitSet }
 import graph { UnionFind }
+import ./budget { Budget }
 import ./catalog { Bundle, Need, are_unique }
 import ./groups { Groups, Quota, has_no_repeats, just_meets }
 import ./household { Service, are_distinct, meets_all, qualify }
@@ -69,7 +70,7 @@ pub spec fn respects_exclusions(awards: [Award]) -> Bool {
   }
 }
 
-pub fn regroup(offered: [Bundle], lines: [Line]) -> List<Award> {
+pub fn regroup(offered: [Bundle], lines: [Line], edit budget: Budget) -> List<Award> {
   proved require are_distinct(lines.map(line => line.service))
   proved require are_unique(offered.map(bundle => bundle.id))
 
@@ -81,10 +82,15 @@ pub fn regroup(offered: [Bundle], lines: [Line]) -> List<Award> {
   claim if succeeds { are_given_once(result) }
 
   services = lines.map(line => line.service)
-  search = Search(offered.filter(bundle => meets_all(services, bundle.needs)), lines)
+  bundles = offered.filter(bundle => meets_all(services, bundle.needs))
+  for bundle in bundles {
+    budget.spend(steps_to_prepare(bundle, bundles.size, lines.size))
+  }
+
+  search = Search(bundles, lines)
   var open = List.filled_by(lines.size, at => search.bundles_listing(at))
   var known = Known(), awards = List<Award>()
-  while search.contests(open).first() is some(contest) {
+  while search.contests(open, edit budget).first() is some(contest) {
     // Groups only come from open lines, so this is what keeps rivals apart.
     invariant every award in awards { search.shuts_out_rivals(open, award.bundle, award.services) }
 
@@ -93,7 +99,7 @@ pub fn regroup(offered: [Bundle], lines: [Line]) -> List<Award> {
 
     at = contest.hub
     bundle = search.bundles[at]
-    chosen = search.best_choice(contest, edit known).group
+    chosen = search.best_choice(contest, edit known, edit budget).group
     group = chosen.map(line => lines[line].service)
     proof quotas_stand_for_needs(search.quotas[at], bundle, chosen, lines)
     prove every award in awards {
@@ -177,6 +183,11 @@ type Search {
       and every b, is_rival in row { is_rival == are_rivals(@bundles[a], @bundles[b]) }
   }
 
+// Search.new compares a bundle's needs with each line, and its exclusions with each other bundle.
+fn steps_to_prepare(bundle: Bundle, bundle_count: Int, line_count: Int) -> Int {
+  line_count * (300 + 50 * bundle.needs.size) + bundle_count * (10 + 2 * bundle.excludes.size)
+}
+
 fn Search.new(bundles: [Bundle], lines: [Line]) -> Search {
   proved require are_distinct(lines.map(line => line.service))
   proved require are_unique(bundles.map(bundle => bundle.id))
@@ -200,6 +211,8 @@ fn Search.new(bundles: [Bundle], lines: [Line]) -> Search {
 
 // For each line, the positions of the undecided bundles that it may still support, in order.
 type Open = List<List<Int>>
+
+fn steps_to_copy(open: Open) -> Int { open.sum(bundles => 4 + bundles.size) }
 
 // All that some bundles can see of a line: its price, or 0 if none of them depends on that, and its
 // role in each. To those bundles, lines with the same profile are interchangeable.
@@ -248,22 +261,25 @@ fn Search.discount(self, bundle: Int, group: [Int]) -> Amount {
   taken_off(@bundles[bundle], money.total(group.map(line => @lines[line].price)))
 }
 
-fn Search.best_choice(self, contest: Contest, edit known: Known) -> Choice {
+fn Search.best_choice(self, contest: Contest, edit known: Known, edit budget: Budget) -> Choice {
   claim if succeeds {
     result.group.is_empty() or @is_allowed(contest.hub, contest.open, result.group)
   }
 
   Contest { open, hub, .. } = contest
-  without = @best_total(@after_choice(hub, open, []), edit known)
+  without = @best_total(@after_choice(hub, open, []), edit known, edit budget)
   var best = Choice { group: [], total: without }
+  budget.spend(1000 + 200 * open.size + 12 * steps_to_copy(open))
   var groups = @candidates(hub, open)
   as_tiers = @as_tiers(contest)
   loop {
     goal = (i128(best.total.units) + 1) * parts_per_cent
-    group =
-      groups.next(goal, (chosen, rest) => @ceiling(hub, chosen, rest, without, as_tiers)) else break
+    group = groups.next(goal, edit budget, (chosen, rest, edit left) => {
+      left.spend(12 * (chosen.size + rest.size) + (as_tiers?.steps_per_ceiling() else 0))
+      @ceiling(hub, chosen, rest, without, as_tiers)
+    }) else break
 
-    later = @best_total(@after_choice(hub, open, group), edit known)
+    later = @best_total(@after_choice(hub, open, group), edit known, edit budget)
     total = money.add(@discount(hub, group), later)
     if total > best.total { best = Choice { group, total } }
   }
@@ -308,15 +324,17 @@ fn Search.tier(self, bundle: Int) -> Tier {
 
 fn Search.cents(self, lines: [Int]) -> List<Int> { lines.map(line => @lines[line].price.units) }
 
-fn Search.best_total(self, open: Open, edit known: Known) -> Amount {
-  money.total(@contests(open).map(contest => @contest_total(contest, edit known)))
+fn Search.best_total(self, open: Open, edit known: Known, edit budget: Budget) -> Amount {
+  contests = @contests(open, edit budget)
+  money.total(contests.map(contest => @contest_total(contest, edit known, edit budget)))
 }
 
-fn Search.contest_total(self, contest: Contest, edit known: Known) -> Amount {
+fn Search.contest_total(self, contest: Contest, edit known: Known, edit budget: Budget) -> Amount {
+  budget.spend(40 * @lines.size)
   key = List.filled_by(@lines.size, at => @profile(at, contest.open[at])).sorted()
   if known.get(key) is some(total) { return total }
 
-  total = @best_choice(contest, edit known).total
+  total = @best_choice(contest, edit known, edit budget).total
   known[key] = total
   total
 }
@@ -326,13 +344,17 @@ fn Search.contest_total(self, contest: Contest, edit known: Known) -> Amount {
 data Contest { members: List<Int>, open: Open, hub: Int }
 
 // Leaves out the bundles that too few lines are open to.
-fn Search.contests(self, open: Open) -> List<Contest> {
-  claim every contest in result {
-    contest.open.size == open.size and every at, bundles in contest.open {
-      every bundle in bundles { open[at].has(bundle) }
+fn Search.contests(self, open: Open, edit budget: Budget) -> List<Contest> {
+  claim if succeeds {
+    every contest in result {
+      contest.open.size == open.size and every at, bundles in contest.open {
+        every bundle in bundles { open[at].has(bundle) }
+      }
     }
   }
 
+  // This also pays for `after_choice`, whose result always comes here.
+  budget.spend(12 * steps_to_copy(open) + @quotas.sum(quotas => 30 + quotas.size))
   var open_lines = List.filled(@bundles.size, BitSet())
   for line, bundles in open {
     for bundle in bundles { open_lines[bundle].add(line) }
@@ -353,8 +375,12 @@ fn Search.contests(self, open: Open) -> List<Contest> {
     }
   }
 
+  budget.spend(live.size * (80 + live.size / 8) + 5 * rival_counts.sum())
+
   labels = linked.labels(@bundles.size)
-  live.group_by(bundle => labels[bundle]).map((label, members) => Contest {
+  linked_bundles = live.group_by(bundle => labels[bundle])
+  budget.spend(linked_bundles.size * steps_to_copy(open))
+  linked_bundles.map((label, members) => Contest {
     members,
     open: open.map(bundles => bundles.filter(bundle => labels[bundle] == label)),
     hub: members.max_by(bundle => @urgency(bundle, rival_counts[bundle]))

@@ -11,10 +11,15 @@ fn offer(id: Str, plans: [Text], amount: Amount, excludes: List<Text> = []) -> B
   }
 }
 
+fn best_awards(bundles: [Bundle], lines: [Line]) -> List<Award> {
+  var budget = Budget(1)
+  regroup(bundles, lines, edit budget)
+}
+
 // Regroups services on these plans, which each cost 33.33.
 fn regrouped(bundles: [Bundle], plans: [Text]) -> List<Text> {
   lines = household_on(plans).services.map(service => Line { service, price: 33.33 })
-  regroup(bundles, lines).map(describe).sorted()
+  best_awards(bundles, lines).map(describe).sorted()
 }
 
 fn describe(award: Award) -> Text {
@@ -53,7 +58,9 @@ test "a discount on any 12 of 24 channels goes to the 12 dearest" {
   services = household_on(channels).services
   lines = List.filled_by(24, at => Line { service: services[at], price: Money.units(100 * at) })
   pack = Bundle { id: "pack", needs: [Need { plans: channels, count: 12 }], discount: :percent(20) }
-  expect regroup([pack], lines).map(award => award.discount) == [42.00]  // of 12 + 13 + ... + 23
+
+  // of 12 + 13 + ... + 23
+  expect best_awards([pack], lines).map(award => award.discount) == [42.00]
 }
 
 // Makes a bundle that needs one service on any of these plans.
@@ -65,7 +72,7 @@ fn offer_on_any(id: Str, plans: List<Text>, amount: Amount, excludes: List<Text>
 fn cents_off(bundles: [Bundle], prices: [Amount]) -> Int {
   services = household_on(List.filled_by(prices.size, at => "{Char(u8('a' + at))}")).services
   lines = List.filled_by(prices.size, at => Line { service: services[at], price: prices[at] })
-  regroup(bundles, lines).sum(award => award.discount.units)
+  best_awards(bundles, lines).sum(award => award.discount.units)
 }
 
 test "an amount leaves the dearer service to a rival, whichever is decided first" {

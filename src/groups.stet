@@ -1,6 +1,7 @@
 // Finds the groups of lines that could support one bundle. A line is known by its position on the
 // bill, so that the search compares no ids.
 import bitset { BitSet }
+import ./budget { Budget, TooManyBundles }
 import ./catalog { Count }
 
 // A need, as it applies to one bill: `count` of these lines.
@@ -64,30 +65,35 @@ pub fn Groups.new(
 pub fn Groups.next<E>(
   edit self,
   goal: i128,
-  ceiling_of: fn([Int], [Int]) -> i128 fails E,
-) -> List<Int>? fails E {
+  edit budget: Budget,
+  ceiling_of: fn([Int], [Int], edit Budget) -> i128 fails E,
+) -> List<Int>? fails E | TooManyBundles {
   claim @quotas == old @quotas and @pool == old @pool
   claim if succeeds and result is some(group) {
     just_meets(group, @quotas) and has_no_repeats(group) and group.all(line => @pool.has(line))
   }
 
   while @pending.pop(comes_first) is some(partial) and partial.ceiling >= goal {
+    budget.spend(600)
     chosen = partial.picks.map(at => @pool[at])
     if has_spare(chosen, @quotas) { continue }
     if can_complete(chosen, [], @quotas) { return chosen }
 
-    options = @next_picks(chosen, (partial.picks.last() else -1) + 1)
+    options = @next_picks(chosen, (partial.picks.last() else -1) + 1, edit budget)
     for at in options {
+      budget.spend(200 + 2 * @quotas.size * chosen.size)
       group = copy chosen + [@pool[at]]
       ceiling = if can_complete(group, [], @quotas) {
-        ceiling_of(group, [])
+        ceiling_of(group, [], edit budget)
       } else if options.size > 1 {
-        ceiling_of(group, @pool[at + 1..])
+        ceiling_of(group, @pool[at + 1..], edit budget)
       } else {
         partial.ceiling
       }
 
       if ceiling >= goal {
+        // This is more than its time is worth, so that the limit holds down memory too.
+        budget.spend(500 + 100 * group.size)
         @pending.push(Partial { picks: partial.picks + [at], ceiling }, comes_first)
       }
     }
@@ -97,12 +103,13 @@ pub fn Groups.next<E>(
 }
 
 // The positions, from `first` on, at which a group can take its next line and still be completed.
-fn Groups.next_picks(self, chosen: [Int], first: Int) -> List<Int> {
-  claim every at in result { at >= first }
+fn Groups.next_picks(self, chosen: [Int], first: Int, edit budget: Budget) -> List<Int> {
+  claim if succeeds { result.all(at => at >= first) }
 
   var picks = List<Int>()
   for at in first..@pool.size {
     if at > first and @is_like_previous[at] { continue }
+    budget.spend(2 * @quotas.size * (chosen.size + @pool.size - at))
     if not can_complete(chosen, @pool[at..], @quotas) { break }
     picks.push(at)
   }

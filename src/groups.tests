@@ -9,7 +9,8 @@ fn groups_of(needs: [Need], plans: [Text], are_alike: Bool = false) -> List<Text
   })
 
   var groups = Groups(quotas, pool, pool.map(_ => are_alike)), found = List<Text>()
-  while groups.next(0, (_, _) => 0) is some(group) {
+  var budget = Budget(1)
+  while groups.next(0, edit budget, (_, _, edit _) => 0) is some(group) {
     found.push(group.map(line => "s{line}").join(" "))
   }
 
@@ -39,8 +40,12 @@ test "groups come in order of their ceilings, and the rest of a large pool isn't
   quota = Quota { lines: BitSet.of(pool.map(at => Size(at))), count: 30 }
   var groups = Groups([quota], pool, pool.map(_ => false)), sums = List<Int>()
   most = pool[30..].sum()
-  while groups.next(most - 3, (chosen, rest) => (chosen + rest.last_items(30 - chosen.size)).sum())
-      is some(group) {
+  var budget = Budget(1)
+  loop {
+    group = groups.next(most - 3, edit budget, (chosen, rest, edit _) => {
+      (chosen + rest.last_items(30 - chosen.size)).sum()
+    }) else break
+
     sums.push(group.sum())
   }
 

@@ -1,10 +1,11 @@
-// unbundle CATALOG HOUSEHOLD SERVICE... --from MONTH [--months N]
+// unbundle CATALOG HOUSEHOLD SERVICE... --from MONTH [--months N] [--effort N]
 import cli
 import io
 import json { Json }
 import system
 import time { YearMonth }
 import ./account { Account }
+import ./budget { Effort, TooManyBundles }
 import ./cancellation
 import ./catalog { Catalog, Ids }
 import ./household { Household }
@@ -18,6 +19,7 @@ data Options {
   services: Ids,        // the services to drop
   from: YearMonth,      // the first month without them, such as 2027-02
   months: Months = 24,  // how many months to show
+  effort: Effort = 1,   // how many times the usual work the search may take
 }
 
 Options is cli.Cli {
@@ -38,7 +40,8 @@ fn read_json<T: Json + Owned>(file: cli.File) -> T {
 
 fn run(options: Options) -> Text {
   account = Account(read_json<Catalog>(options.catalog), read_json<Household>(options.household))
-  report.describe(cancellation.quote(account, options.services, options.from, options.months))
+  Options { services, from, months, effort, .. } = options
+  report.describe(cancellation.quote(account, services, from, months, effort))
 }
 
 fn report_error(exit_code: u8, message: Str) -> u8 {
@@ -47,7 +50,11 @@ fn report_error(exit_code: u8, message: Str) -> u8 {
 
 fn main() -> u8 {
   options = cli.read<Options>("unbundle") catch e { return cli.report(e) }
-  output = run(options) catch e { return report_error(2, "{e}") }
+  output = run(options) catch e {
+    hint = if e is TooManyBundles(_) { "; --effort raises the limit" } else { "" }
+    return report_error(2, "{e}{hint}")
+  }
+
   io.with_stdout(add => add(output)) catch e {
     return report_error(3, "the output is incomplete: {e}")
   }

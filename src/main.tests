@@ -25,6 +25,16 @@ test "the README's example" with scenarios {
   })
 }
 
+test "more effort gives the same report, and an effort out of range is refused" with scenarios {
+  with_tool(() => {
+    command = "offers home tv --from 2027-02 --months 10 --effort"
+    expect run_command("{command} 1000") == CommandResult { stdout: example_report }
+    for effort in ["0", "1001"] {
+      expect run_command("{command} {effort}") == refusal("--effort must be 1 to 1000 (see --help)")
+    }
+  })
+}
+
 test "the report is the same in any order of the services" with scenarios {
   with_tool(() => {
     first = run_command("offers home tv sports ben --from 2027-02")

@@ -3,6 +3,8 @@
 import random { Rng }
 import time { YearMonth }
 import ./account { Account, RepeatedAgreement, Unsupported }
+import ./billing { Bill, bill_for }
+import ./budget { Budget, TooManyBundles, steps_per_effort }
 import ./cancellation { quote }
 import ./catalog { Bundle, Catalog, FreeCircle, Intro, Need, Percent, Plan }
 import ./helpers { household_on }
@@ -249,7 +251,7 @@ pub fn draw_world(edit rng: Rng) -> World {
   World { offers, home }
 }
 
-test "a quote matches the model, in any order of the dropped services" (seed: u64) {
+test "a quote matches the model, in any order and with any effort" (seed: u64) {
   var rng = random.new(seed)
   world = draw_world(edit rng)
   if not world.plans_in_circles().is_empty() {
@@ -278,6 +280,7 @@ test "a quote matches the model, in any order of the dropped services" (seed: u6
   answer = quote(account, ids, month_at(cancel_month), months_shown)
   rng.shuffle(edit ids)
   expect quote(account, ids, month_at(cancel_month), months_shown) == answer
+  expect quote(account, ids, month_at(cancel_month), months_shown, 1 + rng.below(1000)) == answer
 
   kept = world.survivors(left)
   expect answer.kept == world.members(kept).map(at => world.home.services[at])
@@ -462,4 +465,35 @@ test "tiers get the model's best discount, to the cent" (seed: u64) {
   bill = quote(Account(world.offers, world.home), [], month_at(cancel_month), 1).periods[0].old_bill
   expect bill.awards.sum(award => award.discount.units)
     == world.best_discount(world.everyone(), cancel_month, [])
+}
+
+// Returns none if the search needs more than this many steps.
+fn bill_within(steps: Int, account: Account) -> Bill? {
+  var budget = Budget(1)
+  budget.spend(steps_per_effort - steps)
+  services = account.household.services
+  some(bill_for(account, services, month_at(cancel_month), edit budget) catch TooManyBundles(_) {
+    return none
+  })
+}
+
+test "a search that's cut short anywhere is refused, and more steps change nothing" (seed: u64) {
+  var rng = random.new(seed)
+  world = if rng.below(2) == 0 { draw_varied_world(edit rng) } else { draw_tiered_world(edit rng) }
+  account = Account(world.offers, world.home)
+  best = try bill_within(steps_per_effort, account)
+  expect best.total.units == world.bill(world.everyone(), cancel_month)
+  expect best.awards.is_empty() or bill_within(0, account) is none
+
+  // This closes in on the fewest steps that are enough, trying limits on both sides of it.
+  var low = 0, high = steps_per_effort
+  while low < high {
+    steps = low + rng.below(high - low)
+    if bill_within(steps, account) is some(bill) {
+      expect bill == best
+      high = steps
+    } else {
+      low = steps + 1
+    }
+  }
 }

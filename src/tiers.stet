@@ -81,6 +81,11 @@ pub fn Tiers.ceiling(self, chosen: [Int], cheapest: Int) -> i128 {
   best[0]
 }
 
+// What one call of `ceiling` takes from the search's budget.
+pub fn Tiers.steps_per_ceiling(self) -> Int {
+  300 + 14 * @prices.size * (@lower.size + @higher.size)
+}
+
 // Each tier is either passed up, or takes the dearest of these lines that the higher ones leave.
 fn add_tiers(edit best: [i128], limits: [Limit], prices: [Int]) {
   totals = running_totals(prices)

@@ -99,18 +99,24 @@ pub spec fn is_payback(saves_from: YearMonth?, periods: [Period], charges: Amoun
     }
 }
 
-fn periods_from(account: Account, kept: [Service], from: YearMonth) -> List<Period> {
+fn periods_from(
+  account: Account,
+  kept: [Service],
+  from: YearMonth,
+  effort: Effort,
+) -> List<Period> {
   proved require are_distinct(kept) and kept.all(service => account.household.services.has(service))
 
   claim if succeeds { are_in_order(result) and result[0].from == from }
   claim if succeeds { cover_every_month(result, account, kept, from) }
   claim if succeeds { have_no_repeats(result) }
 
+  var budget = Budget(effort)  // All the bills share it.
   starts = price_changes(account, from)
   periods = starts.map(month => Period {
     from: month,
-    old_bill: bill_for(account, account.household.services, month),
-    new_bill: bill_for(account, kept, month),
+    old_bill: bill_for(account, account.household.services, month, edit budget),
+    new_bill: bill_for(account, kept, month, edit budget),
   })
 
   proof periods_last_until_the_next(periods, account, kept, from)

@@ -13,7 +13,7 @@ sys.path.append(str(pathlib.Path(__file__).resolve().parents[1] / "slow"))
 from timing import draw_account
 
 
-def quote(name, catalog, household):
+def quote(name, catalog, household, *options):
     """Drops the first service, and returns the report, or none if it's refused at the limit."""
     for kind, contents in [("catalog", catalog), ("household", household)]:
         with open(f"{name}.{kind}", "w") as file:
@@ -21,7 +21,7 @@ def quote(name, catalog, household):
 
     # The seconds are the processor's, so that a busy machine doesn't fail the test.
     command = ["sh", "-c", 'ulimit -t 10 && exec "$@"', "sh", os.environ["PROGRAM"]]
-    command += f"{name}.catalog {name}.household s0 --from 2027-01".split()
+    command += f"{name}.catalog {name}.household s0 --from 2027-01".split() + list(options)
     result = subprocess.run(command, capture_output=True, text=True)
     if result.returncode == 0:
         return result.stdout
@@ -48,6 +48,12 @@ AMOUNTS = [
 QUICK_DRAWS = [6, 8]  # That search answered these in under 2 seconds.
 
 
+def check_amounts(seed, report):
+    rows = [line.split() for line in report.splitlines()[-24:]]
+    amounts = rows[0][1:3] + rows[-1][1:3] + rows[-1][4:]
+    assert amounts == AMOUNTS[seed].split(), f"draw {seed} gave {amounts}"
+
+
 def check_draw(seed):
     account = draw_account(seed, 12, 20)
     report = quote(f"draw{seed}", *account)
@@ -55,8 +61,13 @@ def check_draw(seed):
         assert seed not in QUICK_DRAWS, f"draw {seed} was refused"
         assert quote(f"draw{seed}", *account) is None, f"draw {seed} was only refused once"
     else:
-        rows = [line.split() for line in report.splitlines()[-24:]]
-        assert rows[0][1:3] + rows[-1][1:3] + rows[-1][4:] == AMOUNTS[seed].split(), seed
+        check_amounts(seed, report)
+
+
+def check_more_effort(seed):
+    account = draw_account(seed, 12, 20)
+    assert quote("effort", *account) is None, f"draw {seed} no longer needs more effort"
+    check_amounts(seed, quote("effort", *account, "--effort", "2"))
 
 
 def hard_account(seed, channels, copies, bundles, needs, count, rivalry, months):
@@ -104,6 +115,7 @@ def check_shape(name):
 with ThreadPoolExecutor(3) as pool:
     checks = [pool.submit(check_shape, name) for name in SHAPES]
     checks += [pool.submit(check_draw, seed) for seed in range(len(AMOUNTS))]
+    checks.append(pool.submit(check_more_effort, 2))
 
 failures = [str(check.exception()) for check in checks if check.exception()]
 assert not failures, "; ".join(failures)
