@@ -134,27 +134,30 @@ The claims are on `quote` and the two lemmas below it. `stet prove --list-claims
 
 ## How long it takes
 
-The search for the best grouping is exact, and has no limit on its time or memory. Both grow
-exponentially with the bundles that compete for the same services, and it runs again for each month in
-which an introductory price or any of the catalog's bundles runs out. **A dozen services and 20
-competing bundles can take minutes.**
+The search for the best grouping is exact. Its work grows exponentially with the bundles that compete
+for the same services, and it runs again for each month in which an introductory price or any of the
+catalog's bundles runs out. So **a whole quote is limited to 4 billion steps of search, times its
+effort,** and is refused at that limit. Steps are counted and not timed, so a quote ends the same way on
+every machine. On the one that was measured, a refusal takes 2 to 4 seconds for most catalogs.
 
-One pack such as "any 15 of 30 channels" takes about 0.01 s, and so do a few tiers of it that take off
-fixed amounts. **Percentage tiers that exclude each other are slow if the channels' prices all differ.**
-On 20 such channels, tiers of 5 and 10 took a second, and tiers of 5, 10 and 15 were stopped after 2
-minutes. With only four different prices, those three took 0.1 s.
+One pack such as "any 15 of 30 channels" takes about 0.01 s, and so do a few tiers of it, such as 10%,
+15% and 20% off any 5, 10 or 15 of 20 differently priced channels. Tiers whose percentages are all but
+the same can take a second, since rounding then decides.
 
 [slow/timing.py](slow/timing.py) draws services on 8 plans, each plan with a 12-month introductory
 price. Each bundle has two or three needs of three plans each, about half are percentages, and each
-pair exclude each other with a chance of 0.3. These are from ten draws of each size, on one machine,
-and other catalogs of the same size can be slower:
+pair exclude each other with a chance of 0.3. These are from ten draws of each size, with an effort
+of 1:
 
-| Services | Bundles | Fastest | Median | Slowest | Most memory |
-|-:|-:|-:|-:|-:|-:|
-| 8 | 10 | 0.01 s | 0.03 s | 0.05 s | 14 MB |
-| 12 | 10 | 0.02 s | 0.05 s | 0.18 s | 14 MB |
-| 8 | 20 | 0.02 s | 0.8 s | 8 s | 33 MB |
-| 12 | 15 | 0.16 s | 0.8 s | 4 s | 14 MB |
-| 12 | 20 | 0.3 s | 27 s | two were stopped after 2 minutes | about 700 MB by then |
+| Services | Bundles | Fastest | Median | Slowest | Refused | Most memory |
+|-:|-:|-:|-:|-:|-:|-:|
+| 8 | 10 | 0.01 s | 0.01 s | 0.02 s | 0 | 14 MB |
+| 12 | 10 | 0.01 s | 0.02 s | 0.06 s | 0 | 14 MB |
+| 8 | 20 | 0.01 s | 0.3 s | 2.7 s | 1 | 33 MB |
+| 12 | 15 | 0.05 s | 0.2 s | 1.1 s | 0 | 14 MB |
+| 12 | 20 | 0.1 s | 2.0 s | 2.2 s | 7 | 87 MB |
 
-So a caller that can't wait, or that doesn't choose the catalog, has to set its own limit.
+An effort of 30 answers all ten of the largest, the slowest in 70 s and 1.3 GB. Memory has no limit of
+its own, and grows with the effort. With a hundred or more services and as many bundles, it can pass
+500 MB at an effort of 1. Reading the files, pricing the services and setting aside the bundles that
+they don't qualify for aren't part of the search, and aren't limited.

@@ -1,7 +1,7 @@
 #!/usr/bin/env python3
-"""Measures the times that README.md gives. Usage: slow/timing.py PROGRAM
+"""Measures the times that README.md gives. Usage: slow/timing.py PROGRAM [EFFORT]
 
-It takes about ten minutes, and stops each quote after two.
+It takes about a minute, or four with an effort of 1000.
 """
 import json
 import os
@@ -13,8 +13,7 @@ import time
 
 SIZES = [(8, 10), (12, 10), (8, 20), (12, 15), (12, 20)]  # services and bundles
 DRAWS = 10
-LIMIT_SECONDS = 120
-TIMED_OUT = 124  # the exit code of `timeout`
+SECONDS_PER_EFFORT = 10  # No quote may take longer.
 PLANS = [f"p{number}" for number in range(8)]
 
 
@@ -51,30 +50,34 @@ def draw_account(seed, service_count, bundle_count):
     return catalog, household
 
 
-def measure(program, seed, service_count, bundle_count):
-    """Returns a quote's seconds, or infinity if it was stopped, and its peak megabytes."""
+def measure(program, effort, seed, service_count, bundle_count):
+    """Returns a quote's seconds, its peak megabytes, and whether it was refused at the limit."""
     catalog, household = draw_account(seed, service_count, bundle_count)
     with tempfile.TemporaryDirectory() as folder:
         for name, contents in [("catalog", catalog), ("household", household)]:
             with open(os.path.join(folder, name), "w") as file:
                 json.dump(contents, file)
 
-        command = ["timeout", str(LIMIT_SECONDS), program]
-        command += "catalog household s0 --from 2027-01".split()
+        command = ["timeout", str(SECONDS_PER_EFFORT * effort), program]
+        command += f"catalog household s0 --from 2027-01 --effort {effort}".split()
         start = time.monotonic()
-        child = subprocess.Popen(command, cwd=folder, stdout=subprocess.DEVNULL)
+        child = subprocess.Popen(command, cwd=folder, stdout=subprocess.DEVNULL, stderr=subprocess.PIPE)
+        is_refused = b"too many bundles compete" in child.stderr.read()
         _, status, usage = os.wait4(child.pid, 0)
         seconds = time.monotonic() - start
 
     exit_code = os.waitstatus_to_exitcode(status)
-    assert exit_code in (0, TIMED_OUT), f"seed {seed} exited with {exit_code}"
-    return (seconds if exit_code == 0 else float("inf")), usage.ru_maxrss // 1024
+    assert exit_code == (2 if is_refused else 0), f"seed {seed} exited with {exit_code}"
+    return seconds, usage.ru_maxrss // 1024, is_refused
 
 
 if __name__ == "__main__":
     program = os.path.abspath(sys.argv[1])
+    effort = int(sys.argv[2]) if len(sys.argv) > 2 else 1
     for service_count, bundle_count in SIZES:
-        runs = sorted(measure(program, seed, service_count, bundle_count) for seed in range(DRAWS))
-        times = " ".join(f"{seconds:.2f}" for seconds, _ in runs)
-        megabytes = max(peak for _, peak in runs)
+        runs = sorted(
+            measure(program, effort, seed, service_count, bundle_count) for seed in range(DRAWS)
+        )
+        times = " ".join(f"{seconds:.2f}" + " (refused)" * refused for seconds, _, refused in runs)
+        megabytes = max(peak for _, peak, _ in runs)
         print(f"{service_count} services, {bundle_count} bundles: {times} s, {megabytes} MB", flush=True)
