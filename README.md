@@ -6,8 +6,8 @@ bundles, computes exit charges, and shows the bill month by month and when cance
 
 ## The command
 
-    stet release -o out/unbundle
-    out/unbundle examples/catalog.json examples/household.json tv --from 2027-02 --months 10
+    stet build src/unbundle/main.stet -o tmp/unbundle
+    tmp/unbundle examples/catalog.json examples/household.json tv --from 2027-02 --months 10
 
 Name one or more services to drop. `--from` is the first month without them. In the example, a family
 keeps its internet and three phone lines, and its bill goes up at first:
@@ -27,22 +27,36 @@ to 1000, allows the search N times [its usual work](#how-long-it-takes). It's 1 
 
 ## The library
 
-In a module in src/:
+The package is called `unbundle`. Another project adds this folder under a scope of its choice, as in
+`stet add ../unbundle family/unbundle`:
 
 ```stet
+import io
+import json
 import time { YearMonth }
-import ./account { Account }
-import ./cancellation { quote }
-import ./catalog { Catalog }
-import ./household { Household }
+import family/unbundle { Account, Catalog, Household, TooManyBundles, quote }
 
-pub fn when_tv_pays_off(offers: Catalog, home: Household) -> YearMonth? {
-  quote(Account(offers, home), ["tv"], YearMonth { year: 2027, month: 2 }).saves_from
+fn main() {
+  offers = json.decode_strict<Catalog>(io.read("catalog.json"))
+  home = json.decode_strict<Household>(io.read("household.json"))
+  from = YearMonth { year: 2027, month: 2 }
+  answer = quote(Account(offers, home), ["tv"], from, effort: 2) catch TooManyBundles(_) {
+    Console.print("Too many bundles compete.")
+    return
+  }
+
+  Console.print("Exit charges: {answer.settlement.total}")
+  Console.print("Bills: {answer.months[0].old_bill} and {answer.months[0].new_bill}")
+  if answer.saves_from is some(month) { Console.print("Saves from {month}") }
 }
 ```
 
-`Account` checks that the two fit each other, and `quote` returns all that the report shows, as plain
-data. Start reading at [src/cancellation.stet](src/cancellation.stet). Only src/main.stet uses files.
+A catalog and a household are plain data, which you can also build in code. Read them with
+`decode_strict`, so that a misspelled field can't turn a condition off. `Account` checks that the two fit
+each other, and `quote` returns all that the report shows. Its `months` is 24 and its `effort` is 1 if
+they're left out. [unbundle.stet](unbundle.stet) lists all that's public, including a type for each
+failure. The workings start at [src/cancellation.stet](src/cancellation.stet). Only the command, in
+src/unbundle/, uses files.
 
 ## The input
 
@@ -130,7 +144,8 @@ Where the proofs stop:
 - It isn't proved that a quote finishes, or that it never panics. An index, a sum or a range that the
   compiler can't show to be safe is checked at run time.
 
-The claims are on `quote` and the two lemmas below it. `stet prove --list-claims` prints them.
+The claims are on `quote` in src/cancellation.stet and the two lemmas below it, and the package's `quote`
+is proved to be the same. `stet prove --list-claims` prints them.
 
 ## How long it takes
 

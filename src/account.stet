@@ -1,7 +1,7 @@
 // A household together with its provider's catalog, checked to fit each other.
 import json
 import time { YearMonth }
-import ./catalog { Catalog, Kind, Need, Plan, check_known, unique_ids }
+import ./catalog { BadId, Catalog, FreeCircle, Kind, Need, Plan, check_known, unique_ids }
 import ./household { Agreement, Household, Service, are_different, are_distinct, meets }
 import ./terms { Commitment, Gift }
 
@@ -40,7 +40,8 @@ pub RepeatedAgreement is Shown {
   }
 }
 
-pub fn Account.new(take offers: Catalog, take home: Household) -> Account {
+pub fn Account.new(take offers: Catalog, take home: Household) -> Account
+    fails BadId | FreeCircle | RepeatedAgreement | Unsupported {
   offers.check_ids()
   offers.check_free_with()
   services = unique_ids(:service, home.services.map(service => service.id))
@@ -101,7 +102,7 @@ fn id_set(ids: [Text]) -> List<Text> {
 }
 
 // Returns the named services in the household's order, so that the order of `ids` leaves no trace.
-pub fn Account.select(self, ids: [Text]) -> List<Service> {
+internal fn Account.select(self, ids: [Text]) -> List<Service> {
   claim fails == ids.any(id => not @household.services.any(service => service.id == id))
   claim if succeeds {
     result == @household.services.filter(service => ids.has(service.id))
@@ -112,27 +113,27 @@ pub fn Account.select(self, ids: [Text]) -> List<Service> {
 }
 
 // What the claims mean by a service's plan. It's only none for a service from another household.
-pub spec fn Account.listed_plan(self, service: Service) -> Plan? {
+internal spec fn Account.listed_plan(self, service: Service) -> Plan? {
   @catalog.plans.first_where(plan => plan.id == service.plan)
 }
 
-pub fn Account.plan(self, service: Service) -> read Plan {
+internal fn Account.plan(self, service: Service) -> read Plan {
   claim result.id == service.plan and @catalog.plans.has(result)
 
   @catalog.plans.first_where(plan => plan.id == service.plan) else panic("new checked each plan")
 }
 
-pub fn Account.commitment(self, agreement: Agreement) -> read Commitment {
+internal fn Account.commitment(self, agreement: Agreement) -> read Commitment {
   @catalog.commitments.first_where(commitment => commitment.id == agreement.terms)
     else panic("new checked each commitment")
 }
 
-pub fn Account.gift(self, agreement: Agreement) -> read Gift {
+internal fn Account.gift(self, agreement: Agreement) -> read Gift {
   @catalog.gifts.first_where(gift => gift.id == agreement.terms) else panic("new checked each gift")
 }
 
 // Returns the first of a service's requirements that the other active services don't meet.
-pub fn Account.unmet_need(self, service: Service, active: [Service]) -> Need? {
+internal fn Account.unmet_need(self, service: Service, active: [Service]) -> Need? {
   @plan(service).requires.first_where(need => not meets(others(service, active), need))
 }
 

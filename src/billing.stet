@@ -51,7 +51,7 @@ pub spec fn price_due(
 }
 
 // There's a line for each of these services and no other, at the price that's due.
-pub spec fn Bill.has_right_lines(
+internal spec fn Bill.has_right_lines(
   self,
   account: Account,
   active: [Service],
@@ -65,7 +65,7 @@ pub spec fn Bill.has_right_lines(
 }
 
 // Every discount is on offer in this month, and is earned by the bill's own lines.
-pub spec fn Bill.has_permitted_awards(self, account: Account, month: YearMonth) -> Bool {
+internal spec fn Bill.has_permitted_awards(self, account: Account, month: YearMonth) -> Bool {
   respects_exclusions(@awards) and are_given_once(@awards) and every award in @awards {
     account.catalog.bundles.has(award.bundle)
       and award.is_earned(@lines)
@@ -73,7 +73,7 @@ pub spec fn Bill.has_permitted_awards(self, account: Account, month: YearMonth) 
   }
 }
 
-pub spec fn Bill.adds_up(self) -> Bool {
+internal spec fn Bill.adds_up(self) -> Bool {
   @total.units
     == max(0, @lines.sum(line => line.price.units) - @awards.sum(award => award.discount.units))
 }

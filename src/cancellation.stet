@@ -1,4 +1,4 @@
-// The library's entry point: compares dropping some services with keeping them all.
+// Compares dropping some services with keeping them all.
 part timeline, proofs/cancellation
 
 import json
@@ -79,8 +79,8 @@ pub fn quote(
   account: Account,
   ids: [Text],
   from: YearMonth,
-  months: Months = 24,
-  effort: Effort = 1,
+  months: Months,
+  effort: Effort,
 ) -> Quote {
   claim if is_valid_request(account.household, ids, from, months) {
     succeeds or fails TooLarge or fails TooManyBundles

@@ -24,7 +24,7 @@ pub data Plan {
 }
 
 // A service on the other plan counts toward making this one free.
-pub spec fn Plan.is_free_with(self, other: Text) -> Bool {
+internal spec fn Plan.is_free_with(self, other: Text) -> Bool {
   @free_with is some(needs) and needs.any(need => need.plans.has(other))
 }
 
@@ -69,7 +69,7 @@ pub spec fn are_unique(ids: [Text]) -> Bool {
 }
 
 // An id means just one entry of its list.
-pub spec fn Catalog.has_unique_ids(self) -> Bool {
+internal spec fn Catalog.has_unique_ids(self) -> Bool {
   are_unique(@plans.map(plan => plan.id))
     and are_unique(@bundles.map(bundle => bundle.id))
     and are_unique(@commitments.map(commitment => commitment.id))
@@ -92,7 +92,7 @@ pub fn check_known(kind: Kind, ids: [Text], known: Set<Text>) {
 }
 
 // Fails if an id is repeated, or if a condition names something that isn't in the catalog.
-pub fn Catalog.check_ids(self) {
+internal fn Catalog.check_ids(self) {
   claim if succeeds { @has_unique_ids() }
 
   plans = unique_ids(:plan, @plans.map(plan => plan.id))
@@ -126,7 +126,7 @@ pub FreeCircle is Shown {
 }
 
 // Each plan has a rank, and is only free with plans of a lower one.
-pub spec fn Catalog.is_ranked_by(self, ranks: [Int]) -> Bool {
+internal spec fn Catalog.is_ranked_by(self, ranks: [Int]) -> Bool {
   ranks.size == @plans.size and every a, plan in @plans {
     0 <= ranks[a] < @plans.size and every b, other in @plans {
       if plan.is_free_with(other.id) { ranks[b] < ranks[a] }
@@ -134,13 +134,13 @@ pub spec fn Catalog.is_ranked_by(self, ranks: [Int]) -> Bool {
   }
 }
 
-pub spec fn Catalog.has_no_free_circle(self) -> Bool {
+internal spec fn Catalog.has_no_free_circle(self) -> Bool {
   opaque
 
   any ranks: List<Int> { @is_ranked_by(ranks) }
 }
 
-pub fn Catalog.check_free_with(self) {
+internal fn Catalog.check_free_with(self) {
   proved require @has_unique_ids()
 
   claim if succeeds { @has_no_free_circle() }

@@ -49,7 +49,7 @@ pub spec fn discount_due(bundle: Bundle, group: [Service], lines: [Line]) -> Int
   }
 }
 
-pub spec fn Award.is_earned(self, lines: [Line]) -> Bool {
+internal spec fn Award.is_earned(self, lines: [Line]) -> Bool {
   opaque
 
   can_support(@services, @bundle, lines)

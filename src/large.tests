@@ -1,9 +1,10 @@
 // Quotes households that are too large for the model, but whose best discount is easy to work out.
 // A search that tries every group of services runs out of time on these.
 import random { Rng }
+import ../unbundle { quote }
 import ./account { Account }
 import ./billing { Bill }
-import ./cancellation { Quote, quote }
+import ./cancellation { Quote }
 import ./catalog { Bundle, Catalog, Need, Percent, Plan }
 import ./helpers { household_on, month }
 import ./money { Money }

@@ -2,10 +2,10 @@
 // calls none of the library's logic. Its sets of services are bit masks, and its money is cents.
 import random { Rng }
 import time { YearMonth }
+import ../unbundle { quote }
 import ./account { Account, RepeatedAgreement, Unsupported }
 import ./billing { Bill, bill_for }
 import ./budget { Budget, TooManyBundles, steps_per_effort }
-import ./cancellation { quote }
 import ./catalog { Bundle, Catalog, FreeCircle, Intro, Need, Percent, Plan }
 import ./helpers { household_on }
 import ./household { Agreement, Household, Service }

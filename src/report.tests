@@ -29,7 +29,7 @@ test "a report prints the quote's amounts, and they add up to its totals" (seed:
     return
   }
 
-  answer = cancellation.quote(account, ["s0"], month("2027-01"), 8)
+  answer = cancellation.quote(account, ["s0"], month("2027-01"), 8, 1)
   report = describe(answer)
 
   owed =

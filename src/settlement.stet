@@ -36,7 +36,7 @@ pub spec fn is_broken(agreement: Agreement, kept: [Service]) -> Bool {
   any id in agreement.services { not kept.any(service => service.id == id) }
 }
 
-pub spec fn Standing.shows(self, due: Due, kept: [Service]) -> Bool {
+internal spec fn Standing.shows(self, due: Due, kept: [Service]) -> Bool {
   @months_left == due.months_left
     and (@owed is not none) == is_broken(@agreement, kept)
     and if @owed is some(owed) { owed.units == due.cents }
@@ -96,7 +96,7 @@ pub spec fn charges_nothing_twice(settlement: Settlement) -> Bool {
 }
 
 // The total is no larger, and nor is the repayment of any one gift.
-pub spec fn Settlement.costs_no_more_than(self, other: Settlement) -> Bool {
+internal spec fn Settlement.costs_no_more_than(self, other: Settlement) -> Bool {
   opaque
 
   @total <= other.total and every standing in @gifts {

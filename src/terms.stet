@@ -25,15 +25,15 @@ pub fn months_left(term: Months, since: YearMonth, month: YearMonth) -> Int {
 }
 
 // The cents that it costs to leave with this many months left.
-pub spec fn Commitment.cost_to_leave(self, left: Int) -> Int {
+internal spec fn Commitment.cost_to_leave(self, left: Int) -> Int {
   uncapped = @fee.units + @per_month.units * left
   if left == 0 { 0 } else if @cap is some(cap) { min(uncapped, cap.units) } else { uncapped }
 }
 
-pub spec fn Gift.cost_to_leave(self, left: Int) -> Int { @value.units * left / @months }
+internal spec fn Gift.cost_to_leave(self, left: Int) -> Int { @value.units * left / @months }
 
 // Returns the fee if `month` is the first month without the committed service.
-pub fn Commitment.exit_fee(self, since: YearMonth, month: YearMonth) -> Amount {
+internal fn Commitment.exit_fee(self, since: YearMonth, month: YearMonth) -> Amount {
   claim if succeeds {
     result.units == @cost_to_leave(months_left(@months, since, month))
   }
@@ -50,7 +50,7 @@ pub fn Commitment.exit_fee(self, since: YearMonth, month: YearMonth) -> Amount {
 }
 
 // Returns what's repaid if `month` is the first month without a service that earned the gift.
-pub fn Gift.repayment(self, since: YearMonth, month: YearMonth) -> Amount {
+internal fn Gift.repayment(self, since: YearMonth, month: YearMonth) -> Amount {
   claim result.units == @cost_to_leave(months_left(@months, since, month))
   claim 0 <= result <= @value
 

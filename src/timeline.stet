@@ -34,7 +34,12 @@ pub spec fn period_after(periods: [Period], passed: Int) -> Period? {
   periods.last_where(period => first.from.months_until(period.from) <= passed)
 }
 
-pub spec fn Period.is_fair_in(self, month: YearMonth, account: Account, kept: [Service]) -> Bool {
+internal spec fn Period.is_fair_in(
+  self,
+  month: YearMonth,
+  account: Account,
+  kept: [Service],
+) -> Bool {
   is_fair(@old_bill, account, account.household.services, month)
     and is_fair(@new_bill, account, kept, month)
 }
@@ -66,7 +71,7 @@ pub spec fn total_saved_after(periods: [Period], charges: Amount, passed: Int) -
   range_list(0, passed + 1).sum(each => saving_after(periods, each)) - charges.units
 }
 
-pub spec fn Month.is_row(self, passed: Int, periods: [Period], charges: Amount) -> Bool {
+internal spec fn Month.is_row(self, passed: Int, periods: [Period], charges: Amount) -> Bool {
   period_after(periods, passed) is some(period)
     and periods[0].from.months_until(@month) == passed
     and @old_bill == period.old_bill.total

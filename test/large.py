@@ -1,8 +1,9 @@
 #!/usr/bin/env python3
 """Runs the built program on accounts far larger than a family's, whose answers are known."""
 import json
-import os
 import subprocess
+
+from support.built import PROGRAM
 
 
 def first_bills(plans, bundles, service_plans):
@@ -16,7 +17,7 @@ def first_bills(plans, bundles, service_plans):
         json.dump({"services": services}, file)
 
     arguments = "catalog.json household.json s0 --from 2027-01 --months 1".split()
-    output = subprocess.check_output([os.environ["PROGRAM"], *arguments], text=True, timeout=60)
+    output = subprocess.check_output([PROGRAM, *arguments], text=True, timeout=60)
     return output.splitlines()[-1].split()[1:3]
 
 

@@ -1,7 +1,6 @@
 #!/usr/bin/env python3
 """Checks that the built program ends within 10 seconds, however many bundles compete."""
 import json
-import os
 import pathlib
 import random
 import subprocess
@@ -11,6 +10,7 @@ from concurrent.futures import ThreadPoolExecutor
 sys.dont_write_bytecode = True
 sys.path.append(str(pathlib.Path(__file__).resolve().parents[1] / "slow"))
 from timing import draw_account
+from support.built import PROGRAM
 
 
 def quote(name, catalog, household, *options):
@@ -20,7 +20,7 @@ def quote(name, catalog, household, *options):
             json.dump(contents, file)
 
     # The seconds are the processor's, so that a busy machine doesn't fail the test.
-    command = ["sh", "-c", 'ulimit -t 10 && exec "$@"', "sh", os.environ["PROGRAM"]]
+    command = ["sh", "-c", 'ulimit -t 10 && exec "$@"', "sh", PROGRAM]
     command += f"{name}.catalog {name}.household s0 --from 2027-01".split() + list(options)
     result = subprocess.run(command, capture_output=True, text=True)
     if result.returncode == 0:

@@ -1,6 +1,12 @@
 #!/bin/sh
-# Tests the output and exit codes of the built program, $PROGRAM. It runs in an empty folder.
+# Tests the output and exit codes of the built command.
 set -eu
+
+folder=$(mktemp -d)
+trap 'rm -rf "$folder"' EXIT
+PROGRAM=$folder/unbundle
+stet build src/unbundle/main.stet -o "$PROGRAM"
+cd "$folder"
 
 cat > catalog.json <<'END'
 {"plans": [{"id": "tv", "price": 30}], "gifts": [{"id": "speaker", "value": 120, "months": 12}]}

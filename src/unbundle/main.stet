@@ -4,13 +4,8 @@ import io
 import json { Json }
 import system
 import time { YearMonth }
-import ./account { Account }
-import ./budget { Effort, TooManyBundles }
-import ./cancellation
-import ./catalog { Catalog, Ids }
-import ./household { Household }
-import ./report
-import ./terms { Months }
+import unbundle { Account, Catalog, Effort, Household, Ids, Months, TooManyBundles }
+import ../report
 
 // Shows what dropping services does to a household's bill, and when it starts to save money.
 data Options {
@@ -41,7 +36,7 @@ fn read_json<T: Json + Owned>(file: cli.File) -> T {
 fn run(options: Options) -> Text {
   account = Account(read_json<Catalog>(options.catalog), read_json<Household>(options.household))
   Options { services, from, months, effort, .. } = options
-  report.describe(cancellation.quote(account, services, from, months, effort))
+  report.describe(unbundle.quote(account, services, from, months, effort))
 }
 
 fn report_error(exit_code: u8, message: Str) -> u8 {

@@ -1,9 +1,9 @@
 // These tests run the real main on a simulated machine.
 import server/scenarios { CommandResult, run_command, write_file }
-import ./helpers { catalog_json, example_account, household_json, household_on, month }
-import ./household { Agreement }
+import ../helpers { catalog_json, example_account, household_json, household_on, month }
+import ../household { Agreement }
 
-const example_report: Str = embed "../examples/drop-tv.txt"
+const example_report: Str = embed "../../examples/drop-tv.txt"
 
 fn with_tool(scene: fn()) {
   scenarios.run(

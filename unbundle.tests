@@ -1,7 +1,4 @@
-import ./catalog { Bundle, Catalog, Need, Plan }
-import ./helpers { example_account, household_on, month }
-import ./household { Agreement }
-import ./terms { Gift }
+import ./src/helpers { example_account, household_on, month }
 
 test "the family drops television, and keeps its internet and three lines" {
   answer = quote(example_account(), ["tv"], month("2027-02"), 9)
