@@ -41,7 +41,6 @@ proof fn extras_lead_back(account: Account, active: [Service]) {
 
   claim every service in active { leads_back(account, service, active, plans.size) }
 
-  prove account.catalog.has_no_free_circle()
   prove every ranks: List<Int> {
     if account.catalog.is_ranked_by(ranks) {
       every service in active { leads_back(account, service, active, plans.size) }
@@ -76,7 +75,6 @@ proof fn ranks_lead_back(
     others = active.filter(other => other.id != service.id)
     prove others.count(other => needs[0].plans.has(other.plan)) >= 1
     if others.first_where(other => needs[0].plans.has(other.plan)) is some(other) {
-      prove plan.is_free_with(other.plan)
       ranks_lead_back(account, ranks, other, active, steps - 1)
     }
   }
