@@ -104,7 +104,7 @@ Proved, for every quote that the library returns:
 - **Services.** A dropped service is on none of the new bills. Every service that survives has the
   services that it requires, and none ends that could have gone on. The rest are listed as stranded.
 - **Prices.** A bill has one line for each of its services. An extra is free just when other services
-  on that bill qualify it, and following those always leads back to one that isn't a free extra.
+  on that bill qualify it, and some chain of those leads back to a service that isn't a free extra.
   Otherwise a service costs its introductory price for its first months, and its plan's price after.
 - **Discounts.** Each comes from a bundle in the catalog, and is supported by different services on
   that same bill that meet the bundle's needs, with none to spare. Its amount is what the bundle's
@@ -153,7 +153,8 @@ The search for the best grouping is exact. Its work grows exponentially with the
 for the same services, and it runs again for each month in which an introductory price or any of the
 catalog's bundles runs out. So **a whole quote is limited to 4 billion steps of search, times its
 effort,** and is refused at that limit. Steps are counted and not timed, so a quote ends the same way on
-every machine. On the one that was measured, a refusal takes 2 to 4 seconds for most catalogs.
+every machine. On the one that was measured, a refusal takes 1 to 5 seconds for most catalogs. The
+slowest of about 200 drawn ones took 6 seconds.
 
 One pack such as "any 15 of 30 channels" takes about 0.01 s, and so do a few tiers of it, such as 10%,
 15% and 20% off any 5, 10 or 15 of 20 differently priced channels. Tiers whose percentages are all but
