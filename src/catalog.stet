@@ -109,6 +109,9 @@ internal fn Catalog.check_ids(self) {
     check_needs(bundle.needs, plans)
     check_known(:bundle, bundle.excludes, bundles)
   }
+
+  for commitment in @commitments { check_known(:plan, commitment.allows, plans) }
+  for gift in @gifts { check_known(:plan, gift.allows, plans) }
 }
 
 fn check_needs(needs: [Need], plans: Set<Text>) {

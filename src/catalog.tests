@@ -16,6 +16,12 @@ test "a misspelled id is refused in every kind of condition" {
   expect check_edited(`["two-lines"]`, `["lines"]`) fails BadId.unknown(:bundle, "lines")
 }
 
+test "an agreement can only allow plans that exist" {
+  terms = each(`"fee": 150`, `"value": 200`)
+  check_edited(terms, terms + `, "allows": ["tv"]`)
+  expect check_edited(terms, terms + `, "allows": ["tv", "dsl"]`) fails BadId.unknown(:plan, "dsl")
+}
+
 test "a repeated id is refused in every list" {
   good = example_catalog()
   expect Catalog { ..good, plans: good.plans + good.plans }.check_ids() fails :repeated(

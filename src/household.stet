@@ -11,6 +11,14 @@ pub data Household {
 
 pub Household is Json
 
+internal fn Household.service(self, id: Str) -> read Service? {
+  @services.first_where(service => service.id == id)
+}
+
+internal spec fn Household.has_on_plan(self, id: Text, plan: Text) -> Bool {
+  @services.any(service => service.id == id and service.plan == plan)
+}
+
 // `since` is the first month that was billed.
 pub data Service { id: Text, plan: Text, since: YearMonth }
 

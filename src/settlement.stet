@@ -1,61 +1,82 @@
-// What becomes of the household's commitments and welcome gifts when services end.
+// What becomes of the household's commitments and welcome gifts when services end or switch plans.
 part proofs/settlement
 
 import time { YearMonth }
 import ./account { Account }
 import ./catalog { Catalog }
-import ./household { Agreement, Service, are_different }
+import ./household { Agreement, Household, Service, are_different }
 import ./money { Amount }
 import ./terms
 
 // Agreements whose terms are already over are left out.
 pub data Settlement { commitments: List<Standing>, gifts: List<Standing>, total: Amount }
 
-// `owed` is none if the agreement goes on, because all of its services do.
+// `owed` is none if the agreement goes on, because all of its services do, on plans that it allows.
 pub data Standing { agreement: Agreement, months_left: Int, owed: Amount? }
 
-// What the catalog's terms say of an agreement in some month: how long it still runs, and what
-// breaking it then costs. An account has no agreement whose terms are missing.
-pub spec data Due { months_left: Int, cents: Int }
+// What the catalog's terms say of an agreement in some month: how long it still runs, what breaking
+// it then costs, and which switches don't break it. An account has no agreement whose terms are
+// missing.
+pub spec data Due { months_left: Int, cents: Int, allows: [Text] }
 
 pub spec fn fee_due(offers: Catalog, agreement: Agreement, month: YearMonth) -> Due {
   commitment = offers.commitments.first_where(commitment => commitment.id == agreement.terms)
-    else return Due { months_left: 0, cents: 0 }
+    else return Due { months_left: 0, cents: 0, allows: [] }
   months_left = terms.months_left(commitment.months, agreement.since, month)
-  Due { months_left, cents: commitment.cost_to_leave(months_left) }
+  Due { months_left, cents: commitment.cost_to_leave(months_left), allows: commitment.allows }
 }
 
 pub spec fn repayment_due(offers: Catalog, agreement: Agreement, month: YearMonth) -> Due {
   gift = offers.gifts.first_where(gift => gift.id == agreement.terms)
-    else return Due { months_left: 0, cents: 0 }
+    else return Due { months_left: 0, cents: 0, allows: [] }
   months_left = terms.months_left(gift.months, agreement.since, month)
-  Due { months_left, cents: gift.cost_to_leave(months_left) }
+  Due { months_left, cents: gift.cost_to_leave(months_left), allows: gift.allows }
 }
 
-pub spec fn is_broken(agreement: Agreement, kept: [Service]) -> Bool {
-  any id in agreement.services { not kept.any(service => service.id == id) }
+// One of its services is gone, or is on neither the plan that it had nor one that's allowed.
+pub spec fn is_broken(
+  agreement: Agreement,
+  allows: [Text],
+  home: Household,
+  kept: [Service],
+) -> Bool {
+  any id in agreement.services {
+    every service in kept {
+      service.id != id or not (home.has_on_plan(id, service.plan) or allows.has(service.plan))
+    }
+  }
 }
 
-internal spec fn Standing.shows(self, due: Due, kept: [Service]) -> Bool {
+internal spec fn Standing.shows(self, due: Due, home: Household, kept: [Service]) -> Bool {
   @months_left == due.months_left
-    and (@owed is not none) == is_broken(@agreement, kept)
+    and (@owed is not none) == is_broken(@agreement, due.allows, home, kept)
     and if @owed is some(owed) { owed.units == due.cents }
 }
 
-pub spec fn cents_owed(agreements: [Agreement], kept: [Service], due: fn(Agreement) -> Due) -> Int {
-  agreements.sum(agreement => if is_broken(agreement, kept) { due(agreement).cents } else { 0 })
+pub spec fn cents_owed(
+  agreements: [Agreement],
+  home: Household,
+  kept: [Service],
+  due: fn(Agreement) -> Due,
+) -> Int {
+  agreements.sum(agreement => if is_broken(agreement, due(agreement).allows, home, kept) {
+    due(agreement).cents
+  } else {
+    0
+  })
 }
 
 // Each agreement that's still running is listed once, with what's due on it.
 pub spec fn are_listed(
   standings: [Standing],
   agreements: [Agreement],
+  home: Household,
   kept: [Service],
   due: fn(Agreement) -> Due,
 ) -> Bool {
   standings.map(standing => standing.agreement)
       == agreements.filter(agreement => due(agreement).months_left > 0)
-    and every standing in standings { standing.shows(due(standing.agreement), kept) }
+    and every standing in standings { standing.shows(due(standing.agreement), home, kept) }
 }
 
 // The total is taken over the household's own agreements, so none can be left out of it.
@@ -69,11 +90,23 @@ pub spec fn is_settled(
 
   offers = account.catalog
   home = account.household
-  are_listed(settlement.commitments, home.commitments, kept, each => fee_due(offers, each, month))
-    and are_listed(settlement.gifts, home.gifts, kept, each => repayment_due(offers, each, month))
+  are_listed(
+    settlement.commitments,
+    home.commitments,
+    home,
+    kept,
+    each => fee_due(offers, each, month),
+  )
+    and are_listed(
+      settlement.gifts,
+      home.gifts,
+      home,
+      kept,
+      each => repayment_due(offers, each, month),
+    )
     and settlement.total.units
-      == cents_owed(home.commitments, kept, each => fee_due(offers, each, month))
-        + cents_owed(home.gifts, kept, each => repayment_due(offers, each, month))
+      == cents_owed(home.commitments, home, kept, each => fee_due(offers, each, month))
+        + cents_owed(home.gifts, home, kept, each => repayment_due(offers, each, month))
 }
 
 pub spec fn stays_within_gifts(settlement: Settlement, account: Account) -> Bool {
@@ -106,7 +139,7 @@ internal spec fn Settlement.costs_no_more_than(self, other: Settlement) -> Bool 
   }
 }
 
-// Settles the agreements if only the `kept` services are billed from `month` on.
+// Settles the agreements if only the `kept` services are billed from `month` on, on those plans.
 pub fn settle(account: Account, kept: [Service], month: YearMonth) -> Settlement {
   claim if succeeds { is_settled(result, account, kept, month) }
   claim if succeeds { stays_within_gifts(result, account) }
@@ -120,12 +153,14 @@ pub fn settle(account: Account, kept: [Service], month: YearMonth) -> Settlement
   proof finished_terms_owe_nothing(
     all_commitments,
     home.commitments,
+    home,
     kept,
     each => fee_due(account.catalog, each, month),
   )
   proof finished_terms_owe_nothing(
     all_gifts,
     home.gifts,
+    home,
     kept,
     each => repayment_due(account.catalog, each, month),
   )
@@ -143,14 +178,16 @@ fn commitment_standing(
   month: YearMonth,
 ) -> Standing {
   claim if succeeds {
-    result.agreement == agreement and result.shows(fee_due(account.catalog, agreement, month), kept)
+    result.agreement == agreement
+      and result.shows(fee_due(account.catalog, agreement, month), account.household, kept)
   }
 
   commitment = account.commitment(agreement)
+  goes_on = is_kept(agreement, commitment.allows, account.household, kept)
   Standing {
     agreement,
     months_left: terms.months_left(commitment.months, agreement.since, month),
-    owed: if is_kept(agreement, kept) { none } else { commitment.exit_fee(agreement.since, month) },
+    owed: if goes_on { none } else { commitment.exit_fee(agreement.since, month) },
   }
 }
 
@@ -161,16 +198,19 @@ fn gift_standing(
   month: YearMonth,
 ) -> Standing {
   claim result.agreement == agreement
-    and result.shows(repayment_due(account.catalog, agreement, month), kept)
+    and result.shows(repayment_due(account.catalog, agreement, month), account.household, kept)
 
   gift = account.gift(agreement)
+  goes_on = is_kept(agreement, gift.allows, account.household, kept)
   Standing {
     agreement,
     months_left: terms.months_left(gift.months, agreement.since, month),
-    owed: if is_kept(agreement, kept) { none } else { gift.repayment(agreement.since, month) },
+    owed: if goes_on { none } else { gift.repayment(agreement.since, month) },
   }
 }
 
-fn is_kept(agreement: Agreement, kept: [Service]) -> Bool {
-  agreement.services.all(id => kept.any(service => service.id == id))
+fn is_kept(agreement: Agreement, allows: [Text], home: Household, kept: [Service]) -> Bool {
+  agreement.services.all(id => kept.any(service => {
+    service.id == id and (allows.has(service.plan) or home.service(id)?.plan == service.plan)
+  }))
 }

@@ -8,12 +8,13 @@ pub type Months = Int where 1 <= it <= 120_000
 pub data Commitment {
   id: Text,
   months: Months,
-  fee: Amount = 0,        // owed in full until the term is over
-  per_month: Amount = 0,  // owed for each month that's left
-  cap: Amount? = none,    // the most that those two can come to
+  fee: Amount = 0,          // owed in full until the term is over
+  per_month: Amount = 0,    // owed for each month that's left
+  cap: Amount? = none,      // the most that those two can come to
+  allows: List<Text> = [],  // the plans that its services may switch to without breaking it
 }
 
-pub data Gift { id: Text, value: Amount, months: Months }
+pub data Gift { id: Text, value: Amount, months: Months, allows: List<Text> = [] }
 
 // Counts the months of a term that begins in `since` and that aren't over when `month` begins.
 pub fn months_left(term: Months, since: YearMonth, month: YearMonth) -> Int {

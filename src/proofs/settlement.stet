@@ -4,24 +4,26 @@ part of settlement
 proof fn finished_terms_owe_nothing(
   standings: [Standing],
   agreements: [Agreement],
+  home: Household,
   kept: [Service],
   due: fn(Agreement) -> Due,
 ) {
   require standings.size == agreements.size
   require every at, agreement in agreements {
     standings[at].agreement == agreement
-      and standings[at].shows(due(agreement), kept)
+      and standings[at].shows(due(agreement), home, kept)
       and (due(agreement).months_left > 0 or due(agreement).cents == 0)
   }
 
   spec running = standings.filter(standing => standing.months_left > 0)
 
-  claim are_listed(running, agreements, kept, due)
-  claim running.sum(standing => (standing.owed else 0).units) == cents_owed(agreements, kept, due)
+  claim are_listed(running, agreements, home, kept, due)
+  claim running.sum(standing => (standing.owed else 0).units)
+    == cents_owed(agreements, home, kept, due)
 
   last = standings.size - 1
   if last >= 0 {
-    finished_terms_owe_nothing(standings[..last], agreements[..last], kept, due)
+    finished_terms_owe_nothing(standings[..last], agreements[..last], home, kept, due)
   }
 }
 
@@ -54,10 +56,10 @@ pub proof fn settling_later_costs_no_more(
     dues_never_grow(offers, each, early, late)
   }
 
-  prove cents_owed(home.commitments, kept, each => fee_due(offers, each, late))
-    <= cents_owed(home.commitments, kept, each => fee_due(offers, each, early))
-  prove cents_owed(home.gifts, kept, each => repayment_due(offers, each, late))
-    <= cents_owed(home.gifts, kept, each => repayment_due(offers, each, early))
+  prove cents_owed(home.commitments, home, kept, each => fee_due(offers, each, late))
+    <= cents_owed(home.commitments, home, kept, each => fee_due(offers, each, early))
+  prove cents_owed(home.gifts, home, kept, each => repayment_due(offers, each, late))
+    <= cents_owed(home.gifts, home, kept, each => repayment_due(offers, each, early))
   prove every standing in second.gifts {
     home.gifts
       .filter(each => repayment_due(offers, each, late).months_left > 0)
