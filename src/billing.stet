@@ -141,9 +141,9 @@ fn is_offered(bundle: Bundle, month: YearMonth) -> Bool {
   if bundle.through is some(last) { month <= last } else { true }
 }
 
-// An introductory price or a bundle ran out with the month before this one.
-pub spec fn is_price_change(account: Account, month: YearMonth) -> Bool {
-  account.household.services.any(
+// A bundle, or the introductory price of one of these services, ran out with the month before.
+pub spec fn is_price_change(account: Account, services: [Service], month: YearMonth) -> Bool {
+  services.any(
     service => account.listed_plan(service) is some(plan)
       and plan.intro is some(intro)
       and service.since.months_until(month) == intro.months
@@ -154,18 +154,18 @@ pub spec fn is_price_change(account: Account, month: YearMonth) -> Bool {
 }
 
 // Returns, in order, `from` and each later month in which an introductory price or a bundle has
-// just run out. From one of these to the next, the same services get the same bill.
-pub fn price_changes(account: Account, from: YearMonth) -> List<YearMonth> {
+// just run out. From one of these to the next, any of these services get the same bill.
+pub fn price_changes(account: Account, services: [Service], from: YearMonth) -> List<YearMonth> {
   claim result.size > 0 and result[0] == from
   claim every i in 0..result.size {
     every j in 0..i { result[j] < result[i] }
   }
 
   claim every month: YearMonth {
-    if month > from and is_price_change(account, month) { result.has(month) }
+    if month > from and is_price_change(account, services, month) { result.has(month) }
   }
 
-  intros = account.household.services.filter_map(service => {
+  intros = services.filter_map(service => {
     service.since.plus_months((try account.plan(service).intro).months)
   })
 

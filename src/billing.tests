@@ -6,6 +6,10 @@ fn full_bill(account: Account, at: Str) -> Bill {
   bill_for(account, account.household.services, month(at), edit budget)
 }
 
+fn changes_from(account: Account, from: YearMonth) -> List<YearMonth> {
+  price_changes(account, account.household.services, from)
+}
+
 // Makes an account with one line at 10.00, and a bundle of 6.00 for each of these last months.
 fn line_with_bundles(last_months: [Text]) -> Account {
   bundles = last_months.map(last => Bundle {
@@ -22,8 +26,8 @@ test "the family's bill rises when the introductory price runs out" {
   account = example_account()
   expect full_bill(account, "2027-04").total == 149.00
   expect full_bill(account, "2027-05").total == 189.00
-  expect price_changes(account, month("2027-02")) == [month("2027-02"), month("2027-05")]
-  expect price_changes(account, month("2027-05")) == [month("2027-05")]
+  expect changes_from(account, month("2027-02")) == [month("2027-02"), month("2027-05")]
+  expect changes_from(account, month("2027-05")) == [month("2027-05")]
 }
 
 test "an extra is billed once a service that made it free is gone" {
@@ -39,5 +43,11 @@ test "a bundle is given through its last month, and stacked ones stop at a bill 
   account = line_with_bundles(["2026-12", "9999-12"])
   expect full_bill(account, "2026-12").total == 0
   expect full_bill(account, "2027-01").total == 4.00
-  expect price_changes(account, month("2026-01")) == [month("2026-01"), month("2027-01")]
+  expect changes_from(account, month("2026-01")) == [month("2026-01"), month("2027-01")]
+}
+
+test "the introductory price of a service that the household lacks runs out too" {
+  services = [Service { id: "second-tv", plan: "tv", since: month("2027-02") }]
+  expect price_changes(example_account(), services, month("2027-02"))
+    == [month("2027-02"), month("2028-02")]
 }

@@ -8,7 +8,7 @@ import ./billing {
   Bill, bill_for, bill_lasts_until_a_change, is_fair, is_price_change, price_changes,
 }
 import ./budget { Budget, Effort, TooManyBundles }
-import ./eligibility { Stranded, drop_services, is_outcome }
+import ./eligibility { Outcome, Stranded, follow_losses, is_outcome }
 import ./household { Household, Service, are_distinct }
 import ./money { Amount, Money, TooLarge }
 import ./payback { first_month_ahead, saved_by }
@@ -40,14 +40,19 @@ pub BadDate is Shown {
   }
 }
 
-// Ties each part of a quote to the account, and to the parts that it's worked out from.
-pub spec fn follows_rules(answer: Quote, account: Account) -> Bool {
-  services = account.household.services
-  is_outcome(account, answer.dropped, answer.kept, answer.stranded)
-    and is_settled(answer.settlement, account, answer.kept, answer.from)
+// Ties each part of a quote to the account, to the services that are wanted after the changes, and
+// to the parts that it's worked out from.
+pub spec fn follows_rules(answer: Quote, account: Account, wanted: [Service]) -> Bool {
+  is_outcome(account, wanted, answer.kept, answer.stranded)
+    and answer.kept.all(service => wanted.has(service))
+    and is_priced(answer, account)
+}
+
+// All of a quote's amounts are right for the services that it keeps.
+pub spec fn is_priced(answer: Quote, account: Account) -> Bool {
+  is_settled(answer.settlement, account, answer.kept, answer.from)
     and stays_within_gifts(answer.settlement, account)
     and charges_nothing_twice(answer.settlement)
-    and answer.kept.all(service => services.has(service))
     and are_in_order(answer.periods)
     and have_no_repeats(answer.periods)
     and answer.periods[0].from == answer.from
@@ -82,13 +87,15 @@ pub fn quote(
   months: Months,
   effort: Effort,
 ) -> Quote {
+  spec remaining = account.household.services.filter(service => not ids.has(service.id))
+
   claim if is_valid_request(account.household, ids, from, months) {
     succeeds or fails TooLarge or fails TooManyBundles
   } else {
     fails
   }
 
-  claim if succeeds { follows_rules(result, account) }
+  claim if succeeds { follows_rules(result, account, remaining) }
   claim if succeeds { result.from == from and result.months.size == months }
   claim if succeeds {
     result.dropped == account.household.services.filter(service => ids.has(service.id))
@@ -105,7 +112,9 @@ pub fn quote(
     }
   }
 
-  quote_without(account, account.select(ids), from, months, effort)
+  dropped = account.select(ids)
+  wanted = account.household.services.filter(service => not ids.has(service.id))
+  quote_for(account, dropped, follow_losses(account, wanted), from, months, effort)
 }
 
 pub proof fn order_is_ignored(
@@ -156,24 +165,26 @@ pub proof fn waiting_never_costs_more(
   }
 }
 
-fn quote_without(
+fn quote_for(
   account: Account,
   dropped: [Service],
+  outcome: Outcome,
   from: YearMonth,
   months: Months,
   effort: Effort,
 ) -> Quote {
-  claim if succeeds { follows_rules(result, account) }
+  proved require are_distinct(outcome.kept)
+
+  claim if succeeds { is_priced(result, account) }
   claim if succeeds { result.from == from and result.months.size == months }
   claim if succeeds { result.dropped == dropped }
   claim if succeeds {
-    every service in result.kept { not dropped.has(service) }
+    result.kept == outcome.kept and result.stranded == outcome.stranded
   }
 
   check_started(account.household, from)
   last_shown = from.plus_months(months - 1) else fail BadDate.past_calendar
 
-  outcome = drop_services(account, dropped)
   settlement = settle(account, outcome.kept, from)
   periods = periods_from(account, outcome.kept, from, effort)
 

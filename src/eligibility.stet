@@ -19,55 +19,49 @@ pub spec fn is_supported(account: Account, service: Service, active: [Service]) 
     and qualify(active.filter(other => other.id != service.id), plan.requires)
 }
 
-// These services could all go on together without the dropped ones.
-pub spec fn could_survive(account: Account, dropped: [Service], group: [Service]) -> Bool {
+// These services are all wanted, and could go on together.
+pub spec fn could_survive(account: Account, wanted: [Service], group: [Service]) -> Bool {
   are_distinct(group) and every service in group {
-    is_supported(account, service, group)
-      and account.household.services.has(service)
-      and not dropped.has(service)
+    is_supported(account, service, group) and wanted.has(service)
   }
 }
 
-// The kept services include all that could survive, and the rest are listed as stranded.
+// The kept services include all that could survive, and the other wanted ones are listed as
+// stranded.
 pub spec fn is_outcome(
   account: Account,
-  dropped: [Service],
+  wanted: [Service],
   kept: [Service],
   stranded: [Stranded],
 ) -> Bool {
   opaque
 
-  could_survive(account, dropped, kept)
-    and is_permutation(
-      kept + stranded.map(each => each.service),
-      account.household.services.filter(service => not dropped.has(service)),
-    )
+  could_survive(account, wanted, kept)
+    and is_permutation(kept + stranded.map(each => each.service), wanted)
     and every group: List<Service> {
-      if could_survive(account, dropped, group) { group.all(service => kept.has(service)) }
+      if could_survive(account, wanted, group) { group.all(service => kept.has(service)) }
     }
 }
 
-pub fn drop_services(account: Account, dropped: [Service]) -> Outcome {
-  spec services = account.household.services
+// `wanted` has the services as the family asks for them, after all of its changes.
+pub fn follow_losses(account: Account, wanted: [Service]) -> Outcome {
+  proved require are_distinct(wanted)
 
   claim are_distinct(result.kept)
-  claim every service in result.kept { services.has(service) and not dropped.has(service) }
-  claim is_outcome(account, dropped, result.kept, result.stranded)
+  claim every service in result.kept { wanted.has(service) }
+  claim is_outcome(account, wanted, result.kept, result.stranded)
 
-  var kept = account.household.services.filter(service => not dropped.has(service))
+  var kept = copy wanted
   var stranded = List<Stranded>()
   while first_unsupported(account, kept) is some((at, unmet)) {
-    invariant is_permutation(
-      kept + stranded.map(each => each.service),
-      services.filter(service => not dropped.has(service)),
-    )
+    invariant is_permutation(kept + stranded.map(each => each.service), wanted)
     invariant every group: List<Service> {
-      if could_survive(account, dropped, group) { group.all(service => kept.has(service)) }
+      if could_survive(account, wanted, group) { group.all(service => kept.has(service)) }
     }
 
     // A service that lacks support here lacks it in any smaller group too.
     prove every group: List<Service> {
-      if could_survive(account, dropped, group) { not group.has(kept[at]) }
+      if could_survive(account, wanted, group) { not group.has(kept[at]) }
     } by {
       fewer_services_support_less(account, group, kept, kept[at])
     }

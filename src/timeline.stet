@@ -110,14 +110,14 @@ fn periods_from(
   from: YearMonth,
   effort: Effort,
 ) -> List<Period> {
-  proved require are_distinct(kept) and kept.all(service => account.household.services.has(service))
+  proved require are_distinct(kept)
 
   claim if succeeds { are_in_order(result) and result[0].from == from }
   claim if succeeds { cover_every_month(result, account, kept, from) }
   claim if succeeds { have_no_repeats(result) }
 
   var budget = Budget(effort)  // All the bills share it.
-  starts = price_changes(account, from)
+  starts = price_changes(account, account.household.services + kept, from)
   periods = starts.map(month => Period {
     from: month,
     old_bill: bill_for(account, account.household.services, month, edit budget),

@@ -9,9 +9,8 @@ pub proof fn bill_lasts_until_a_change(
   month: YearMonth,
 ) {
   require is_fair(bill, account, active, start), start <= month
-  require active.all(service => account.household.services.has(service))
   require every change: YearMonth {
-    if start < change <= month { not is_price_change(account, change) }
+    if start < change <= month { not is_price_change(account, active, change) }
   }
 
   claim is_fair(bill, account, active, month)
@@ -23,7 +22,7 @@ pub proof fn bill_lasts_until_a_change(
     if account.listed_plan(line.service) is some(plan)
         and plan.intro is some(intro)
         and line.service.since.plus_months(intro.months) is some(change) {
-      prove is_price_change(account, change)
+      prove is_price_change(account, active, change)
     }
   }
 
@@ -31,7 +30,7 @@ pub proof fn bill_lasts_until_a_change(
     if award.bundle.through is some(last) { month <= last }
   } by {
     if award.bundle.through is some(last) and last.plus_months(1) is some(change) {
-      prove is_price_change(account, change)
+      prove is_price_change(account, active, change)
     }
   }
 }

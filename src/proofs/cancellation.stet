@@ -8,10 +8,9 @@ proof fn periods_last_until_the_next(
   from: YearMonth,
 ) {
   require are_in_order(periods), periods[0].from == from
-  require kept.all(service => account.household.services.has(service))
   require periods.all(period => period.is_fair_in(period.from, account, kept))
   require every change: YearMonth {
-    if change > from and is_price_change(account, change) {
+    if change > from and is_price_change(account, account.household.services + kept, change) {
       periods.any(period => period.from == change)
     }
   }
