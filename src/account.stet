@@ -70,7 +70,7 @@ fn check_agreements(kind: Kind, agreements: [Agreement], offered: [Text], servic
 fn check_listed_once(kind: Kind, agreements: [Agreement]) {
   claim if succeeds { are_different(agreements) }
 
-  keys = agreements.map(agreement => (agreement.terms, agreement.since, id_set(agreement.services)))
+  keys = agreements.map(agreement => (agreement.terms, agreement.since, as_set(agreement.services)))
   var seen = Set<(Text, YearMonth, List<Text>)>()
   for key in keys {
     if not seen.add(key) { fail RepeatedAgreement { kind, terms: key.0 } }
@@ -83,20 +83,20 @@ fn check_listed_once(kind: Kind, agreements: [Agreement]) {
   prove every a in agreements {
     every b in agreements {
       if a.services.all(id => b.services.has(id)) and b.services.all(id => a.services.has(id)) {
-        id_set(a.services) == id_set(b.services)
+        as_set(a.services) == as_set(b.services)
       }
     }
   } by {
-    same_members_sorted(id_set(a.services), id_set(b.services), (x, y) => x < y)
+    same_members_sorted(as_set(a.services), as_set(b.services), (x, y) => x < y)
   }
 }
 
-// Gives the same list for the same ids, in whatever order and however often they're named.
-fn id_set(ids: [Text]) -> List<Text> {
+// Gives the same list for the same items, in whatever order and however often they're named.
+pub fn as_set<T: Ordered + Copy>(items: [T]) -> List<T> {
   claim result.strictly_sorted((a, b) => a < b)
-  claim every id: Text { result.has(id) == ids.has(id) }
+  claim every item: T { result.has(item) == items.has(item) }
 
-  var sorted = ids.sorted()
+  var sorted = items.sorted()
   sorted.dedup()
   sorted
 }

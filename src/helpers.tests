@@ -2,6 +2,7 @@ import json
 import time { YearMonth }
 import ./account { Account }
 import ./catalog { Catalog }
+import ./changes { Choice }
 import ./household { Household, Service }
 
 pub const catalog_json: Str = embed "../examples/catalog.json"
@@ -19,6 +20,14 @@ pub fn household_on(plans: [Text]) -> Household {
   Household {
     services: List.filled_by(plans.size, at => Service { id: "s{at}", plan: plans[at], since }),
   }
+}
+
+// Reads a list such as "tv=stream ana=mobile-basic".
+pub fn choices(text: Str) -> List<Choice> {
+  text.words().map(word => {
+    (service, plan) = word.cut('=')
+    Choice { service, plan: plan else panic("that has no plan") }
+  })
 }
 
 pub fn month(text: Str) -> YearMonth { YearMonth.parse(text) else panic("that isn't a month") }

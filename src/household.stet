@@ -15,6 +15,10 @@ internal fn Household.service(self, id: Str) -> read Service? {
   @services.first_where(service => service.id == id)
 }
 
+internal spec fn Household.has(self, id: Text) -> Bool {
+  @services.any(service => service.id == id)
+}
+
 internal spec fn Household.has_on_plan(self, id: Text, plan: Text) -> Bool {
   @services.any(service => service.id == id and service.plan == plan)
 }
