@@ -1,5 +1,5 @@
-// Works out what dropping household services does to the remaining discounts, free extras and
-// commitments, and when it starts to save money.
+// Works out what dropping, switching or adding household services does to the discounts, free
+// extras and commitments, and when it starts to save money.
 //
 // This is all that other projects can use. Each type is described where it's declared, in src/.
 pub module
@@ -10,6 +10,7 @@ import ./src/billing
 import ./src/budget
 import ./src/cancellation
 import ./src/catalog
+import ./src/changes as requests
 import ./src/eligibility
 import ./src/grouping
 import ./src/household
@@ -42,6 +43,10 @@ pub type Service = household.Service
 pub type Agreement = household.Agreement
 pub type Account = accounts.Account
 
+// What the family asks for.
+pub type Changes = requests.Changes
+pub type Choice = requests.Choice
+
 // A quote, and its parts.
 pub type Quote = cancellation.Quote
 pub type Stranded = eligibility.Stranded
@@ -60,7 +65,8 @@ pub type FreeCircle = catalog.FreeCircle
 pub type RepeatedAgreement = accounts.RepeatedAgreement
 pub type Unsupported = accounts.Unsupported
 
-// Why a quote is refused, apart from a BadId for a service that the household lacks.
+// Why a quote is refused, apart from a BadId for an unknown service or plan.
+pub type BadChange = requests.BadChange
 pub type BadDate = cancellation.BadDate
 pub type TooLarge = money.TooLarge
 pub type TooManyBundles = budget.TooManyBundles
@@ -77,4 +83,17 @@ pub fn quote(
   claim same as cancellation.quote
 
   cancellation.quote(account, ids, from, months, effort)
+}
+
+// Like `quote`, for any mix of services to drop, switch and add. It needs at least one change.
+pub fn quote_changes(
+  account: Account,
+  changes: Changes,
+  from: YearMonth,
+  months: Months = 24,
+  effort: Effort = 1,
+) -> Quote fails BadId | BadChange | BadDate | TooLarge | TooManyBundles {
+  claim same as cancellation.quote_changes
+
+  cancellation.quote_changes(account, changes, from, months, effort)
 }

@@ -1,4 +1,4 @@
-import ./src/helpers { example_account, household_on, month }
+import ./src/helpers { asking, example_account, household_on, month }
 
 test "the family drops television, and keeps its internet and three lines" {
   answer = quote(example_account(), ["tv"], month("2027-02"), 9)
@@ -91,4 +91,75 @@ test "like gifts from different months are both repaid" {
   settlement = quote(Account(offers, home), ["s0"], month("2027-02")).settlement
   expect settlement.gifts.map(gift => gift.owed else 0) == [120.00, 110.00]
   expect settlement.total == 230.00
+}
+
+fn example_quote(drop: Str = "", switch: Str = "", add: Str = "") -> Quote {
+  quote_changes(example_account(), asking(drop, switch, add), month("2027-02"))
+}
+
+// Lists the new bill, and each month in which it changes.
+fn new_bills(answer: Quote) -> Text {
+  var periods = answer.periods
+  periods.dedup_by(period => period.new_bill.total)
+  periods.map(period => "{period.new_bill.total} from {period.from}").join(", ")
+}
+
+test "a smaller package keeps the bundle and the contract, but not the extras or the gift" {
+  answer = example_quote(switch: "tv=tv-lite")
+  bill = answer.periods[0].new_bill
+  expect answer.stranded.map(each => each.service.id) == ["sports", "replays"]
+  expect bill.lines.any(line => line.service.id == "movies" and line.price == 12.00)
+  expect bill.awards.any(award => award.bundle.id == "all-in")
+  expect answer.settlement.commitments.all(each => each.owed is none)
+  expect answer.settlement.total == 125.00
+  expect new_bills(answer) == "141.00 from 2027-02, 156.00 from 2027-05"
+  expect answer.months[..4].map(row => row.old_bill) == [149, 149, 149, 189]
+}
+
+test "an addition saves what a drop would end, and gets its whole introductory period" {
+  answer = example_quote(drop: "tv", add: each("shows=stream", "shows=stream more=match-replays"))
+  expect answer.stranded == []
+  expect answer.settlement.total == 197.00
+  expect new_bills(answer) == "168.00 from 2027-02, 175.00 from 2027-08"
+}
+
+test "a switch doesn't start the introductory period again" {
+  answer = example_quote(switch: "tv=stream")
+  expect answer.stranded == []
+  expect answer.settlement.total == 197.00
+  expect new_bills(answer) == "175.00 from 2027-02"
+}
+
+test "a gift that's broken by a drop and by a switch is repaid once" {
+  answer = example_quote(drop: "internet", switch: "tv=tv-lite")
+  expect answer.settlement.commitments.map(each => each.owed) == [none, 150.00]
+  expect answer.settlement.total == 275.00
+  expect new_bills(answer) == "121.00 from 2027-02, 136.00 from 2027-05"
+}
+
+test "an addition doesn't stand in for a dropped service in an agreement" {
+  expect example_quote(drop: "tv", add: each("box=tv", "box=tv-lite")).settlement.total == 197.00
+}
+
+test "a cheaper line saves money at once, and one more line never does" {
+  cheaper = example_quote(switch: "ana=mobile-basic")
+  expect cheaper.periods[0].new_bill.awards.any(
+    award => award.bundle.id == "two-lines" and award.discount == 13.00
+  )
+  expect new_bills(cheaper) == "137.00 from 2027-02, 177.00 from 2027-05"
+  expect cheaper.months[0].total_saved == 12.00 and cheaper.saves_from == month("2027-02")
+
+  more = example_quote(add: "dan=mobile-basic")
+  expect new_bills(more) == "174.00 from 2027-02, 214.00 from 2027-05"
+  expect more.saves_from is none
+}
+
+test "a switch or an addition that couldn't work is refused, and not left out" {
+  expect example_quote(drop: "tv", add: "more=match-replays") fails :unmet_need("more", _)
+  expect example_quote(switch: "tv=sports-pack") fails :unmet_need("tv", _)
+}
+
+test "changes that only drop services get the quote for dropping them" {
+  expect example_quote(drop: "tv ben") == quote(example_account(), ["ben", "tv"], month("2027-02"))
+  expect example_quote() fails BadChange.no_change
 }

@@ -1,7 +1,7 @@
 Dropping tv in 2027-02 saves money from 2027-10 on.
 
 Also ends  Because it needs
-sports     tv
+sports     tv or stream
 replays    sports-pack
 
 Agreement       For           Outcome      Months left    Owed

@@ -1,4 +1,4 @@
-// Compares dropping some services with keeping them all.
+// Compares dropping, switching and adding services with leaving them all as they are.
 part timeline, proofs/cancellation
 
 import json
@@ -8,6 +8,7 @@ import ./billing {
   Bill, bill_for, bill_lasts_until_a_change, is_fair, is_price_change, price_changes,
 }
 import ./budget { Budget, Effort, TooManyBundles }
+import ./changes { BadChange, Changes }
 import ./eligibility { Outcome, Stranded, follow_losses, is_outcome }
 import ./household { Household, Service, are_distinct }
 import ./money { Amount, Money, TooLarge }
@@ -19,10 +20,10 @@ import ./settlement {
 import ./terms { Months }
 
 pub data Quote {
-  from: YearMonth,  // the first month without the dropped services
+  from: YearMonth,  // the month in which the changes happen
   dropped: List<Service>,
   stranded: List<Stranded>,
-  kept: List<Service>,
+  kept: List<Service>,  // all that are on the new bills, with those that are switched or added
   settlement: Settlement,
   periods: List<Period>,  // the first begins in `from`, and the last goes on forever
   months: List<Month>,
@@ -67,7 +68,11 @@ pub spec fn have_started(home: Household, from: YearMonth) -> Bool {
     and home.gifts.all(agreement => agreement.since <= from)
 }
 
-// The ids are the household's, everything has started by `from`, and the table fits the calendar.
+// Everything has started by `from`, and the table fits the calendar.
+pub spec fn are_valid_dates(home: Household, from: YearMonth, months: Months) -> Bool {
+  have_started(home, from) and months <= from.months_until(YearMonth { year: 9999, month: 12 }) + 1
+}
+
 pub spec fn is_valid_request(
   home: Household,
   ids: [Text],
@@ -75,8 +80,7 @@ pub spec fn is_valid_request(
   months: Months,
 ) -> Bool {
   ids.all(id => home.services.any(service => service.id == id))
-    and have_started(home, from)
-    and months <= from.months_until(YearMonth { year: 9999, month: 12 }) + 1
+    and are_valid_dates(home, from, months)
 }
 
 // Works out what happens if the services with these ids aren't billed from the month `from` on.
@@ -115,6 +119,33 @@ pub fn quote(
   dropped = account.select(ids)
   wanted = account.household.services.filter(service => not ids.has(service.id))
   quote_for(account, dropped, follow_losses(account, wanted), from, months, effort)
+}
+
+// Works out what happens if all of these changes are made together, in the month `from`.
+pub fn quote_changes(
+  account: Account,
+  changes: Changes,
+  from: YearMonth,
+  months: Months,
+  effort: Effort,
+) -> Quote {
+  claim if succeeds {
+    changes.apply(account, from) returns wanted and follows_rules(result, account, wanted)
+  }
+
+  claim if succeeds { result.from == from and result.months.size == months }
+  claim if succeeds {
+    result.dropped == account.household.services.filter(service => changes.drop.has(service.id))
+  }
+
+  outcome = follow_losses(account, changes.apply(account, from))
+  for each in outcome.stranded {
+    if not account.household.services.has(each.service) {
+      fail BadChange.unmet_need(each.service.id, each.unmet)
+    }
+  }
+
+  quote_for(account, account.select(changes.drop), outcome, from, months, effort)
 }
 
 pub proof fn order_is_ignored(

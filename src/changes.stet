@@ -2,7 +2,7 @@
 import json
 import time { YearMonth }
 import ./account { Account, as_set }
-import ./catalog { check_known }
+import ./catalog { Need, check_known }
 import ./household { Household, Service, are_distinct }
 
 // These all happen together. Their order doesn't matter, and one that's named twice counts once.
@@ -19,6 +19,7 @@ pub type BadChange =
   | dropped_and_switched(service: Text)
   | two_plans(service: Text)
   | id_taken(service: Text)
+  | unmet_need(service: Text, need: Need)  // once the chain of losses has run
 
 pub BadChange is Shown {
   fn text(self) -> Text {
@@ -29,6 +30,7 @@ pub BadChange is Shown {
       :two_plans(id) => "{json.quote(id)} is given two different plans"
       :id_taken(id) =>
         "{json.quote(id)} can't be added, since the household has a service with that id"
+      :unmet_need(id, _) => "{json.quote(id)} would lack the services that its plan requires"
     }
   }
 }

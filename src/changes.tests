@@ -1,17 +1,9 @@
 import ./catalog { BadId }
-import ./helpers { choices, example_account, month }
+import ./helpers { asking, example_account, month }
 
-// Applies changes that are written with spaces between them, and lists the services that are
-// wanted.
 fn wanted(drop: Str = "", switch: Str = "", add: Str = "") -> List<Text> {
-  changes = Changes {
-    drop: drop.words().map(id => "{id}"),
-    switch: choices(switch),
-    add: choices(add),
-  }
-
-  changes.apply(example_account(), month("2027-02"))
-    .map(each => "{each.id} {each.plan} {each.since}")
+  services = asking(drop, switch, add).apply(example_account(), month("2027-02"))
+  services.map(each => "{each.id} {each.plan} {each.since}")
 }
 
 test "a switched service keeps its place and its start, and added ones follow by id" {

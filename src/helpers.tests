@@ -2,7 +2,7 @@ import json
 import time { YearMonth }
 import ./account { Account }
 import ./catalog { Catalog }
-import ./changes { Choice }
+import ./changes { Changes, Choice }
 import ./household { Household, Service }
 
 pub const catalog_json: Str = embed "../examples/catalog.json"
@@ -23,11 +23,16 @@ pub fn household_on(plans: [Text]) -> Household {
 }
 
 // Reads a list such as "tv=stream ana=mobile-basic".
-pub fn choices(text: Str) -> List<Choice> {
+fn choices(text: Str) -> List<Choice> {
   text.words().map(word => {
     (service, plan) = word.cut('=')
     Choice { service, plan: plan else panic("that has no plan") }
   })
+}
+
+// Each list is written with spaces between its items.
+pub fn asking(drop: Str = "", switch: Str = "", add: Str = "") -> Changes {
+  Changes { drop: drop.words().map(id => "{id}"), switch: choices(switch), add: choices(add) }
 }
 
 pub fn month(text: Str) -> YearMonth { YearMonth.parse(text) else panic("that isn't a month") }

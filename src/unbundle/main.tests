@@ -25,6 +25,14 @@ test "the README's example" with scenarios {
   })
 }
 
+test "a drop's report only shows the plans that a need lists" with scenarios {
+  with_tool(() => {
+    write_file("offers", catalog_json.replace(`["tv", "stream"]`, `["tv"]`))
+    expect run_command("offers home tv --from 2027-02 --months 10")
+      == CommandResult { stdout: example_report.replace("tv or stream", "tv") }
+  })
+}
+
 test "more effort gives the same report, and an effort out of range is refused" with scenarios {
   with_tool(() => {
     command = "offers home tv --from 2027-02 --months 10 --effort"
@@ -65,8 +73,9 @@ test "a mistake is named, and nothing is quoted" with scenarios {
     expect run_command("offers x tv --from 2027-02") == refusal(`"x": no such file or folder`)
 
     write_file("typo", catalog_json.replace("free_with", "free_width"))
-    expect run_command("typo home tv --from 2027-02")
-      == refusal(`typo: "plans[6]": line 9: free_width isn't allowed here. Did you mean free_with?`)
+    expect run_command("typo home tv --from 2027-02") == refusal(
+      `typo: "plans[8]": line 11: free_width isn't allowed here. Did you mean free_with?`
+    )
     write_file("huge", catalog_json.replace(`"price": 40`, `"price": 90000000000000000`))
     expect run_command("huge home tv --from 2027-02")
       == refusal("the amounts are too large to add up")
@@ -118,7 +127,7 @@ test "an agreement that's entered twice isn't charged twice" with scenarios {
 test "a need for several services is spelled out" with scenarios {
   with_tool(() => {
     three_lines = `[{"plans": ["mobile-basic", "mobile-max"], "count": 3}]`
-    write_file("offers", catalog_json.replace(`[{"plans": ["tv"]}]`, three_lines))
+    write_file("offers", catalog_json.replace(`[{"plans": ["tv", "stream"]}]`, three_lines))
     expect run_command("offers home ben --from 2027-02").stdout
       .contains("\nsports     3 of mobile-basic or mobile-max\n")
   })
