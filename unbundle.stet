@@ -16,6 +16,7 @@ import ./src/grouping
 import ./src/household
 import ./src/money
 import ./src/settlement
+import ./src/setup
 import ./src/terms
 
 pub type Money = money.Money
@@ -52,6 +53,7 @@ pub type Quote = cancellation.Quote
 pub type Stranded = eligibility.Stranded
 pub type Settlement = settlement.Settlement
 pub type Standing = settlement.Standing
+pub type Setup = setup.Setup
 pub type Period = cancellation.Period
 pub type Bill = billing.Bill
 pub type Line = grouping.Line

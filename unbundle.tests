@@ -104,6 +104,12 @@ fn new_bills(answer: Quote) -> Text {
   periods.map(period => "{period.new_bill.total} from {period.from}").join(", ")
 }
 
+// Gives the total saved in the month from which money is saved.
+fn payback(answer: Quote) -> Text {
+  row = answer.months.first_where(each => each.month == answer.saves_from) else return "never"
+  "{row.total_saved} in {row.month}"
+}
+
 test "a smaller package keeps the bundle and the contract, but not the extras or the gift" {
   answer = example_quote(switch: "tv=tv-lite")
   bill = answer.periods[0].new_bill
@@ -114,6 +120,8 @@ test "a smaller package keeps the bundle and the contract, but not the extras or
   expect answer.settlement.total == 125.00
   expect new_bills(answer) == "141.00 from 2027-02, 156.00 from 2027-05"
   expect answer.months[..4].map(row => row.old_bill) == [149, 149, 149, 189]
+  expect answer.setup_fees == 20.00 and answer.months[0].total_saved == -137.00
+  expect payback(answer) == "11.00 in 2027-08"
 }
 
 test "an addition saves what a drop would end, and gets its whole introductory period" {
@@ -121,6 +129,7 @@ test "an addition saves what a drop would end, and gets its whole introductory p
   expect answer.stranded == []
   expect answer.settlement.total == 197.00
   expect new_bills(answer) == "168.00 from 2027-02, 175.00 from 2027-08"
+  expect answer.setup_fees == 5.00 and payback(answer) == "14.00 in 2028-10"
 }
 
 test "a switch doesn't start the introductory period again" {
@@ -128,6 +137,7 @@ test "a switch doesn't start the introductory period again" {
   expect answer.stranded == []
   expect answer.settlement.total == 197.00
   expect new_bills(answer) == "175.00 from 2027-02"
+  expect answer.setup_fees == 5.00 and payback(answer) == "14.00 in 2029-01"
 }
 
 test "a gift that's broken by a drop and by a switch is repaid once" {
@@ -135,6 +145,7 @@ test "a gift that's broken by a drop and by a switch is repaid once" {
   expect answer.settlement.commitments.map(each => each.owed) == [none, 150.00]
   expect answer.settlement.total == 275.00
   expect new_bills(answer) == "121.00 from 2027-02, 136.00 from 2027-05"
+  expect answer.setup_fees == 20.00 and payback(answer) == "1.00 in 2027-08"
 }
 
 test "an addition doesn't stand in for a dropped service in an agreement" {
@@ -162,4 +173,35 @@ test "a switch or an addition that couldn't work is refused, and not left out" {
 test "changes that only drop services get the quote for dropping them" {
   expect example_quote(drop: "tv ben") == quote(example_account(), ["ben", "tv"], month("2027-02"))
   expect example_quote() fails BadChange.no_change
+}
+
+test "a setup fee is paid in full for each service that's new to its plan, even if it's free" {
+  offers = Catalog {
+    plans: [
+      Plan { id: "fiber", price: 60, setup: 99 },
+      Plan { id: "music", price: 10, setup: 3, free_with: [Need { plans: ["fiber"] }] },
+    ],
+    bundles: ["a", "b"].map(id => Bundle {
+      id,
+      needs: [Need { plans: ["fiber"] }],
+      discount: :percent(100),
+    }),
+  }
+
+  account = Account(offers, household_on(["fiber", "fiber", "music"]))
+  answer =
+    quote_changes(account, asking(switch: "s1=music", add: "more=music"), month("2027-02"), 2)
+  expect answer.setups.map(each => "{each.service.id} {each.old_plan else "-"} {each.fee}")
+    == ["s1 fiber 3.00", "more - 3.00"]
+  expect answer.months.map(row => [row.new_bill, row.exit_charges, row.setup_fees])
+    == [[0, 0, 6], [0, 0, 0]]
+  expect answer.months[1].total_saved == -6.00
+}
+
+test "setup fees that are too large to add up are refused" {
+  var offers = example_account().catalog
+  offers.plans.push(Plan { id: "gold", price: 1, setup: Money.units(Int.max_value()) })
+  account = Account(offers, example_account().household)
+  changes = each(asking(add: "a=gold b=gold"), asking(switch: "tv=gold"))
+  expect quote_changes(account, changes, month("2027-02")) fails TooLarge {}
 }

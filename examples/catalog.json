@@ -2,8 +2,8 @@
   "plans": [
     {"id": "fiber", "price": 60},
     {"id": "tv", "price": 65, "intro": {"price": 25, "months": 12}},
-    {"id": "tv-lite", "price": 30, "intro": {"price": 15, "months": 12}},
-    {"id": "stream", "price": 14, "intro": {"price": 7, "months": 6}},
+    {"id": "tv-lite", "price": 30, "intro": {"price": 15, "months": 12}, "setup": 20},
+    {"id": "stream", "price": 14, "intro": {"price": 7, "months": 6}, "setup": 5},
     {"id": "mobile-basic", "price": 25},
     {"id": "mobile-max", "price": 40},
     {"id": "sports-pack", "price": 10, "requires": [{"plans": ["tv", "stream"]}]},

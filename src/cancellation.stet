@@ -17,6 +17,7 @@ import ./settlement {
   Settlement, charges_nothing_twice, is_settled, settle, settling_later_costs_no_more,
   stays_within_gifts,
 }
+import ./setup { Setup, are_set_up, setups_for }
 import ./terms { Months }
 
 pub data Quote {
@@ -25,7 +26,9 @@ pub data Quote {
   stranded: List<Stranded>,
   kept: List<Service>,  // all that are on the new bills, with those that are switched or added
   settlement: Settlement,
-  periods: List<Period>,  // the first begins in `from`, and the last goes on forever
+  setups: List<Setup> = [],  // the switched and added services, in the order of `kept`
+  setup_fees: Amount = 0,    // their total
+  periods: List<Period>,     // the first begins in `from`, and the last goes on forever
   months: List<Month>,
   saves_from: YearMonth?,  // this can be later than the last of `months`
 }
@@ -51,15 +54,18 @@ pub spec fn follows_rules(answer: Quote, account: Account, wanted: [Service]) ->
 
 // All of a quote's amounts are right for the services that it keeps.
 pub spec fn is_priced(answer: Quote, account: Account) -> Bool {
+  charges = answer.settlement.total
   is_settled(answer.settlement, account, answer.kept, answer.from)
     and stays_within_gifts(answer.settlement, account)
     and charges_nothing_twice(answer.settlement)
+    and are_set_up(answer.setups, account, answer.kept)
+    and answer.setup_fees.units == answer.setups.sum(setup => setup.fee.units)
     and are_in_order(answer.periods)
     and have_no_repeats(answer.periods)
     and answer.periods[0].from == answer.from
     and cover_every_month(answer.periods, account, answer.kept, answer.from)
-    and is_table(answer.months, answer.periods, answer.settlement.total)
-    and is_payback(answer.saves_from, answer.periods, answer.settlement.total)
+    and is_table(answer.months, answer.periods, charges, answer.setup_fees)
+    and is_payback(answer.saves_from, answer.periods, charges.units + answer.setup_fees.units)
 }
 
 pub spec fn have_started(home: Household, from: YearMonth) -> Bool {
@@ -108,6 +114,8 @@ pub fn quote(
   claim if succeeds {
     every service in result.kept { not ids.has(service.id) }
   }
+
+  claim if succeeds { result.setups == [] and result.setup_fees == 0 }
 
   // The table never shows the family behind once it's been told that it saves money.
   claim if succeeds and result.saves_from is some(first) {
@@ -217,6 +225,8 @@ fn quote_for(
   last_shown = from.plus_months(months - 1) else fail BadDate.past_calendar
 
   settlement = settle(account, outcome.kept, from)
+  setups = setups_for(account, outcome.kept)
+  setup_fees = money.total(setups.map(setup => setup.fee))
   periods = periods_from(account, outcome.kept, from, effort)
 
   Quote {
@@ -224,9 +234,11 @@ fn quote_for(
     dropped,
     stranded: outcome.stranded,
     kept: outcome.kept,
-    months: month_by_month(periods, settlement.total, last_shown),
-    saves_from: first_saving_month(periods, settlement.total),
+    months: month_by_month(periods, settlement.total, setup_fees, last_shown),
+    saves_from: first_saving_month(periods, money.add(settlement.total, setup_fees)),
     settlement,
+    setups,
+    setup_fees,
     periods,
   }
 }

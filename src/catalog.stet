@@ -19,6 +19,7 @@ pub data Plan {
   id: Text,
   price: Amount,  // for each month
   intro: Intro? = none,
+  setup: Amount = 0,          // paid once by a service that's added on this plan or switched to it
   requires: List<Need> = [],  // the service ends unless the others meet all of these
   free_with: Needs? = none,   // the service is free while the others meet all of these
 }

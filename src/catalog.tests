@@ -71,6 +71,7 @@ test "a value out of its range is refused as it's read" {
   (before, after) = each(
     (`"price": 60`, `"price": -0.01`),
     (`"price": 60`, `"price": 60.001`),
+    (`"setup": 5`, `"setup": -5`),
     (`"percent": 20`, `"percent": 100.01`),
     (`"count": 2`, `"count": 0`),
     (`"months": 24`, `"months": 0`),

@@ -9,7 +9,8 @@ pub data Month {
   old_bill: Amount,
   new_bill: Amount,
   exit_charges: Amount,
-  total_saved: Money,  // in this month and those before it, after exit charges
+  setup_fees: Amount = 0,
+  total_saved: Money,  // in this month and those before it, after exit charges and setup fees
 }
 
 pub spec fn are_in_order(periods: [Period]) -> Bool {
@@ -66,41 +67,48 @@ pub spec fn saving_after(periods: [Period], passed: Int) -> Int {
   period.old_bill.total.units - period.new_bill.total.units
 }
 
-// The cents saved in that month and those before it, after the exit charges.
-pub spec fn total_saved_after(periods: [Period], charges: Amount, passed: Int) -> Int {
-  range_list(0, passed + 1).sum(each => saving_after(periods, each)) - charges.units
+// The cents saved in that month and those before it, after the cents that are paid up front.
+pub spec fn total_saved_after(periods: [Period], up_front: Int, passed: Int) -> Int {
+  range_list(0, passed + 1).sum(each => saving_after(periods, each)) - up_front
 }
 
-internal spec fn Month.is_row(self, passed: Int, periods: [Period], charges: Amount) -> Bool {
+internal spec fn Month.is_row(
+  self,
+  passed: Int,
+  periods: [Period],
+  charges: Amount,
+  fees: Amount,
+) -> Bool {
   period_after(periods, passed) is some(period)
     and periods[0].from.months_until(@month) == passed
     and @old_bill == period.old_bill.total
     and @new_bill == period.new_bill.total
     and @exit_charges == (if passed == 0 { charges } else { 0 })
-    and @total_saved.units == total_saved_after(periods, charges, passed)
+    and @setup_fees == (if passed == 0 { fees } else { 0 })
+    and @total_saved.units == total_saved_after(periods, charges.units + fees.units, passed)
 }
 
-pub spec fn is_table(months: [Month], periods: [Period], charges: Amount) -> Bool {
+pub spec fn is_table(months: [Month], periods: [Period], charges: Amount, fees: Amount) -> Bool {
   opaque
 
-  every passed, month in months { month.is_row(passed, periods, charges) }
+  every passed, month in months { month.is_row(passed, periods, charges, fees) }
 }
 
 // The month that's named is the first from which the total saved stays above zero. None is named
 // only if the new bill ends up as the higher one, or the family isn't ahead when the calendar ends.
-pub spec fn is_payback(saves_from: YearMonth?, periods: [Period], charges: Amount) -> Bool {
+pub spec fn is_payback(saves_from: YearMonth?, periods: [Period], up_front: Int) -> Bool {
   opaque
 
   opening = periods.first() else return false
   first = saves_from else {
     end = opening.from.months_until(YearMonth { year: 9999, month: 12 })
-    return saving_after(periods, end) < 0 or total_saved_after(periods, charges, end) <= 0
+    return saving_after(periods, end) < 0 or total_saved_after(periods, up_front, end) <= 0
   }
 
   wait = opening.from.months_until(first)
-  (wait == 0 or (wait > 0 and total_saved_after(periods, charges, wait - 1) <= 0))
+  (wait == 0 or (wait > 0 and total_saved_after(periods, up_front, wait - 1) <= 0))
     and every passed: Int {
-      if passed >= wait { total_saved_after(periods, charges, passed) > 0 }
+      if passed >= wait { total_saved_after(periods, up_front, passed) > 0 }
     }
 }
 
@@ -153,29 +161,41 @@ fn Period.has_same_bills(self, other: Period) -> Bool {
   @old_bill == other.old_bill and @new_bill == other.new_bill
 }
 
-fn month_by_month(periods: [Period], charges: Amount, last: YearMonth) -> List<Month> {
+fn month_by_month(
+  periods: [Period],
+  charges: Amount,
+  fees: Amount,
+  last: YearMonth,
+) -> List<Month> {
   proved require are_in_order(periods) and periods[0].from <= last
 
   claim if succeeds { result.size == periods[0].from.months_until(last) + 1 }
-  claim if succeeds { is_table(result, periods, charges) }
+  claim if succeeds { is_table(result, periods, charges, fees) }
 
   var months = List<Month>(), total_saved: Money = 0
   for passed, month in periods[0].from.through(last) {
     // There's a right row for each month that has passed.
-    invariant every at, row in months { row.is_row(at, periods, charges) }
+    invariant every at, row in months { row.is_row(at, periods, charges, fees) }
     invariant months.size == passed
     invariant total_saved.units
-      == if passed == 0 { 0 } else { total_saved_after(periods, charges, passed - 1) }
+      == if passed == 0 {
+        0
+      } else {
+        total_saved_after(periods, charges.units + fees.units, passed - 1)
+      }
 
     prove periods[0].from.months_until(month) == passed
     period = period_of(periods, month)
     exit_charges: Amount = if months.is_empty() { charges } else { 0 }
-    total_saved = money.add(total_saved, money.add(period.saving(), -exit_charges))
+    setup_fees: Amount = if months.is_empty() { fees } else { 0 }
+    paid = money.add(exit_charges, setup_fees)
+    total_saved = money.add(total_saved, money.add(period.saving(), -paid))
     months.push(Month {
       month,
       old_bill: period.old_bill.total,
       new_bill: period.new_bill.total,
       exit_charges,
+      setup_fees,
       total_saved,
     })
   }
@@ -183,10 +203,10 @@ fn month_by_month(periods: [Period], charges: Amount, last: YearMonth) -> List<M
   months
 }
 
-fn first_saving_month(periods: [Period], exit_charges: Amount) -> YearMonth? {
+fn first_saving_month(periods: [Period], up_front: Amount) -> YearMonth? {
   proved require are_in_order(periods)
 
-  claim if succeeds { is_payback(result, periods, exit_charges) }
+  claim if succeeds { is_payback(result, periods, up_front.units) }
 
   from = periods[0].from
   last_change = periods[periods.size - 1].from
@@ -195,15 +215,15 @@ fn first_saving_month(periods: [Period], exit_charges: Amount) -> YearMonth? {
   prove every passed, saving in savings { saving.units == saving_after(periods, passed) }
   prove every passed: Int {
     if passed >= 0 {
-      saved_by(passed, exit_charges, savings) == total_saved_after(periods, exit_charges, passed)
+      saved_by(passed, up_front, savings) == total_saved_after(periods, up_front.units, passed)
     }
   } by {
-    last_saving_repeats(periods, exit_charges, savings, passed)
+    last_saving_repeats(periods, up_front, savings, passed)
   }
 
   spec end = from.months_until(YearMonth { year: 9999, month: 12 })
-  proof last_saving_repeats(periods, exit_charges, savings, end)
-  from.plus_months(try first_month_ahead(exit_charges, savings))
+  proof last_saving_repeats(periods, up_front, savings, end)
+  from.plus_months(try first_month_ahead(up_front, savings))
 }
 
 fn period_of(periods: [Period], month: YearMonth) -> read Period {
