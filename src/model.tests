@@ -2,11 +2,13 @@
 // calls none of the library's logic. Its sets of services are bit masks, and its money is cents.
 import random { Rng }
 import time { YearMonth }
-import ../unbundle { quote }
+import ../unbundle { quote, quote_changes }
 import ./account { Account, RepeatedAgreement, Unsupported }
 import ./billing { Bill, bill_for }
 import ./budget { Budget, TooManyBundles, steps_per_effort }
-import ./catalog { Bundle, Catalog, FreeCircle, Intro, Need, Percent, Plan }
+import ./cancellation { Quote }
+import ./catalog { BadId, Bundle, Catalog, FreeCircle, Intro, Need, Percent, Plan }
+import ./changes { BadChange, Changes, Choice }
 import ./helpers { household_on }
 import ./household { Agreement, Household, Service }
 import ./money { Money }
@@ -15,7 +17,7 @@ import ./terms { Commitment, Gift }
 
 const cancel_month = 2027 * 12  // Months are counted from January of year 0.
 const months_shown = 8          // Every drawn price and bundle has run out by the last of these.
-const far_future = 4_000        // At a cent a month, this repays the largest drawn loss.
+const far_future = 5_000        // At a cent a month, this repays the largest drawn loss.
 const plan_count = 3
 const bundle_count = 5
 const terms_count = 3  // Commitments and gifts have the same ids, so that a mix-up goes unrefused.
@@ -114,13 +116,18 @@ fn World.standing(
   self,
   agreement: Agreement,
   term: Int,
-  kept: Int,
+  allows: [Text],
+  kept: [Service],
   charge: fn(Int) -> Int,
 ) -> Standing? {
   months_left = number(agreement.since) + term - cancel_month
   if months_left <= 0 { return none }
 
-  is_broken = @members(@everyone() - kept).any(at => agreement.services.has(@home.services[at].id))
+  is_broken = @home.services.filter(service => agreement.services.has(service.id)).any(before => {
+    after = kept.first_where(service => service.id == before.id) else return true
+    after.plan != before.plan and not allows.has(after.plan)
+  })
+
   Standing {
     agreement,
     months_left,
@@ -139,10 +146,10 @@ fn repeated_terms(agreements: [Agreement]) -> List<Text> {
   repeated.map(agreement => agreement.terms)
 }
 
-fn World.settlement(self, kept: Int) -> Settlement {
+fn World.settlement(self, kept: [Service]) -> Settlement {
   commitments = @home.commitments.filter_map(agreement => {
     commitment = @offers.commitments.filter(offer => offer.id == agreement.terms)[0]
-    @standing(agreement, commitment.months, kept, left => {
+    @standing(agreement, commitment.months, commitment.allows, kept, left => {
       fee = commitment.fee.units + commitment.per_month.units * left
       min(fee, commitment.cap?.units else fee)
     })
@@ -150,11 +157,64 @@ fn World.settlement(self, kept: Int) -> Settlement {
 
   gifts = @home.gifts.filter_map(agreement => {
     gift = @offers.gifts.filter(offer => offer.id == agreement.terms)[0]
-    @standing(agreement, gift.months, kept, left => gift.value.units * left / gift.months)
+    @standing(
+      agreement,
+      gift.months,
+      gift.allows,
+      kept,
+      left => gift.value.units * left / gift.months,
+    )
   })
 
   total = Money.units((commitments + gifts).sum(standing => standing.owed?.units else 0))
   Settlement { commitments, gifts, total }
+}
+
+// The household with all of the changes made, before any loss is followed.
+fn World.after(self, changes: Changes) -> World {
+  var services = @home.services.filter(service => not changes.drop.has(service.id))
+  for choice in changes.switch {
+    for edit service in services {
+      if service.id == choice.service { service.plan = choice.plan }
+    }
+  }
+
+  for choice in changes.add.sorted_by(each => each.service[..]) {
+    services.push_unique(Service {
+      id: choice.service,
+      plan: choice.plan,
+      since: month_at(cancel_month),
+    })
+  }
+
+  World { offers: @offers, home: Household { services } }
+}
+
+// The services and plans that a refusal may name, or "" if there's no change.
+fn World.faults(self, changes: Changes) -> List<Text> {
+  if changes == Changes {} { return [""] }
+
+  ids = @home.services.map(service => service.id)
+  choices = changes.switch + changes.add
+  var faults = changes.drop.filter(id => not ids.has(id))
+  for choice in choices {
+    if not @offers.plans.any(plan => plan.id == choice.plan) { faults.push(choice.plan) }
+    if Set.of(choices.filter(each => each.service == choice.service)).size > 1 {
+      faults.push(choice.service)
+    }
+  }
+
+  for choice in changes.switch {
+    can_switch = @home.services.any(each => each.id == choice.service and each.plan != choice.plan)
+    if not can_switch or changes.drop.has(choice.service) { faults.push(choice.service) }
+  }
+
+  faults += changes.add.map(choice => choice.service).filter(id => ids.has(id))
+  if faults != [] { return faults }
+
+  after = @after(changes)
+  lost = after.members(after.everyone() - after.survivors(after.everyone()))
+  lost.map(at => after.home.services[at].id).filter(id => choices.any(each => each.service == id))
 }
 
 fn draw_money(edit rng: Rng, below: Int = 40) -> Money { Money.units(rng.below(below)) }
@@ -174,7 +234,7 @@ fn draw_needs(edit rng: Rng, below: Int = plan_count) -> List<Need> {
 }
 
 fn draw_plan(edit rng: Rng, at: Int) -> Plan {
-  var plan = Plan { id: "p{at}", price: draw_money(edit rng) }
+  var plan = Plan { id: "p{at}", price: draw_money(edit rng), setup: draw_money(edit rng) }
   if rng.below(2) == 0 {
     plan.intro = Intro { price: draw_money(edit rng), months: draw_term(edit rng) }
   }
@@ -234,6 +294,12 @@ pub fn draw_world(edit rng: Rng) -> World {
     gifts: List.filled_by(terms_count, at => draw_gift(edit rng, "t{at}")),
   }
 
+  plans = offers.plans.map(plan => plan.id)
+  for edit commitment in offers.commitments {
+    commitment.allows = plans.filter(_ => rng.below(2) == 0)
+  }
+
+  for edit gift in offers.gifts { gift.allows = plans.filter(_ => rng.below(2) == 0) }
   rng.shuffle(edit offers.commitments)
   rng.shuffle(edit offers.gifts)
 
@@ -249,6 +315,97 @@ pub fn draw_world(edit rng: Rng) -> World {
   }
 
   World { offers, home }
+}
+
+pub fn draw_accepted_world(edit rng: Rng) -> World {
+  loop {
+    world = draw_world(edit rng)
+    if world.plans_in_circles() == []
+        and repeated_terms(world.home.commitments) + repeated_terms(world.home.gifts) == []
+        and world.survivors(world.everyone()) == world.everyone() {
+      return world
+    }
+  }
+}
+
+// Most are sound. The added ids sort both before and after the household's.
+pub fn draw_changes(edit rng: Rng, world: World) -> Changes {
+  var changes = Changes {}
+  for service in world.home.services {
+    others = world.offers.plans.filter(plan => plan.id != service.plan)
+    match rng.below(4) {
+      0 => changes.drop.push(service.id)
+      1 => changes.switch.push(Choice {
+        service: service.id,
+        plan: others[rng.below(others.size)].id,
+      })
+      else => {}
+    }
+  }
+
+  for id in ["z", "a"] {
+    if rng.below(3) == 0 {
+      changes.add.push(Choice { service: id, plan: "p{rng.below(plan_count)}" })
+    }
+  }
+
+  // These can repeat or contradict the others, or name something that doesn't exist.
+  while rng.below(4) == 0 {
+    choice = Choice {
+      service: ["s0", "s1", "a"][rng.below(3)],
+      plan: "p{rng.below(plan_count + 1)}",
+    }
+
+    match rng.below(3) {
+      0 => changes.drop.push(choice.service)
+      1 => changes.switch.push(choice)
+      else => changes.add.push(choice)
+    }
+  }
+
+  changes
+}
+
+// `after` has the services as they were asked for.
+fn expect_matches(answer: Quote, world: World, after: World) {
+  kept = after.survivors(after.everyone())
+  expect answer.kept == after.members(kept).map(at => after.home.services[at])
+  expect answer.stranded.map(each => each.service.id).sorted()
+    == after.members(after.everyone() - kept).map(at => after.home.services[at].id).sorted()
+  expect answer.stranded.all(each => {
+    at = after.home.services.find(each.service) else return false
+    after.plan(at).requires.has(each.unmet) and not after.satisfies(kept, [each.unmet])
+  })
+
+  settled = world.settlement(answer.kept)
+  expect answer.settlement == settled
+
+  fresh = after.members(kept).filter(at => not world.home.services.has(after.home.services[at]))
+  fees = Money.units(fresh.sum(at => after.plan(at).setup.units))
+  expect answer.setups.map(each => (each.service, each.fee))
+    == fresh.map(at => (after.home.services[at], after.plan(at).setup))
+  expect answer.setup_fees == fees
+
+  var saved = -settled.total.units - fees.units, saving = 0, first_ahead = 0
+  for passed in 0..far_future {
+    if passed < months_shown {
+      row = answer.months[passed]
+      old_bill = world.bill(world.everyone(), cancel_month + passed)
+      new_bill = after.bill(kept, cancel_month + passed)
+      saving = old_bill - new_bill
+      expect number(row.month) == cancel_month + passed
+      expect (row.old_bill.units, row.new_bill.units) == (old_bill, new_bill)
+      expect row.exit_charges == if passed == 0 { settled.total } else { 0 }
+      expect row.setup_fees == if passed == 0 { fees } else { 0 }
+      expect row.total_saved.units == saved + saving
+    }
+
+    saved += saving
+    if saved <= 0 { first_ahead = passed + 1 }
+  }
+
+  expect answer.saves_from
+    == if saved > 0 { some(month_at(cancel_month + first_ahead)) } else { none }
 }
 
 test "a quote matches the model, in any order and with any effort" (seed: u64) {
@@ -269,50 +426,51 @@ test "a quote matches the model, in any order and with any effort" (seed: u64) {
     return
   }
 
-  var ids = List<Text>(), left = world.everyone()
-  for _ in 0..=rng.below(3) {
-    at = rng.below(world.home.services.size)
-    ids.push("s{at}")
-    left = without(left, at)
-  }
-
+  var ids = List.filled_by(1 + rng.below(3), _ => "s{rng.below(world.home.services.size)}")
   account = Account(world.offers, world.home)
   answer = quote(account, ids, month_at(cancel_month), months_shown)
   rng.shuffle(edit ids)
   expect quote(account, ids, month_at(cancel_month), months_shown) == answer
   expect quote(account, ids, month_at(cancel_month), months_shown, 1 + rng.below(1000)) == answer
+  expect_matches(answer, world, world.after(Changes { drop: ids }))
+}
 
-  kept = world.survivors(left)
-  expect answer.kept == world.members(kept).map(at => world.home.services[at])
-  expect answer.stranded.map(each => each.service.id).sorted()
-    == world.members(left - kept).map(at => "s{at}")
-  expect answer.stranded.all(each => {
-    at = world.home.services.find(each.service) else return false
-    world.plan(at).requires.has(each.unmet) and not world.satisfies(kept, [each.unmet])
-  })
+test "switches and additions match the model, or are refused, in any order" (seed: u64) {
+  var rng = random.new(seed)
+  world = draw_accepted_world(edit rng)
+  account = Account(world.offers, world.home)
+  var changes = draw_changes(edit rng, world)
+  outcome = quote_or_refusal(account, changes)
+  rng.shuffle(edit changes.drop)
+  rng.shuffle(edit changes.switch)
+  rng.shuffle(edit changes.add)
+  expect quote_or_refusal(account, changes) == outcome
 
-  settled = world.settlement(kept)
-  expect answer.settlement == settled
-
-  var saved = -settled.total.units, saving = 0, first_ahead = 0
-  for passed in 0..far_future {
-    if passed < months_shown {
-      row = answer.months[passed]
-      old_bill = world.bill(world.everyone(), cancel_month + passed)
-      new_bill = world.bill(kept, cancel_month + passed)
-      saving = old_bill - new_bill
-      expect number(row.month) == cancel_month + passed
-      expect (row.old_bill.units, row.new_bill.units) == (old_bill, new_bill)
-      expect row.exit_charges == if passed == 0 { settled.total } else { 0 }
-      expect row.total_saved.units == saved + saving
+  match outcome {
+    :refused(name) => expect world.faults(changes).has(name)
+    :quoted(answer) => {
+      expect world.faults(changes) == []
+      expect answer.dropped == world.home.services.filter(each => changes.drop.has(each.id))
+      expect_matches(answer, world, world.after(changes))
     }
+  }
+}
 
-    saved += saving
-    if saved <= 0 { first_ahead = passed + 1 }
+type Reply = quoted(Quote) | refused(Text)
+
+// A refusal is given by the service or the plan that it names.
+fn quote_or_refusal(account: Account, changes: Changes) -> Reply {
+  answer = quote_changes(account, changes, month_at(cancel_month), months_shown) catch e {
+    return match e {
+      BadId(:unknown(_, id)) => :refused(id)
+      BadChange(:no_change) => :refused("")
+      BadChange(:same_plan(id, _) | :unmet_need(id, _)) => :refused(id)
+      BadChange(:dropped_and_switched(id) | :two_plans(id) | :id_taken(id)) => :refused(id)
+      else => panic("the dates and the amounts are sound, and there are few bundles")
+    }
   }
 
-  expect answer.saves_from
-    == if saved > 0 { some(month_at(cancel_month + first_ahead)) } else { none }
+  :quoted(answer)
 }
 
 test "a catalog is refused just when free_with has a circle, and a plan in it is named" (
