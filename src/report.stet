@@ -10,19 +10,47 @@ import ./settlement { Settlement, Standing }
 type Row = List<Text>
 
 pub fn describe(quote: Quote) -> Text {
-  sections = [headline(quote), stranded_table(quote.stranded), settlement_table(quote.settlement)]
+  opening: List<Text> = if only_drops(quote) {
+    [drop_headline(quote)]
+  } else {
+    [changes_headline(quote), changes_table(quote)]
+  }
+
+  sections = opening
+    + [stranded_table(quote.stranded), settlement_table(quote.settlement)]
     + quote.periods.map(bills_table)
-    + [months_table(quote.months)]
+    + [months_table(quote.months, shows_setup: not only_drops(quote))]
   sections.filter(section => not section.is_empty()).join("\n")
 }
 
-fn headline(quote: Quote) -> Text {
+fn only_drops(quote: Quote) -> Bool { quote.setups.is_empty() }
+
+fn drop_headline(quote: Quote) -> Text {
   verdict = match quote.saves_from {
     some(month) => "saves money from {month} on"
     none => "doesn't save money in the long run"
   }
 
   "Dropping {printf.replace_control_chars(names(quote.dropped))} in {quote.from} {verdict}.\n"
+}
+
+fn changes_headline(quote: Quote) -> Text {
+  verdict = match quote.saves_from {
+    some(month) => "save money from {month} on"
+    none => "don't save money in the long run"
+  }
+
+  "These changes in {quote.from} {verdict}.\n"
+}
+
+fn changes_table(quote: Quote) -> Text {
+  var rows: List<Row> = quote.dropped.map(service => [service.id, service.plan, "-", "0.00"])
+  for setup in quote.setups {
+    rows.push([setup.service.id, setup.old_plan else "-", setup.service.plan, "{setup.fee}"])
+  }
+
+  rows.sort_by(row => row[0][..])
+  tabulate(["Service", "Old plan", "New plan", "Setup fee"], rows, text_columns: 3)
 }
 
 fn stranded_table(stranded: [Stranded]) -> Text {
@@ -51,13 +79,12 @@ fn standing_row(standing: Standing, if_broken: Str) -> Row {
   ]
 }
 
-// Sets the two bills side by side. The old bill has every service, but each has its own bundles.
+// Sets the two bills side by side. They share a row for each service, but each has its own bundles.
 fn bills_table(period: Period) -> Text {
   bills = [period.old_bill, period.new_bill]
+  ids = Set.of((period.old_bill.lines + period.new_bill.lines).map(line => line.service.id))
   var rows = List<Row>()
-  for line in period.old_bill.lines {
-    rows.push([line.service.id] + bills.map(bill => price_cell(bill, line.service)))
-  }
+  for id in ids { rows.push([id] + bills.map(bill => price_cell(bill, id))) }
 
   var discounts = Map<(Text, Text), Row>()
   for column, bill in bills {
@@ -72,23 +99,22 @@ fn bills_table(period: Period) -> Text {
   tabulate(["Each month from {period.from}", "Old bill", "New bill"], rows)
 }
 
-fn price_cell(bill: Bill, service: Service) -> Text {
-  line = bill.lines.first_where(each => each.service == service) else return "-"
-  if bill.free_extras.has(service) { "free" } else { "{line.price}" }
+fn price_cell(bill: Bill, id: Str) -> Text {
+  line = bill.lines.first_where(each => each.service.id == id) else return "-"
+  if bill.free_extras.has(line.service) { "free" } else { "{line.price}" }
 }
 
-fn months_table(months: [Month]) -> Text {
+fn months_table(months: [Month], shows_setup: Bool) -> Text {
+  var heading: Row = ["Month", "Old bill", "New bill", "Exit charges"]
+  if shows_setup { heading.push("Setup fees") }
+
   rows: List<Row> = months.map(each => {
-    [
-      "{each.month}",
-      "{each.old_bill}",
-      "{each.new_bill}",
-      "{each.exit_charges}",
-      "{each.total_saved}",
-    ]
+    var row: Row = ["{each.month}", "{each.old_bill}", "{each.new_bill}", "{each.exit_charges}"]
+    if shows_setup { row.push("{each.setup_fees}") }
+    row + ["{each.total_saved}"]
   })
 
-  tabulate(["Month", "Old bill", "New bill", "Exit charges", "Total saved"], rows)
+  tabulate(heading + ["Total saved"], rows)
 }
 
 fn names(services: [Service]) -> Text { services.map(service => service.id).sorted().join(", ") }

@@ -1,9 +1,10 @@
 import random
 import ./account { Account, RepeatedAgreement, Unsupported }
 import ./cancellation
-import ./catalog { FreeCircle }
-import ./helpers { month }
-import ./model { draw_world }
+import ./catalog { BadId, FreeCircle }
+import ./changes { BadChange }
+import ./helpers { asking, example_account, month }
+import ./model { draw_accepted_world, draw_changes, draw_world }
 import ./money { Money }
 
 // Returns the words of each row of the table whose heading begins this way, if there is one.
@@ -20,18 +21,7 @@ fn cents_in(rows: [Row], column: Int) -> List<Int> {
   })
 }
 
-test "a report prints the quote's amounts, and they add up to its totals" (seed: u64) {
-  var rng = random.new(seed)
-  world = draw_world(edit rng)
-  account = Account(world.offers, world.home) catch Unsupported { .. }
-      | FreeCircle { .. }
-      | RepeatedAgreement { .. } {
-    return
-  }
-
-  answer = cancellation.quote(account, ["s0"], month("2027-01"), 8, 1)
-  report = describe(answer)
-
+fn expect_sums(report: Str, answer: Quote) {
   owed =
     (answer.settlement.commitments + answer.settlement.gifts).map(each => each.owed?.units else 0)
   expect cents_in(rows_under(report, "Agreement"), 1)
@@ -45,8 +35,72 @@ test "a report prints the quote's amounts, and they add up to its totals" (seed:
       expect max(0, cents[..cents.size - 1].sum()) == bill.total.units
     }
   }
+}
 
+test "a report prints the quote's amounts, and they add up to its totals" (seed: u64) {
+  var rng = random.new(seed)
+  world = draw_world(edit rng)
+  account = Account(world.offers, world.home) catch Unsupported { .. }
+      | FreeCircle { .. }
+      | RepeatedAgreement { .. } {
+    return
+  }
+
+  answer = cancellation.quote(account, ["s0"], month("2027-01"), 8, 1)
+  report = describe(answer)
+  expect_sums(report, answer)
   expect rows_under(report, "Month").map(row => row.join(" ")) == answer.months.map(
     each => "{each.month} {each.old_bill} {each.new_bill} {each.exit_charges} {each.total_saved}"
   )
+}
+
+test "a report of switches and additions has a row for each, and adds up too" (seed: u64) {
+  var rng = random.new(seed)
+  world = draw_accepted_world(edit rng)
+  account = Account(world.offers, world.home)
+  changes = draw_changes(edit rng, world)
+  if changes.switch.is_empty() and changes.add.is_empty() { return }
+
+  answer = cancellation.quote_changes(account, changes, month("2027-01"), 8, 1) catch BadId(_)
+      | BadChange(_) {
+    return
+  }
+
+  report = describe(answer)
+  expect_sums(report, answer)
+
+  rows = rows_under(report, "Service")
+  named = Set.of(changes.drop + (changes.switch + changes.add).map(choice => choice.service))
+  expect rows.map(row => row[0]) == named.keys().sorted()
+  expect cents_in(rows, 1).sum() == answer.setup_fees.units
+
+  months = rows_under(report, "Month")
+  expect cents_in(months, 3) == answer.months.map(each => each.exit_charges.units)
+  expect cents_in(months, 2) == answer.months.map(each => each.setup_fees.units)
+  expect cents_in(months, 1) == answer.months.map(each => each.total_saved.units)
+}
+
+fn example_report(drop: Str = "", switch: Str = "", add: Str = "") -> Text {
+  changes = asking(drop, switch, add)
+  describe(cancellation.quote_changes(example_account(), changes, month("2027-02"), 1, 1))
+}
+
+test "the changes are listed by id, and added services follow the household's in the bills" {
+  report = example_report("cleo", "tv=stream", "zoe=cloud-backup al=tv-lite")
+  expect rows_under(report, "Service").map(row => row.join(" ")) == [
+    "al - tv-lite 20.00",
+    "cleo mobile-basic - 0.00",
+    "tv tv stream 5.00",
+    "zoe - cloud-backup 0.00",
+  ]
+
+  rows = rows_under(report, "Each month from 2027-02").map(row => row.join(" "))
+  expect rows[1] == "tv 25.00 14.00"
+  expect rows[8..11] == ["backup free free", "al - 15.00", "zoe - free"]
+}
+
+test "setup fees have their column even if there are none to pay" {
+  report = example_report(add: "dan=mobile-basic")
+  expect report.starts_with("These changes in 2027-02 don't save money in the long run.\n\nService")
+  expect report.contains("  Exit charges  Setup fees  Total saved\n")
 }
