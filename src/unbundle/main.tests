@@ -4,6 +4,7 @@ import ../helpers { catalog_json, example_account, household_json, household_on,
 import ../household { Agreement }
 
 const example_report: Str = embed "../../examples/drop-tv.txt"
+const switch_report: Str = embed "../../examples/switch-tv.txt"
 
 fn with_tool(scene: fn()) {
   scenarios.run(
@@ -53,6 +54,56 @@ test "the report is the same in any order of the services" with scenarios {
   })
 }
 
+test "the README's switch, named once or twice" with scenarios {
+  with_tool(() => {
+    for switches in ["--switch tv=tv-lite", "--switch tv=tv-lite --switch tv=tv-lite"] {
+      expect run_command("offers home {switches} --from 2027-02 --months 10")
+        == CommandResult { stdout: switch_report }
+    }
+  })
+}
+
+test "drops and additions can be mixed, in any order" with scenarios {
+  with_tool(() => {
+    changes = ["tv", "--add shows=stream", "--add more=match-replays"]
+    first = run_command("offers home {changes.join(" ")} --from 2027-02")
+    expect first.stdout.starts_with("These changes in 2027-02 save money from 2028-10 on.\n")
+    for order in [[0, 2, 1], [1, 0, 2], [1, 2, 0], [2, 0, 1], [2, 1, 0]] {
+      expect run_command("offers home {order.map(at => changes[at]).join(" ")} --from 2027-02")
+        == first
+    }
+  })
+}
+
+test "a switch or an addition splits at its first =" with scenarios {
+  with_tool(() => {
+    write_file("offers", catalog_json.replace("tv-lite", "tv=lite"))
+    expect run_command("offers home --switch tv=tv=lite --add box=tv=lite --from 2027-02").stdout
+      .contains(
+        "\nbox      -         tv=lite       20.00\ntv       tv        tv=lite       20.00\n"
+      )
+  })
+}
+
+test "a change that can't be made is named, and nothing is quoted" with scenarios {
+  (changes, message) = each(
+    ("tv --add more=match-replays", `"more" would lack the services that its plan requires`),
+    ("--switch tv=sports-pack", `"tv" would lack the services that its plan requires`),
+    ("--switch tv=tv", `"tv" is already on the plan "tv"`),
+    ("tv --switch tv=tv-lite", `"tv" can't be both dropped and switched`),
+    ("--switch tv=tv-lite --switch tv=stream", `"tv" is given two different plans`),
+    ("tv --add tv=stream", `"tv" can't be added, since the household has a service with that id`),
+    ("--switch radio=stream", `there's no service called "radio"`),
+    ("--add shows=cable", `there's no plan called "cable"`),
+    ("--switch tv", `"tv" names no plan; write SERVICE=PLAN`),
+    ("--add y --add x", `"x" names no plan; write SERVICE=PLAN`),
+    ("--add x --add y", `"x" names no plan; write SERVICE=PLAN`),
+  )
+  with_tool(() => {
+    expect run_command("offers home {changes} --from 2027-02") == refusal(message)
+  })
+}
+
 test "dropping a free extra never saves money" with scenarios {
   with_tool(() => {
     output = run_command("offers home backup --from 2030-01").stdout
@@ -65,7 +116,7 @@ test "dropping a free extra never saves money" with scenarios {
 test "a mistake is named, and nothing is quoted" with scenarios {
   with_tool(() => {
     expect run_command("offers home --from 2027-02")
-      == refusal("SERVICE: can't be empty (see --help)")
+      == refusal("name at least one service to drop, switch or add")
     expect run_command("offers home fax --from 2027-02")
       == refusal(`there's no service called "fax"`)
     expect run_command("offers home tv --from 2020-01")
@@ -138,6 +189,16 @@ test "an id can't send control characters to the terminal" with scenarios {
     write_file("home", household_json.replace("ana", `\u001b[2J`))
     result = run_command("offers home tv --from 2027-02")
     expect result.exit_code == 0 and not result.stdout.bytes.has(27)
+
+    for change in [
+      "--switch \u{1b}[2J=stream",
+      "--add \u{1b}[1J=stream",
+      "--add \u{1b}[2J=stream",
+    ] {
+      changed = run_command("offers home {change} --from 2027-02")
+      expect changed.exit_code == if change == "--add \u{1b}[2J=stream" { 2 } else { 0 }
+      expect not (changed.stdout + changed.stderr).bytes.has(27)
+    }
   })
 }
 
