@@ -8,8 +8,14 @@ import ./billing {
   Bill, bill_for, bill_lasts_until_a_change, is_fair, is_price_change, price_changes,
 }
 import ./budget { Budget, Effort, TooManyBundles }
-import ./changes { BadChange, Changes }
-import ./eligibility { Outcome, Stranded, follow_losses, is_outcome }
+import ./changes {
+  BadChange, Changes, changes_are_made, later_changes_want_the_same, same_changes_mean_the_same,
+  same_changes_sort_alike,
+}
+import ./eligibility {
+  Outcome, Stranded, alike_services_survive, could_survive, follow_losses, is_outcome,
+  stranded_ones_cannot_survive,
+}
 import ./household { Household, Service, are_distinct }
 import ./money { Amount, Money, TooLarge }
 import ./payback { first_month_ahead, saved_by }
@@ -19,6 +25,7 @@ import ./settlement {
 }
 import ./setup { Setup, are_set_up, setups_for }
 import ./terms { Months }
+import ./catalog { BadId }
 
 pub data Quote {
   from: YearMonth,  // the month in which the changes happen
@@ -137,23 +144,60 @@ pub fn quote_changes(
   months: Months,
   effort: Effort,
 ) -> Quote {
+  spec home = account.household
+
+  claim if not (changes.fit(account) and are_valid_dates(home, from, months)) { fails }
+
+  // Sound changes aren't refused if the switched and added services could work, with any others.
+  claim if are_valid_dates(home, from, months)
+      and changes.in_order().apply(account, from) returns asked {
+    every group: List<Service> {
+      if could_survive(account, asked, group)
+          and asked.all(service => home.services.has(service) or group.has(service)) {
+        succeeds or fails TooLarge or fails TooManyBundles
+      }
+    }
+  }
+
   claim if succeeds {
-    changes.apply(account, from) returns wanted and follows_rules(result, account, wanted)
+    changes.in_order().apply(account, from) returns asked
+      and follows_rules(result, account, asked)
+      and every service: Service { asked.has(service) == changes.ask_for(service, home, from) }
   }
 
   claim if succeeds { result.from == from and result.months.size == months }
   claim if succeeds {
-    result.dropped == account.household.services.filter(service => changes.drop.has(service.id))
+    result.dropped == home.services.filter(service => changes.drop.has(service.id))
   }
 
-  outcome = follow_losses(account, changes.apply(account, from))
-  for each in outcome.stranded {
-    if not account.household.services.has(each.service) {
-      fail BadChange.unmet_need(each.service.id, each.unmet)
+  // No switch or addition is lost, and nothing is billed that's dropped or on a plan that was left.
+  claim if succeeds {
+    every period in result.periods {
+      changes.are_made(period.new_bill.lines.map(line => line.service))
     }
   }
 
-  quote_for(account, account.select(changes.drop), outcome, from, months, effort)
+  claim if succeeds and result.saves_from is some(first) {
+    every row in result.months {
+      if row.month >= first { row.total_saved > 0 }
+    }
+  }
+
+  sorted = changes.in_order()
+  proof same_changes_mean_the_same(changes, sorted, account, from)
+  wanted = sorted.apply(account, from)
+  outcome = follow_losses(account, wanted)
+
+  // A switched or added service isn't among the household's, since its plan or its id is new.
+  if outcome.stranded.first_where(each => not account.household.services.has(each.service))
+      is some(lost) {
+    proof stranded_ones_cannot_survive(account, wanted, outcome, lost)
+    fail BadChange.unmet_need(lost.service.id, lost.unmet)
+  }
+
+  prove wanted.all(service => home.services.has(service) or outcome.kept.has(service))
+  proof changes_are_made(changes, account, from, wanted, outcome.kept)
+  quote_for(account, account.select(sorted.drop), outcome, from, months, effort)
 }
 
 pub proof fn order_is_ignored(
@@ -199,7 +243,75 @@ pub proof fn waiting_never_costs_more(
       and quote(account, ids, late, later_months, later_effort) returns second {
     prove first.kept == second.kept
     settling_later_costs_no_more(
-      account, first.kept, early, late, first.settlement, second.settlement,
+      account, first.kept, second.kept, early, late, first.settlement, second.settlement,
+    )
+  }
+}
+
+// The same changes give the same quote or refusal, in whatever order and however often they're
+// named.
+pub proof fn order_of_changes_is_ignored(
+  account: Account,
+  changes: Changes,
+  reordered: Changes,
+  from: YearMonth,
+  months: Months,
+  effort: Effort,
+) {
+  require changes.are_same_as(reordered)
+
+  claim if quote_changes(account, changes, from, months, effort) returns first {
+    quote_changes(account, reordered, from, months, effort) == first
+  }
+
+  claim if quote_changes(account, changes, from, months, effort) fails BadChange(first) {
+    quote_changes(account, reordered, from, months, effort) fails BadChange(second)
+      and first == second
+  }
+
+  claim if quote_changes(account, changes, from, months, effort) fails BadId(first) {
+    quote_changes(account, reordered, from, months, effort) fails BadId(second) and first == second
+  }
+
+  claim if quote_changes(account, changes, from, months, effort) fails TooManyBundles(_) {
+    quote_changes(account, reordered, from, months, effort) fails TooManyBundles(_)
+  }
+
+  same_changes_sort_alike(changes, reordered)
+}
+
+// Nor does waiting to make the same switches and additions.
+pub proof fn later_changes_never_cost_more(
+  account: Account,
+  changes: Changes,
+  early: YearMonth,
+  late: YearMonth,
+  months: Months,
+  later_months: Months,
+  effort: Effort,
+  later_effort: Effort,
+) {
+  require early <= late
+
+  claim if quote_changes(account, changes, early, months, effort) returns first
+      and quote_changes(account, changes, late, later_months, later_effort) returns second {
+    second.settlement.costs_no_more_than(first.settlement)
+  }
+
+  if quote_changes(account, changes, early, months, effort) returns first
+      and quote_changes(account, changes, late, later_months, later_effort) returns second
+      and changes.in_order().apply(account, early) returns wanted
+      and changes.in_order().apply(account, late) returns later_wanted {
+    later_changes_want_the_same(changes, account.household, early, late, wanted, later_wanted)
+    alike_services_survive(
+      account,
+      wanted,
+      Outcome { kept: first.kept, stranded: first.stranded },
+      later_wanted,
+      Outcome { kept: second.kept, stranded: second.stranded },
+    )
+    settling_later_costs_no_more(
+      account, first.kept, second.kept, early, late, first.settlement, second.settlement,
     )
   }
 }
@@ -219,6 +331,12 @@ fn quote_for(
   claim if succeeds { result.dropped == dropped }
   claim if succeeds {
     result.kept == outcome.kept and result.stranded == outcome.stranded
+  }
+
+  claim if succeeds {
+    every period in result.periods {
+      period.new_bill.lines.map(line => line.service) == outcome.kept
+    }
   }
 
   check_started(account.household, from)

@@ -2,7 +2,7 @@ import ./catalog { BadId }
 import ./helpers { asking, example_account, month }
 
 fn wanted(drop: Str = "", switch: Str = "", add: Str = "") -> List<Text> {
-  services = asking(drop, switch, add).apply(example_account(), month("2027-02"))
+  services = asking(drop, switch, add).in_order().apply(example_account(), month("2027-02"))
   services.map(each => "{each.id} {each.plan} {each.since}")
 }
 

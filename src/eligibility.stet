@@ -3,7 +3,7 @@ part proofs/eligibility
 
 import ./account { Account }
 import ./catalog { Need }
-import ./household { Service, are_distinct, qualify }
+import ./household { Service, are_alike, are_distinct, have_likes_in, qualify }
 
 pub data Outcome {
   kept: List<Service>,

@@ -56,6 +56,13 @@ pub spec fn are_distinct(services: [Service]) -> Bool {
   }
 }
 
+// Only their `since` can differ.
+pub spec fn are_alike(a: Service, b: Service) -> Bool { a.id == b.id and a.plan == b.plan }
+
+pub spec fn have_likes_in(services: [Service], others: [Service]) -> Bool {
+  services.all(service => others.any(other => are_alike(service, other)))
+}
+
 // No two have the same terms, the same start and the same services, in whatever order.
 pub spec fn are_different(agreements: [Agreement]) -> Bool {
   every i, a in agreements {

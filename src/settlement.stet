@@ -4,7 +4,7 @@ part proofs/settlement
 import time { YearMonth }
 import ./account { Account }
 import ./catalog { Catalog }
-import ./household { Agreement, Household, Service, are_different }
+import ./household { Agreement, Household, Service, are_different, have_likes_in }
 import ./money { Amount }
 import ./terms
 

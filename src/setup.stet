@@ -8,8 +8,6 @@ pub data Setup { service: Service, old_plan: Text?, fee: Amount }
 
 // Each kept service that's new to its plan is listed once with that plan's fee, and no other is.
 pub spec fn are_set_up(setups: [Setup], account: Account, kept: [Service]) -> Bool {
-  opaque
-
   home = account.household
   setups.map(setup => setup.service) == kept.filter(service => not home.services.has(service))
     and every setup in setups {

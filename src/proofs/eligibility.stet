@@ -33,3 +33,79 @@ proof fn fewer_services_match_less(few: [Service], many: [Service], need: Need) 
     fewer_services_match_less(few[..few.size - 1], many.without(at), need)
   }
 }
+
+pub proof fn stranded_ones_cannot_survive(
+  account: Account,
+  wanted: [Service],
+  outcome: Outcome,
+  lost: Stranded,
+) {
+  require are_distinct(wanted), is_outcome(account, wanted, outcome.kept, outcome.stranded)
+  require outcome.stranded.has(lost)
+
+  claim wanted.has(lost.service)
+  claim every group: List<Service> {
+    if could_survive(account, wanted, group) { not group.has(lost.service) }
+  }
+
+  prove are_distinct(outcome.kept + outcome.stranded.map(each => each.service))
+  prove not outcome.kept.has(lost.service)
+}
+
+// Whether a service survives doesn't depend on when any of them started.
+pub proof fn alike_services_survive(
+  account: Account,
+  wanted: [Service],
+  first: Outcome,
+  later_wanted: [Service],
+  second: Outcome,
+) {
+  require is_outcome(account, wanted, first.kept, first.stranded)
+  require is_outcome(account, later_wanted, second.kept, second.stranded)
+  require have_likes_in(wanted, later_wanted)
+
+  claim have_likes_in(first.kept, second.kept)
+
+  kept = first.kept
+  group =
+    kept.map(service => later_wanted.first_where(each => are_alike(service, each)) else service)
+  prove every at, service in kept {
+    are_alike(service, group[at]) and later_wanted.has(group[at])
+  }
+
+  prove every at in 0..group.size { is_supported(account, group[at], group) } by {
+    alike_services_support_alike(account, kept, group, at)
+  }
+
+  prove could_survive(account, later_wanted, group)
+  prove every at in 0..group.size { second.kept.has(group[at]) }
+}
+
+proof fn alike_services_support_alike(account: Account, a: [Service], b: [Service], at: Int) {
+  require a.size == b.size, 0 <= at < a.size
+  require every i in 0..a.size { are_alike(a[i], b[i]) }
+  require is_supported(account, a[at], a)
+
+  claim is_supported(account, b[at], b)
+
+  id = a[at].id
+  if account.listed_plan(a[at]) is some(plan) {
+    prove every need in plan.requires {
+      a.filter(other => other.id != id).count(each => need.plans.has(each.plan))
+        == b.filter(other => other.id != id).count(each => need.plans.has(each.plan))
+    } by {
+      alike_services_match_alike(a, b, id, need)
+    }
+  }
+}
+
+proof fn alike_services_match_alike(a: [Service], b: [Service], id: Text, need: Need) {
+  require a.size == b.size
+  require every i in 0..a.size { are_alike(a[i], b[i]) }
+
+  claim a.filter(other => other.id != id).count(each => need.plans.has(each.plan))
+    == b.filter(other => other.id != id).count(each => need.plans.has(each.plan))
+
+  last = a.size - 1
+  if last >= 0 { alike_services_match_alike(a[..last], b[..last], id, need) }
+}

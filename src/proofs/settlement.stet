@@ -30,13 +30,14 @@ proof fn finished_terms_owe_nothing(
 pub proof fn settling_later_costs_no_more(
   account: Account,
   kept: [Service],
+  later_kept: [Service],
   early: YearMonth,
   late: YearMonth,
   first: Settlement,
   second: Settlement,
 ) {
-  require early <= late
-  require is_settled(first, account, kept, early), is_settled(second, account, kept, late)
+  require early <= late, have_likes_in(kept, later_kept)
+  require is_settled(first, account, kept, early), is_settled(second, account, later_kept, late)
 
   claim second.costs_no_more_than(first)
 
@@ -56,9 +57,21 @@ pub proof fn settling_later_costs_no_more(
     dues_never_grow(offers, each, early, late)
   }
 
-  prove cents_owed(home.commitments, home, kept, each => fee_due(offers, each, late))
+  prove every each in home.commitments {
+    if is_broken(each, fee_due(offers, each, late).allows, home, later_kept) {
+      is_broken(each, fee_due(offers, each, early).allows, home, kept)
+    }
+  }
+
+  prove every each in home.gifts {
+    if is_broken(each, repayment_due(offers, each, late).allows, home, later_kept) {
+      is_broken(each, repayment_due(offers, each, early).allows, home, kept)
+    }
+  }
+
+  prove cents_owed(home.commitments, home, later_kept, each => fee_due(offers, each, late))
     <= cents_owed(home.commitments, home, kept, each => fee_due(offers, each, early))
-  prove cents_owed(home.gifts, home, kept, each => repayment_due(offers, each, late))
+  prove cents_owed(home.gifts, home, later_kept, each => repayment_due(offers, each, late))
     <= cents_owed(home.gifts, home, kept, each => repayment_due(offers, each, early))
   prove every standing in second.gifts {
     home.gifts
