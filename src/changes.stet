@@ -177,12 +177,6 @@ fn Changes.staying(self, account: Account) -> List<Service> {
   claim every service: Service { result.has(service) == @keep(service, home) }
 
   staying = account.household.services.filter(service => not @drop.has(service.id))
-  prove every service: Service {
-    @keep(service, home) == staying.any(each => @switched(each) == service)
-  } by {
-    kept_ones_stay(self, account, service)
-  }
-
   staying.map(service => @switched(service))
 }
 

@@ -10,16 +10,6 @@ pub proof fn same_changes_mean_the_same(a: Changes, b: Changes, account: Account
   }
 }
 
-proof fn kept_ones_stay(changes: Changes, account: Account, service: Service) {
-  require changes.fit(account)
-
-  spec home = account.household
-
-  claim changes.keep(service, home) == home.services.any(
-    each => not changes.drop.has(each.id) and changes.switched(each) == service
-  )
-}
-
 // If nothing that's new to the household is lost, what's kept has all of the changes.
 pub proof fn changes_are_made(
   changes: Changes,

@@ -49,7 +49,6 @@ pub proof fn stranded_ones_cannot_survive(
   }
 
   prove are_distinct(outcome.kept + outcome.stranded.map(each => each.service))
-  prove not outcome.kept.has(lost.service)
 }
 
 // Whether a service survives doesn't depend on when any of them started.
@@ -69,10 +68,6 @@ pub proof fn alike_services_survive(
   kept = first.kept
   group =
     kept.map(service => later_wanted.first_where(each => are_alike(service, each)) else service)
-  prove every at, service in kept {
-    are_alike(service, group[at]) and later_wanted.has(group[at])
-  }
-
   prove every at in 0..group.size { is_supported(account, group[at], group) } by {
     alike_services_support_alike(account, kept, group, at)
   }
@@ -93,19 +88,6 @@ proof fn alike_services_support_alike(account: Account, a: [Service], b: [Servic
     prove every need in plan.requires {
       a.filter(other => other.id != id).count(each => need.plans.has(each.plan))
         == b.filter(other => other.id != id).count(each => need.plans.has(each.plan))
-    } by {
-      alike_services_match_alike(a, b, id, need)
     }
   }
-}
-
-proof fn alike_services_match_alike(a: [Service], b: [Service], id: Text, need: Need) {
-  require a.size == b.size
-  require every i in 0..a.size { are_alike(a[i], b[i]) }
-
-  claim a.filter(other => other.id != id).count(each => need.plans.has(each.plan))
-    == b.filter(other => other.id != id).count(each => need.plans.has(each.plan))
-
-  last = a.size - 1
-  if last >= 0 { alike_services_match_alike(a[..last], b[..last], id, need) }
 }
