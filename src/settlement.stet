@@ -165,6 +165,10 @@ pub fn settle(account: Account, kept: [Service], month: YearMonth) -> Settlement
     each => repayment_due(account.catalog, each, month),
   )
 
+  // Nor can it list one twice. The prover takes over a minute to see that by itself.
+  proof running_ones_are_different(home.commitments, each => fee_due(account.catalog, each, month))
+  proof running_ones_are_different(home.gifts, each => repayment_due(account.catalog, each, month))
+
   commitments = all_commitments.filter(standing => standing.months_left > 0)
   gifts = all_gifts.filter(standing => standing.months_left > 0)
   total = money.total((commitments + gifts).map(standing => standing.owed else 0))

@@ -27,6 +27,12 @@ proof fn finished_terms_owe_nothing(
   }
 }
 
+proof fn running_ones_are_different(agreements: [Agreement], due: fn(Agreement) -> Due) {
+  require are_different(agreements)
+
+  claim are_different(agreements.filter(agreement => due(agreement).months_left > 0))
+}
+
 pub proof fn settling_later_costs_no_more(
   account: Account,
   kept: [Service],
