@@ -5,6 +5,9 @@
   "sports-pack" require "tv" or "stream", and its case 8 says that dropping tv prints today's report. A
   reason has always listed every plan of the need, so with that catalog one line now reads "tv or
   stream". It's left that way, since listing fewer would change the reports for other catalogs.
+- Is it enough that today's programs can call, read and build all that they could? `Plan`, `Commitment`,
+  `Gift`, `Quote` and `Month` gained fields with defaults, so a pattern that lists every field of one of
+  them now needs a `..`. Avoiding that would take a second copy of each type.
 
 ## Rules that must always hold
 1. I never get a discount, or an extra for free, without the services that qualify for it, nor on the

@@ -1,15 +1,16 @@
 # Broken Service Bundles
 
-A library, with a small command, that works out what dropping a household service really saves. It
-follows the chain of lost eligibility, regroups the surviving services into the best permitted
-bundles, computes exit charges, and shows the bill month by month and when canceling pays off.
+A library, with a small command, that works out what dropping, switching or adding household services
+really saves. It follows the chain of lost eligibility, regroups the services into the best permitted
+bundles, computes exit charges and setup fees, and shows the bill month by month and when the changes
+pay off.
 
 ## The command
 
     stet build src/unbundle/main.stet -o tmp/unbundle
     tmp/unbundle examples/catalog.json examples/household.json tv --from 2027-02 --months 10
 
-Name one or more services to drop. `--from` is the first month without them. In the example, a family
+Name any services to drop. `--from` is the first month without them. In the example, a family
 keeps its internet and three phone lines, and its bill goes up at first:
 
     Dropping tv in 2027-02 saves money from 2027-10 on.
@@ -21,6 +22,35 @@ keeps its internet and three phone lines, and its bill goes up at first:
 
 [The whole report](examples/drop-tv.txt) also lists what else ends, each exit charge, and both bills
 line by line. The exit code is 2 if the input is refused, and 3 if the output can't be written.
+
+`--switch SERVICE=PLAN` moves a service to another plan, and `--add SERVICE=PLAN` starts a new one with
+that id. Each splits at its first `=`, and can be repeated and mixed with drops. At least one change is
+needed, and one that's named twice counts once. Here the family [takes a smaller
+package](examples/switch-tv.txt) instead, which keeps its bundle:
+
+    tmp/unbundle examples/catalog.json examples/household.json --switch tv=tv-lite --from 2027-02 --months 10
+
+    These changes in 2027-02 save money from 2027-08 on.
+
+    Service  Old plan  New plan  Setup fee
+    tv       tv        tv-lite       20.00
+    ...
+    Month    Old bill  New bill  Exit charges  Setup fees  Total saved
+    2027-02    149.00    141.00        125.00       20.00      -137.00
+    ...
+    2027-08    189.00    156.00          0.00        0.00        11.00
+
+All the changes happen together in the `--from` month, and requirements, free extras and bundles are
+judged after all of them. So `tv --add shows=stream` keeps the sports pack, which `tv` alone would end.
+An added service gets its plan's whole introductory period. A switched one keeps its `since`, and gets
+only what's left of the new plan's period, counted from then.
+
+These are refused:
+- an unknown service or plan
+- a switch to the plan that the service already has
+- a service that's both dropped and switched, or that's given two different plans
+- an addition with an id that the household has, even a dropped one
+- a switched or added service that would lack what its plan requires, once the chain of losses has run
 
 If too many bundles compete, the quote is refused, with exit code 2 and no report. `--effort N`, from 1
 to 1000, allows the search N times [its usual work](#how-long-it-takes). It's 1 if it's left out.
@@ -51,9 +81,38 @@ fn main() {
 }
 ```
 
+`quote` only drops services. `quote_changes` takes lists to `drop`, `switch` and `add`:
+
+```stet
+import io
+import json
+import time { YearMonth }
+import family/unbundle { Account, BadChange, Catalog, Changes, Choice, Household, quote_changes }
+
+fn main() {
+  offers = json.decode_strict<Catalog>(io.read("catalog.json"))
+  home = json.decode_strict<Household>(io.read("household.json"))
+  from = YearMonth { year: 2027, month: 2 }
+  changes = Changes { switch: [Choice { service: "tv", plan: "tv-lite" }] }
+  answer = quote_changes(Account(offers, home), changes, from) catch BadChange(reason) {
+    Console.print("Refused: {reason}")
+    return
+  }
+
+  for setup in answer.setups { Console.print("{setup.service.id} is on {setup.service.plan}") }
+  Console.print("Exit charges: {answer.settlement.total}")
+  Console.print("Setup fees: {answer.setup_fees}")
+  Console.print("Bills: {answer.months[0].old_bill} and {answer.months[0].new_bill}")
+  if answer.saves_from is some(month) { Console.print("Saves from {month}") }
+}
+```
+
+It fails with a `BadId` for an unknown service or plan, and with a `BadChange` for no change at all or
+the other refusals that are listed above. `quote` never fails with a `BadChange`.
+
 A catalog and a household are plain data, which you can also build in code. Read them with
 `decode_strict`, so that a misspelled field can't turn a condition off. `Account` checks that the two fit
-each other, and `quote` returns all that the report shows. Its `months` is 24 and its `effort` is 1 if
+each other, and both calls return all that the report shows. `months` is 24 and `effort` is 1 if
 they're left out. [unbundle.stet](unbundle.stet) lists all that's public, including a type for each
 failure. The workings start at [src/cancellation.stet](src/cancellation.stet). Only the command, in
 src/unbundle/, uses files.
@@ -69,6 +128,7 @@ The provider's [catalog](examples/catalog.json) has these lists, in which each e
 |-|-|-|
 | `plans` | `price` | The monthly price |
 | | `intro?` | The `price` for a service's first `months` |
+| | `setup?` | Paid in the first month by each service that's added on this plan or switched to it, even a free extra |
 | | `requires?` | Needs that the other services have to meet, or this one ends |
 | | `free_with?` | Needs that make this one free while the other services meet them |
 | `bundles?` | `needs` | Needs that its supporting services meet, with no service to spare |
@@ -77,7 +137,9 @@ The provider's [catalog](examples/catalog.json) has these lists, in which each e
 | | `through?` | The last month in which it's given |
 | `commitments?` | `months` | The term |
 | | `fee?`, `per_month?`, `cap?` | Leaving early costs `fee`, plus `per_month` for each month left, up to `cap` |
+| | `allows?` | Plans that its services may switch to. Any other switch counts as leaving |
 | `gifts?` | `value`, `months` | Leaving early repays `value` × months left ÷ `months` |
+| | `allows?` | As for a commitment |
 
 A need such as `{"plans": ["a", "b"], "count": 2}` asks for at least two services on those plans.
 `count` is 1 if it's left out. A service counts toward every need that lists its plan, so "one premium
@@ -101,8 +163,10 @@ gifts in one month, for the same services, need two ids in the catalog.
 ## What's proved, and what's tested
 
 Proved, for every quote that the library returns:
-- **Services.** A dropped service is on none of the new bills. Every service that survives has the
-  services that it requires, and none ends that could have gone on. The rest are listed as stranded.
+- **Services.** A dropped service is on none of the new bills. A switched or added one is on all of them,
+  and only on its new plan, a switched one with its old `since` and an added one since the month of the
+  changes. Every service on the new bills has the services that it requires, and none ends that could
+  have gone on. The rest are listed as stranded.
 - **Prices.** A bill has one line for each of its services. An extra is free just when other services
   on that bill qualify it, and some chain of those leads back to a service that isn't a free extra.
   Otherwise a service costs its introductory price for its first months, and its plan's price after.
@@ -112,26 +176,29 @@ Proved, for every quote that the library returns:
   month. No service supports two bundles that exclude each other. Bundles that do share a service can
   together take off more than it costs.
 - **Totals.** A bill's total is its lines less its discounts, or zero if they come to more. All of this
-  holds of both bills, in every month from the cancellation to the end of the calendar. They're only
+  holds of both bills, in every month from the changes to the end of the calendar. They're only
   listed again from a month in which one of them changes.
 - **Exit charges.** Every agreement that's still running is listed once. It's charged just when one of
-  its services ends, on the terms that it names, and the total is the sum over all the household's
-  broken agreements. No gift's repayment is more than its value, and no fee is above its cap. No two
-  commitments that are listed, and no two gifts, have the same terms, start and services.
+  its services ends or is switched to a plan that it doesn't allow, on the terms that it names, and the
+  total is the sum over all the household's broken agreements. No gift's repayment is more than its
+  value, and no fee is above its cap. No two commitments that are listed, and no two gifts, have the
+  same terms, start and services.
+- **Setup fees.** Each switched or added service is listed once with its new plan's whole fee, no other
+  service is, and the total is their sum.
 - **The table** has a row for each month that was asked for, with the totals of that month's bills, the
-  exit charges in the first row alone, and the running sum of what's saved.
+  exit charges and setup fees in the first row alone, and the running sum of what's saved.
 - **The month that's named** is the first from which that sum stays above zero for good, even past the
   table. None is named only if the new bill ends up the higher one, or the sum isn't above zero in
   9999-12.
 
 Proved of two quotes for one account:
-- The dropped services give the same quote in any order, and if one order is refused at the search's
-  limit, so is every other.
-- Dropping the same services later never raises a gift's repayment, or the exit charges' total.
+- The same changes give the same quote in any order. If one order is refused at the search's limit, so
+  is every other, and if `quote_changes` refuses a change, every order gets that same refusal.
+- Making the same changes later never raises a gift's repayment, or the exit charges' total.
 
-It's also proved that an unknown service, a month before something starts and a table that runs past
-9999-12 are refused, and that the only other refusals of a quote are that its amounts are too large,
-and that its search reached the limit.
+It's also proved that the changes listed under [the command](#the-command), a month before something
+starts and a table that runs past 9999-12 are refused, as is `quote_changes` with no change. The only
+other refusals of a quote are that its amounts are too large, and that its search reached the limit.
 
 Where the proofs stop:
 - **That the grouping is the best one is only tested,** against a model that tries every subset, on up
@@ -140,12 +207,13 @@ Where the proofs stop:
 - **The limit is only tested:** that a search that's cut short is refused, that more effort gives the
   same quote, that ordinary offers stay within the limit, and how soon a refusal comes.
 - Also only tested: when amounts count as too large, the need that's given as the reason why a service
-  is stranded, which catalogs and households are accepted, reading the files, and the printed report.
+  is stranded, which service or plan a refusal names, the order of the services on a new bill, which
+  catalogs and households are accepted, reading the files and the command line, and the printed report.
 - It isn't proved that a quote finishes, or that it never panics. An index, a sum or a range that the
   compiler can't show to be safe is checked at run time.
 
-The claims are on `quote` in src/cancellation.stet and the two lemmas below it, and the package's `quote`
-is proved to be the same. `stet prove --list-claims` prints them.
+The claims are on `quote` and `quote_changes` in src/cancellation.stet and the four lemmas below them,
+and the package's two calls are proved to be the same. `stet prove --list-claims` prints them.
 
 ## How long it takes
 

@@ -205,3 +205,27 @@ test "setup fees that are too large to add up are refused" {
   changes = each(asking(add: "a=gold b=gold"), asking(switch: "tv=gold"))
   expect quote_changes(account, changes, month("2027-02")) fails TooLarge {}
 }
+
+// This stops compiling if `quote` gains a failure, or a record gains a field with no default.
+test "code that was written before there were switches still compiles" {
+  row = Month {
+    month: month("2027-02"),
+    old_bill: 149,
+    new_bill: 151,
+    exit_charges: 197,
+    total_saved: -199,
+  }
+
+  account = example_account()
+  answer = quote(account, ["tv"], row.month, 1) catch e {
+    match e {
+      BadId(:repeated(_, _) | :unknown(_, _)) | BadDate(:not_started(_, _) | :past_calendar) =>
+        panic("bad input")
+      TooLarge(_) | TooManyBundles(_) => panic("too much")
+    }
+  }
+
+  Quote { from, dropped, stranded, kept, settlement, periods, saves_from, .. } = answer
+  expect answer
+    == Quote { from, dropped, stranded, kept, settlement, periods, months: [row], saves_from }
+}

@@ -6,8 +6,8 @@ import subprocess
 from support.built import PROGRAM
 
 
-def first_bills(plans, bundles, service_plans):
-    """Drops the first service, and returns the old and the new bill of the first month."""
+def first_bills(plans, bundles, service_plans, changes=("s0",)):
+    """Makes the changes, and returns the old and the new bill of the first month."""
     services = [
         {"id": f"s{at}", "plan": plan, "since": "2026-01"} for at, plan in enumerate(service_plans)
     ]
@@ -16,7 +16,7 @@ def first_bills(plans, bundles, service_plans):
     with open("household.json", "w") as file:
         json.dump({"services": services}, file)
 
-    arguments = "catalog.json household.json s0 --from 2027-01 --months 1".split()
+    arguments = "catalog.json household.json --from 2027-01 --months 1".split() + list(changes)
     output = subprocess.check_output([PROGRAM, *arguments], text=True, timeout=60)
     return output.splitlines()[-1].split()[1:3]
 
@@ -51,3 +51,10 @@ channels = [{"id": f"c{n}", "price": n} for n in range(1, 61)]
 names = [channel["id"] for channel in channels]
 pack = {"id": "pack", "needs": [{"plans": names, "count": 30}], "discount": {"percent": 20}}
 assert first_bills(channels, [pack], names) == ["1557.00", "1556.00"]
+
+# Of 2,000 lines, half are dropped and half are switched, and 2,000 extras that need those are added.
+lite = {"id": "lite", "price": 10, "setup": 1}
+extra = {"id": "extra", "price": 2, "requires": [{"plans": ["lite"], "count": 1000}]}
+changes = [f"s{n}" for n in range(1000)] + [f"--switch=s{n}=lite" for n in range(1000, 2000)]
+changes += [f"--add=x{n}=extra" for n in range(2000)]
+assert first_bills([line, lite, extra], [], ["line"] * 2000, changes) == ["200000.00", "14000.00"]

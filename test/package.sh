@@ -1,5 +1,5 @@
 #!/bin/sh
-# Adds the package to a new project, and runs README.md's example there.
+# Adds the package to a new project, and runs README.md's examples there.
 set -eu
 
 package=$PWD
@@ -11,13 +11,27 @@ cd user
 stet add "$package" family/unbundle
 cp "$package/examples/catalog.json" "$package/examples/household.json" .
 
-sed -n '/^```stet$/,/^```$/p' "$package/README.md" | grep -v '^```' > src/main.stet
-stet needs src/main.stet --fix
-stet run src/main.stet > printed
+run_example() {
+  awk -v wanted="$1" '/^```/ { inside = /stet/ && ++seen == wanted; next } inside' \
+    "$package/README.md" > src/main.stet
+  stet needs src/main.stet --fix
+  stet run src/main.stet > printed
+}
+
+run_example 1
 diff - printed <<'END'
 Exit charges: 197.00
 Bills: 149.00 and 151.00
 Saves from 2027-10
+END
+
+run_example 2
+diff - printed <<'END'
+tv is on tv-lite
+Exit charges: 125.00
+Setup fees: 20.00
+Bills: 149.00 and 141.00
+Saves from 2027-08
 END
 
 # The search stays private.

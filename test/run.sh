@@ -23,6 +23,9 @@ END
 grep -qx 'Dropping tv in 0000-01 saves money from 0000-05 on.' out
 tail -n 1 out | grep -qx '9999-12 *30.00 *0.00 *0.00 *3599880.00'
 
+"$PROGRAM" catalog.json household.json --add box=tv --from 0000-01 --months 120000 > out
+tail -n 1 out | grep -qx '9999-12 *30.00 *60.00 *0.00 *0.00 *-3600000.00'
+
 code=0
 "$PROGRAM" catalog.json household.json fax --from 2027-02 > out 2> err || code=$?
 test "$code" = 2
