@@ -111,7 +111,8 @@ fn months_table(months: [Month], shows_setup: Bool) -> Text {
   rows: List<Row> = months.map(each => {
     var row: Row = ["{each.month}", "{each.old_bill}", "{each.new_bill}", "{each.exit_charges}"]
     if shows_setup { row.push("{each.setup_fees}") }
-    row + ["{each.total_saved}"]
+    row.push("{each.total_saved}")
+    row
   })
 
   tabulate(heading + ["Total saved"], rows)

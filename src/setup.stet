@@ -24,7 +24,8 @@ pub fn setups_for(account: Account, kept: [Service]) -> List<Setup> {
   claim are_set_up(result, account, kept)
 
   home = account.household
-  kept.filter(service => not home.services.has(service)).map(service => Setup {
+  unchanged = Set.of(home.services)
+  kept.filter(service => not unchanged.has(service)).map(service => Setup {
     service,
     old_plan: home.service(service.id)?.plan,
     fee: account.plan(service).setup,
