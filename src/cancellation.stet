@@ -280,7 +280,7 @@ pub proof fn order_of_changes_is_ignored(
   same_changes_sort_alike(changes, reordered)
 }
 
-// Nor does waiting to make the same switches and additions.
+// Waiting to make the same changes never raises a gift's repayment, or the exit charges' total.
 pub proof fn later_changes_never_cost_more(
   account: Account,
   changes: Changes,
