@@ -1,13 +1,11 @@
 # Notes
 
 ## Open questions
-- Should a stranded service's reason list plans that the family never had? The ticket for switches lets
-  "sports-pack" require "tv" or "stream", and its case 8 says that dropping tv prints today's report. A
-  reason has always listed every plan of the need, so with that catalog one line now reads "tv or
-  stream". It's left that way, since listing fewer would change the reports for other catalogs.
-- Is it enough that today's programs can call, read and build all that they could? `Plan`, `Commitment`,
-  `Gift`, `Quote` and `Month` gained fields with defaults, so a pattern that lists every field of one of
-  them now needs a `..`. Avoiding that would take a second copy of each type.
+- Which month's price does a commitment's `percent` use, if an introductory price ends during the term?
+  The ticket says "the prices on the old bill", and in none of its cases does a price change in the months
+  that are left. Each of those months counts at its own price on the old bill. Using the first month's
+  price for them all would break rule 10: with the ticket's catalog, "tv-contract" would cost 99.75 from
+  2027-04 and 120.00 from 2027-05. It costs 120.00 from both.
 
 ## Rules that must always hold
 1. I never get a discount, or an extra for free, without the services that qualify for it, nor on the
@@ -32,6 +30,8 @@
 13. I get every switch and addition that I asked for, on every new bill, or I'm refused.
 14. I pay a plan's setup fee once for each service that I add on it or switch to it, in the first month.
     No discount reduces it, and it's no exit charge.
+15. I never pay a commitment's percentage on a service that stays as it is, or whose switch is allowed.
+16. A catalog without a commitment's `percent` gives the same quotes as before there was one, as fast.
 
 ## Other rules
 - Two bundles that exclude each other can both be given, if no service supports both.
@@ -43,6 +43,8 @@
   money.
 - The saving counts only money that's paid to the provider. An extra that ends is listed, and one that
   stops being free is billed.
+- A stranded service's reason lists every plan of the need, even one that the family never had.
+- A commitment's percentage counts every month that's left of its term, even past 9999-12.
 - A gift is repaid by an equal share for each month that's left of its term, rounded down.
 - Stacked bundles are credits on the whole bill, so together they may exceed their services' prices.
   Three bundles of 10.00 on one line of 10.00 also take 20.00 off the rest of the bill. A provider
@@ -64,3 +66,4 @@
 - The limit on the search covers both bills in every month in which a price or a bundle runs out, even
   past the table, since those decide the long run. So showing fewer months doesn't avoid a refusal.
 - Amounts that add up to more than 64 bits of cents are refused.
+- The library's types may gain fields with defaults, so a pattern that lists every field may need a `..`.
