@@ -21,6 +21,7 @@ import ./src/terms
 
 pub type Money = money.Money
 pub type Amount = money.Amount
+pub type Percent = money.Percent
 pub type Months = terms.Months
 pub type Effort = budget.Effort
 
@@ -34,7 +35,6 @@ pub type Ids = catalog.Ids
 pub type Count = catalog.Count
 pub type Bundle = catalog.Bundle
 pub type Discount = catalog.Discount
-pub type Percent = catalog.Percent
 pub type Commitment = terms.Commitment
 pub type Gift = terms.Gift
 

@@ -2,7 +2,7 @@
 import graph { Graph }
 import json { Json }
 import time { YearMonth }
-import ./money { Amount }
+import ./money { Amount, Percent }
 import ./terms { Commitment, Gift, Months }
 
 pub data Catalog {
@@ -48,7 +48,6 @@ pub data Bundle {
 }
 
 pub type Discount = amount(Amount) | percent(Percent)
-pub type Percent = Decimal(2) where 0 <= it <= 100
 
 // A mistake in an id, which would otherwise drop a discount or a charge without a word.
 pub type BadId = repeated(Kind, Text) | unknown(Kind, Text)

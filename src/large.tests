@@ -5,9 +5,9 @@ import ../unbundle { quote }
 import ./account { Account }
 import ./billing { Bill }
 import ./cancellation { Quote }
-import ./catalog { Bundle, Catalog, Need, Percent, Plan }
+import ./catalog { Bundle, Catalog, Need, Plan }
 import ./helpers { household_on, month }
-import ./money { Money }
+import ./money { Money, Percent }
 
 const lowest_price = 2_00
 

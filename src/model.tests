@@ -7,11 +7,11 @@ import ./account { Account, RepeatedAgreement, Unsupported }
 import ./billing { Bill, bill_for }
 import ./budget { Budget, TooManyBundles, steps_per_effort }
 import ./cancellation { Quote }
-import ./catalog { BadId, Bundle, Catalog, FreeCircle, Intro, Need, Percent, Plan }
+import ./catalog { BadId, Bundle, Catalog, FreeCircle, Intro, Need, Plan }
 import ./changes { BadChange, Changes, Choice }
 import ./helpers { household_on }
 import ./household { Agreement, Household, Service }
-import ./money { Money }
+import ./money { Money, Percent }
 import ./settlement { Settlement, Standing }
 import ./terms { Commitment, Gift }
 

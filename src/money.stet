@@ -3,6 +3,7 @@
 
 pub type Money = Decimal(2)
 pub type Amount = Money where it >= 0
+pub type Percent = Decimal(2) where 0 <= it <= 100
 
 pub data TooLarge {}
 

@@ -1,6 +1,5 @@
 import random
-import ./catalog { Percent }
-import ./money { Money }
+import ./money { Money, Percent }
 
 fn cents_off(tier: Tier, price: Int) -> Int {
   match tier.discount {
