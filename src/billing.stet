@@ -34,6 +34,16 @@ pub spec fn leads_back(account: Account, service: Service, active: [Service], st
   }
 }
 
+// The cents that a service costs `age` months after its first, before any bundle. A term can run
+// past the calendar, so not every age has a YearMonth.
+pub spec fn price_at_age(account: Account, service: Service, active: [Service], age: Int) -> Int {
+  plan = account.listed_plan(service) else return 0
+  if qualifies_as_free(account, service, active) { return 0 }
+  if plan.intro is some(intro) and age < intro.months { return intro.price.units }
+
+  plan.price.units
+}
+
 // The cents that a service costs in a month, before any bundle.
 pub spec fn price_due(
   account: Account,
@@ -41,13 +51,18 @@ pub spec fn price_due(
   active: [Service],
   month: YearMonth,
 ) -> Int {
-  plan = account.listed_plan(service) else return 0
-  if qualifies_as_free(account, service, active) { return 0 }
-  if plan.intro is some(intro) and service.since.months_until(month) < intro.months {
-    return intro.price.units
-  }
+  price_at_age(account, service, active, service.since.months_until(month))
+}
 
-  plan.price.units
+// The cents that it costs in all of its months from the age `start`, and before the age `end`.
+pub spec fn prices_due(
+  account: Account,
+  service: Service,
+  active: [Service],
+  start: Int,
+  end: Int,
+) -> Int {
+  range_list(start, end).sum(age => price_at_age(account, service, active, age))
 }
 
 // There's a line for each of these services and no other, at the price that's due.
@@ -129,6 +144,25 @@ fn price_of(account: Account, service: Service, active: [Service], month: YearMo
   }
 
   plan.price
+}
+
+// Adds up a service's prices in cents, from `start` months after its first until just before `end`.
+pub fn price_over(
+  account: Account,
+  service: Service,
+  active: [Service],
+  start: Int,
+  end: Int,
+) -> i128 {
+  require start <= end
+
+  claim result == prices_due(account, service, active, start, end)
+
+  plan = account.plan(service)
+  if is_free(account, service, active) { return 0 }
+  intro = plan.intro else return i128(plan.price.units) * (end - start)
+  intro_end = intro.months.clamp(start, end)
+  i128(intro.price.units) * (intro_end - start) + i128(plan.price.units) * (end - intro_end)
 }
 
 fn is_free(account: Account, service: Service, active: [Service]) -> Bool {

@@ -51,3 +51,15 @@ test "the introductory price of a service that the household lacks runs out too"
   expect price_changes(example_account(), services, month("2027-02"))
     == [month("2027-02"), month("2028-02")]
 }
+
+test "a service's prices over several months add up to its lines on those bills" {
+  account = example_account()
+  services = account.household.services
+  bills = month("2027-02").through(month("2027-07")).map(at => full_bill(account, "{at}"))
+  (first, count) = (each(0..4), each(0..4))
+  for at, service in services {
+    start = service.since.months_until(month("2027-02")) + first
+    expect price_over(account, service, services, start, start + count)
+      == bills[first..first + count].sum(bill => bill.lines[at].price.units)
+  }
+}
