@@ -1,4 +1,4 @@
-import ./src/helpers { asking, example_account, household_on, month }
+import ./src/helpers { asking, example_account, household_on, month, percent_catalog }
 
 test "the family drops television, and keeps its internet and three lines" {
   answer = quote(example_account(), ["tv"], month("2027-02"), 9)
@@ -204,6 +204,115 @@ test "setup fees that are too large to add up are refused" {
   account = Account(offers, example_account().household)
   changes = each(asking(add: "a=gold b=gold"), asking(switch: "tv=gold"))
   expect quote_changes(account, changes, month("2027-02")) fails TooLarge {}
+}
+
+fn percent_quote(changes: Changes, from: Str, offers: Catalog = percent_catalog()) -> Quote {
+  quote_changes(Account(offers, example_account().household), changes, month(from))
+}
+
+// Lists each commitment that's broken, and then all of the exit charges.
+fn fees(answer: Quote) -> Text {
+  rows = answer.settlement.commitments.filter_map(each => {
+    "{each.agreement.terms} {try each.owed} for {each.months_left}"
+  })
+
+  (rows + ["{answer.settlement.total} in all"]).join(", ")
+}
+
+test "a percentage of the price is added to the fee, until the term is over" {
+  answer = percent_quote(asking("internet"), "2027-02")
+  expect fees(answer) == "fiber-contract 600.00 for 15, 725.00 in all"
+  expect answer.saves_from == month("2034-08")
+  expect fees(percent_quote(asking("internet"), "2028-04"))
+    == "fiber-contract 180.00 for 1, 188.33 in all"
+  expect fees(percent_quote(asking("internet"), "2028-05")) == "0.00 in all"
+}
+
+test "a percentage is added to the monthly amount, up to the cap" {
+  answer = percent_quote(asking("tv"), "2027-07")
+  expect fees(answer) == "tv-contract 97.00 for 4, 180.33 in all"
+  expect answer.saves_from == month("2027-11")
+  expect fees(percent_quote(asking("tv"), "2027-06")) == "tv-contract 120.00 for 5, 211.66 in all"
+}
+
+test "a switch pays the percentage on its old plan, unless it's allowed" {
+  expect fees(percent_quote(asking(switch: "tv=stream"), "2027-07"))
+    == "tv-contract 97.00 for 4, 180.33 in all"
+  expect fees(percent_quote(asking(switch: "tv=tv-lite"), "2027-07")) == "83.33 in all"
+}
+
+test "a percentage of an introductory price is rounded down once" {
+  var offers = percent_catalog()
+  offers.commitments[0] = Commitment { id: "tv-contract", months: 12, percent: 12.5 }
+  expect fees(percent_quote(asking("tv"), "2027-02", offers))
+    == "tv-contract 9.37 for 3, 134.37 in all"
+}
+
+// At the first month's price for all of them, it would cost 43.75 from 2027-04 and then 97.50.
+test "each month counts at its own price, so waiting past an introductory one costs no more" {
+  var offers = percent_catalog()
+  offers.commitments[0] = Commitment { id: "tv-contract", months: 18, percent: 25 }
+  owed = ["2027-03", "2027-04", "2027-05", "2027-06"].map(from => {
+    percent_quote(asking("tv"), from, offers).settlement.commitments[0].owed else 0
+  })
+
+  expect owed == [110.00, 103.75, 97.50, 81.25]
+  expect fees(percent_quote(asking("tv"), "2027-04")) == "tv-contract 120.00 for 7, 228.33 in all"
+}
+
+// The household also has "extras" for these services, with 10 months left at their whole prices.
+fn extras_quote(
+  changes: Changes,
+  services: Ids = ["sports", "movies", "ana"],
+  allows: List<Text> = [],
+) -> Quote {
+  var offers = percent_catalog(), home = example_account().household
+  offers.commitments.push(Commitment { id: "extras", months: 24, percent: 100, allows })
+  home.commitments.push(Agreement { terms: "extras", since: month("2026-05"), services })
+  quote_changes(Account(offers, home), changes, month("2027-07"))
+}
+
+test "only the services that leave count, and a free extra costs nothing" {
+  expect fees(extras_quote(asking("tv")))
+    == "tv-contract 97.00 for 4, extras 100.00 for 10, 280.33 in all"
+  expect fees(extras_quote(asking("ana sports"))) == "extras 500.00 for 10, 500.00 in all"
+  expect fees(extras_quote(asking("movies"))) == "extras 0.00 for 10, 0.00 in all"
+
+  // It's free on the old bill, though it wouldn't be without tv.
+  expect extras_quote(asking("movies tv")).settlement.commitments[2].owed == 100.00
+}
+
+test "an allowed switch pays no percentage when another service breaks the commitment" {
+  changes = asking(drop: "sports", switch: "ana=mobile-basic")
+  expect extras_quote(changes, allows: ["mobile-basic"]).settlement.total == 100.00
+  expect extras_quote(changes).settlement.total == 500.00
+}
+
+test "a service that's named twice pays the percentage once" {
+  expect extras_quote(asking("ana"), services: ["ana", "ana"]).settlement.total == 400.00
+}
+
+// Drops two lines in the first month of one commitment for both.
+fn two_line_fee(price: Amount, commitment: Commitment) -> Amount {
+  offers = Catalog { plans: [Plan { id: "line", price }], commitments: [commitment] }
+  var home = household_on(["line", "line"])
+  since = month("2026-01")
+  home.commitments = [Agreement { terms: commitment.id, since, services: ["s0", "s1"] }]
+  quote(Account(offers, home), ["s0", "s1"], since, 1).settlement.total
+}
+
+test "a percentage is rounded for the whole commitment, and not for each service" {
+  expect two_line_fee(0.01, Commitment { id: "month", months: 1, percent: 50 }) == 0.01
+}
+
+test "a term can outlast the calendar, and only a fee that's too large to hold is refused" {
+  forever = Commitment { id: "forever", months: 120_000, percent: 100 }
+  expect two_line_fee(1.00, forever) == 240_000.00
+
+  dear: Amount = 1_000_000_000_000
+  expect two_line_fee(dear, forever) fails TooLarge {}
+  expect two_line_fee(dear, Commitment { ..forever, cap: 5.00 }) == 5.00
+  expect two_line_fee(dear, Commitment { ..forever, percent: 0.01 }) == 24_000_000_000_000
 }
 
 // This stops compiling if `quote` gains a failure, or a record gains a field with no default.

@@ -14,6 +14,14 @@ pub fn example_account() -> Account {
   Account(example_catalog(), json.decode_strict<Household>(household_json))
 }
 
+// The example's catalog, where leaving also costs a quarter of tv's price and half of fiber's.
+pub fn percent_catalog() -> Catalog {
+  var offers = example_catalog()
+  offers.commitments[0].percent = 25
+  offers.commitments[1].percent = 50
+  offers
+}
+
 // Makes a household with a service on each of these plans since 2026-01, called s0, s1 and so on.
 pub fn household_on(plans: [Text]) -> Household {
   since = month("2026-01")

@@ -3,10 +3,11 @@ part proofs/settlement
 
 import time { YearMonth }
 import ./account { Account }
+import ./billing { price_over, prices_due }
 import ./catalog { Catalog }
 import ./household { Agreement, Household, Service, are_different, have_likes_in }
 import ./money { Amount }
-import ./terms
+import ./terms { Commitment }
 
 // Agreements whose terms are already over are left out.
 pub data Settlement { commitments: List<Standing>, gifts: List<Standing>, total: Amount }
@@ -19,11 +20,42 @@ pub data Standing { agreement: Agreement, months_left: Int, owed: Amount? }
 // missing.
 pub spec data Due { months_left: Int, cents: Int, allows: [Text] }
 
-pub spec fn fee_due(offers: Catalog, agreement: Agreement, month: YearMonth) -> Due {
-  commitment = offers.commitments.first_where(commitment => commitment.id == agreement.terms)
-    else return Due { months_left: 0, cents: 0, allows: [] }
+pub spec fn fee_due(
+  account: Account,
+  agreement: Agreement,
+  kept: [Service],
+  month: YearMonth,
+) -> Due {
+  commitment = account.catalog.commitments.first_where(
+    commitment => commitment.id == agreement.terms
+  ) else return Due { months_left: 0, cents: 0, allows: [] }
   months_left = terms.months_left(commitment.months, agreement.since, month)
-  Due { months_left, cents: commitment.cost_to_leave(months_left), allows: commitment.allows }
+  prices = leaving_prices_due(account, agreement, commitment, kept, months_left)
+  Due {
+    months_left,
+    cents: commitment.cost_to_leave(months_left, prices),
+    allows: commitment.allows,
+  }
+}
+
+// The cents that the old bills charge in the term's last `left` months, before any bundle, for
+// those of the agreement's services that leave.
+pub spec fn leaving_prices_due(
+  account: Account,
+  agreement: Agreement,
+  commitment: Commitment,
+  kept: [Service],
+  left: Int,
+) -> Int {
+  home = account.household
+  home.services.sum(service => {
+    end = service.since.months_until(agreement.since) + commitment.months
+    if agreement.services.has(service.id) and leaves(service.id, commitment.allows, home, kept) {
+      prices_due(account, service, home.services, end - left, end)
+    } else {
+      0
+    }
+  })
 }
 
 pub spec fn repayment_due(offers: Catalog, agreement: Agreement, month: YearMonth) -> Due {
@@ -33,18 +65,20 @@ pub spec fn repayment_due(offers: Catalog, agreement: Agreement, month: YearMont
   Due { months_left, cents: gift.cost_to_leave(months_left), allows: gift.allows }
 }
 
-// One of its services is gone, or is on neither the plan that it had nor one that's allowed.
+// The service is gone, or is on neither the plan that it had nor one that's allowed.
+pub spec fn leaves(id: Text, allows: [Text], home: Household, kept: [Service]) -> Bool {
+  every service in kept {
+    service.id != id or not (home.has_on_plan(id, service.plan) or allows.has(service.plan))
+  }
+}
+
 pub spec fn is_broken(
   agreement: Agreement,
   allows: [Text],
   home: Household,
   kept: [Service],
 ) -> Bool {
-  any id in agreement.services {
-    every service in kept {
-      service.id != id or not (home.has_on_plan(id, service.plan) or allows.has(service.plan))
-    }
-  }
+  any id in agreement.services { leaves(id, allows, home, kept) }
 }
 
 internal spec fn Standing.shows(self, due: Due, home: Household, kept: [Service]) -> Bool {
@@ -95,7 +129,7 @@ pub spec fn is_settled(
     home.commitments,
     home,
     kept,
-    each => fee_due(offers, each, month),
+    each => fee_due(account, each, kept, month),
   )
     and are_listed(
       settlement.gifts,
@@ -105,7 +139,7 @@ pub spec fn is_settled(
       each => repayment_due(offers, each, month),
     )
     and settlement.total.units
-      == cents_owed(home.commitments, home, kept, each => fee_due(offers, each, month))
+      == cents_owed(home.commitments, home, kept, each => fee_due(account, each, kept, month))
         + cents_owed(home.gifts, home, kept, each => repayment_due(offers, each, month))
 }
 
@@ -155,7 +189,7 @@ pub fn settle(account: Account, kept: [Service], month: YearMonth) -> Settlement
     home.commitments,
     home,
     kept,
-    each => fee_due(account.catalog, each, month),
+    each => fee_due(account, each, kept, month),
   )
   proof finished_terms_owe_nothing(
     all_gifts,
@@ -166,7 +200,7 @@ pub fn settle(account: Account, kept: [Service], month: YearMonth) -> Settlement
   )
 
   // Nor can it list one twice. The prover takes over a minute to see that by itself.
-  proof running_ones_are_different(home.commitments, each => fee_due(account.catalog, each, month))
+  proof running_ones_are_different(home.commitments, each => fee_due(account, each, kept, month))
   proof running_ones_are_different(home.gifts, each => repayment_due(account.catalog, each, month))
 
   commitments = all_commitments.filter(standing => standing.months_left > 0)
@@ -183,16 +217,46 @@ fn commitment_standing(
 ) -> Standing {
   claim if succeeds {
     result.agreement == agreement
-      and result.shows(fee_due(account.catalog, agreement, month), account.household, kept)
+      and result.shows(fee_due(account, agreement, kept, month), account.household, kept)
   }
 
   commitment = account.commitment(agreement)
-  goes_on = is_kept(agreement, commitment.allows, account.household, kept)
-  Standing {
-    agreement,
-    months_left: terms.months_left(commitment.months, agreement.since, month),
-    owed: if goes_on { none } else { commitment.exit_fee(agreement.since, month) },
+  months_left = terms.months_left(commitment.months, agreement.since, month)
+  if is_kept(agreement, commitment.allows, account.household, kept) {
+    return Standing { agreement, months_left, owed: none }
   }
+
+  // Pricing the services takes time, so it's only done for a percentage that's still owed.
+  prices: i128 = if commitment.percent > 0 and months_left > 0 {
+    leaving_prices(account, agreement, commitment, kept, months_left)
+  } else {
+    0
+  }
+
+  Standing { agreement, months_left, owed: commitment.exit_fee(agreement.since, month, prices) }
+}
+
+// Each month counts at its own price. If the first one's stood for them all, the fee would jump
+// when an introductory price ran out, and waiting would raise it.
+fn leaving_prices(
+  account: Account,
+  agreement: Agreement,
+  commitment: Commitment,
+  kept: [Service],
+  left: Size,
+) -> i128 {
+  claim result == leaving_prices_due(account, agreement, commitment, kept, left)
+
+  home = account.household
+  var cents: i128 = 0
+  for service in home.services {
+    if agreement.services.has(service.id) and not stays(service.id, commitment.allows, home, kept) {
+      end = service.since.months_until(agreement.since) + commitment.months
+      cents += price_over(account, service, home.services, end - left, end)
+    }
+  }
+
+  cents
 }
 
 fn gift_standing(
@@ -214,7 +278,11 @@ fn gift_standing(
 }
 
 fn is_kept(agreement: Agreement, allows: [Text], home: Household, kept: [Service]) -> Bool {
-  agreement.services.all(id => kept.any(service => {
+  agreement.services.all(id => stays(id, allows, home, kept))
+}
+
+fn stays(id: Text, allows: [Text], home: Household, kept: [Service]) -> Bool {
+  kept.any(service => {
     service.id == id and (allows.has(service.plan) or home.service(id)?.plan == service.plan)
-  }))
+  })
 }

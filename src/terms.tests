@@ -11,15 +11,31 @@ test "a gift is repaid by the months left, rounded down" {
 test "an exit fee is capped, falls each month, and stops with the term" {
   commitment = Commitment { id: "year", months: 12, fee: 20.00, per_month: 10.00, cap: 100.00 }
   since = month("2026-01")
-  expect commitment.exit_fee(since, month("2026-01")) == 100.00
-  expect commitment.exit_fee(since, month("2026-06")) == 90.00
-  expect commitment.exit_fee(since, month("2026-12")) == 30.00
-  expect commitment.exit_fee(since, month("2027-01")) == 0
+  expect commitment.exit_fee(since, month("2026-01"), prices: 0) == 100.00
+  expect commitment.exit_fee(since, month("2026-06"), prices: 0) == 90.00
+  expect commitment.exit_fee(since, month("2026-12"), prices: 0) == 30.00
+  expect commitment.exit_fee(since, month("2027-01"), prices: 0) == 0
 }
 
 test "a fee that's too large to hold is refused, unless its cap brings it down" {
   huge = Commitment { id: "year", months: 12, per_month: Money.units(Int.max_value()) }
   since = month("2026-01")
-  expect huge.exit_fee(since, since) fails TooLarge {}
-  expect Commitment { ..huge, cap: 5.00 }.exit_fee(since, since) == 5.00
+  expect huge.exit_fee(since, since, prices: 0) fails TooLarge {}
+  expect Commitment { ..huge, cap: 5.00 }.exit_fee(since, since, prices: 0) == 5.00
+}
+
+test "a percentage is rounded down, added to the other two parts, and capped with them" {
+  commitment = Commitment {
+    id: "year",
+    months: 12,
+    fee: 20.00,
+    per_month: 10.00,
+    percent: 12.5,
+    cap: 100.00,
+  }
+
+  since = month("2026-01")
+  expect commitment.exit_fee(since, month("2026-10"), prices: 75_00) == 59.37
+  expect commitment.exit_fee(since, month("2026-10"), prices: 400_08) == 100.00
+  expect commitment.exit_fee(since, month("2027-01"), prices: 75_00) == 0
 }

@@ -50,9 +50,9 @@ pub proof fn settling_later_costs_no_more(
   offers = account.catalog
   home = account.household
   prove every each in home.commitments {
-    fee_due(offers, each, late).cents <= fee_due(offers, each, early).cents
+    fee_due(account, each, later_kept, late).cents <= fee_due(account, each, kept, early).cents
   } by {
-    dues_never_grow(offers, each, early, late)
+    fees_never_grow(account, each, kept, later_kept, early, late)
   }
 
   prove every each in home.gifts {
@@ -60,12 +60,12 @@ pub proof fn settling_later_costs_no_more(
       and repayment_due(offers, each, late).months_left
         <= repayment_due(offers, each, early).months_left
   } by {
-    dues_never_grow(offers, each, early, late)
+    repayments_never_grow(offers, each, early, late)
   }
 
   prove every each in home.commitments {
-    if is_broken(each, fee_due(offers, each, late).allows, home, later_kept) {
-      is_broken(each, fee_due(offers, each, early).allows, home, kept)
+    if is_broken(each, fee_due(account, each, later_kept, late).allows, home, later_kept) {
+      is_broken(each, fee_due(account, each, kept, early).allows, home, kept)
     }
   }
 
@@ -75,8 +75,12 @@ pub proof fn settling_later_costs_no_more(
     }
   }
 
-  prove cents_owed(home.commitments, home, later_kept, each => fee_due(offers, each, late))
-    <= cents_owed(home.commitments, home, kept, each => fee_due(offers, each, early))
+  prove cents_owed(
+    home.commitments,
+    home,
+    later_kept,
+    each => fee_due(account, each, later_kept, late),
+  ) <= cents_owed(home.commitments, home, kept, each => fee_due(account, each, kept, early))
   prove cents_owed(home.gifts, home, later_kept, each => repayment_due(offers, each, late))
     <= cents_owed(home.gifts, home, kept, each => repayment_due(offers, each, early))
   prove every standing in second.gifts {
@@ -90,10 +94,28 @@ pub proof fn settling_later_costs_no_more(
   }
 }
 
-proof fn dues_never_grow(offers: Catalog, agreement: Agreement, early: YearMonth, late: YearMonth) {
+proof fn fees_never_grow(
+  account: Account,
+  agreement: Agreement,
+  kept: [Service],
+  later_kept: [Service],
+  early: YearMonth,
+  late: YearMonth,
+) {
+  require early <= late, have_likes_in(kept, later_kept)
+
+  claim fee_due(account, agreement, later_kept, late).cents
+    <= fee_due(account, agreement, kept, early).cents
+}
+
+proof fn repayments_never_grow(
+  offers: Catalog,
+  agreement: Agreement,
+  early: YearMonth,
+  late: YearMonth,
+) {
   require early <= late
 
-  claim fee_due(offers, agreement, late).cents <= fee_due(offers, agreement, early).cents
   claim repayment_due(offers, agreement, late).cents
     <= repayment_due(offers, agreement, early).cents
   claim repayment_due(offers, agreement, late).months_left
