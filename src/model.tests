@@ -111,19 +111,22 @@ fn World.bill(self, active: Int, month: Int) -> Int {
   max(0, @members(active).sum(at => @price(at, active, month)) - @best_discount(active, month, []))
 }
 
-// Returns none if the term is over. `charge` is given the months that are left of it.
+// Returns none if the term is over. `charge` is given the months that are left of it, and the
+// services that leave.
 fn World.standing(
   self,
   agreement: Agreement,
   term: Int,
   allows: [Text],
   kept: [Service],
-  charge: fn(Int) -> Int,
+  charge: fn(Int, [Int]) -> Int,
 ) -> Standing? {
   months_left = number(agreement.since) + term - cancel_month
   if months_left <= 0 { return none }
 
-  is_broken = @home.services.filter(service => agreement.services.has(service.id)).any(before => {
+  leaving = @members(@everyone()).filter(at => {
+    before = @home.services[at]
+    if not agreement.services.has(before.id) { return false }
     after = kept.first_where(service => service.id == before.id) else return true
     after.plan != before.plan and not allows.has(after.plan)
   })
@@ -131,7 +134,7 @@ fn World.standing(
   Standing {
     agreement,
     months_left,
-    owed: if is_broken { Money.units(charge(months_left)) } else { none },
+    owed: if leaving != [] { Money.units(charge(months_left, leaving)) } else { none },
   }
 }
 
@@ -149,8 +152,14 @@ fn repeated_terms(agreements: [Agreement]) -> List<Text> {
 fn World.settlement(self, kept: [Service]) -> Settlement {
   commitments = @home.commitments.filter_map(agreement => {
     commitment = @offers.commitments.filter(offer => offer.id == agreement.terms)[0]
-    @standing(agreement, commitment.months, commitment.allows, kept, left => {
-      fee = commitment.fee.units + commitment.per_month.units * left
+    @standing(agreement, commitment.months, commitment.allows, kept, (left, leaving) => {
+      var prices = 0
+      for month in cancel_month..cancel_month + left {
+        prices += leaving.sum(at => @price(at, @everyone(), month))
+      }
+
+      share = prices * commitment.percent.units / 10_000
+      fee = commitment.fee.units + commitment.per_month.units * left + share
       min(fee, commitment.cap?.units else fee)
     })
   })
@@ -162,7 +171,7 @@ fn World.settlement(self, kept: [Service]) -> Settlement {
       gift.months,
       gift.allows,
       kept,
-      left => gift.value.units * left / gift.months,
+      (left, _) => gift.value.units * left / gift.months,
     )
   })
 
@@ -270,6 +279,7 @@ fn draw_commitment(edit rng: Rng, id: Str) -> Commitment {
     months: draw_term(edit rng),
     fee: draw_money(edit rng),
     per_month: draw_money(edit rng),
+    percent: if rng.below(3) == 0 { 0 } else { Percent.units(rng.below(100_01)) },
     cap: if rng.below(2) == 0 { draw_money(edit rng, 100) } else { none },
   }
 }
@@ -453,6 +463,26 @@ test "switches and additions match the model, or are refused, in any order" (see
       expect answer.dropped == world.home.services.filter(each => changes.drop.has(each.id))
       expect_matches(answer, world, world.after(changes))
     }
+  }
+}
+
+test "waiting a month never raises what's owed on any commitment" (seed: u64) {
+  var rng = random.new(seed)
+  world = draw_accepted_world(edit rng)
+  account = Account(world.offers, world.home)
+  ids = draw_ids(edit rng, "s", world.home.services.size)
+  settlements = List.filled_by(months_shown, passed => {
+    quote(account, ids, month_at(cancel_month + passed), 1).settlement
+  })
+
+  for agreement in world.home.commitments {
+    owed = settlements.map(settlement => {
+      settlement.commitments
+        .filter(each => each.agreement == agreement)
+        .sum(each => each.owed else 0)
+    })
+
+    expect owed.reversed().is_sorted()
   }
 }
 
