@@ -104,6 +104,52 @@ test "a change that can't be made is named, and nothing is quoted" with scenario
   })
 }
 
+// Gives the example's catalog a `percent`, beside another of an entry's fields.
+fn write_percent(beside: Str, percent: Str) {
+  write_file("offers", catalog_json.replace(beside, beside + `, "percent": ` + percent))
+}
+
+test "a commitment's row shows its whole fee, with the percentage" with scenarios {
+  with_tool(() => {
+    write_percent(`"fee": 150`, "50")
+    output = run_command("offers home internet --from 2027-02").stdout
+    expect output.starts_with("Dropping internet in 2027-02 saves money from 2034-08 on.\n")
+    expect output.contains("""
+      Agreement       For           Outcome      Months left    Owed
+      tv-contract     tv            goes on                9       -
+      fiber-contract  internet      exit fee              15  600.00
+      tablet          internet, tv  gift repaid           15  125.00
+      Exit charges                                            725.00
+      """)
+  })
+}
+
+test "a percentage of 0, or one on a commitment that goes on, changes no report" with scenarios {
+  (beside, percent) = each((`"cap": 120`, "0"), (`"fee": 150`, "100"))
+  with_tool(() => {
+    write_percent(beside, percent)
+    expect run_command("offers home tv --from 2027-02 --months 10")
+      == CommandResult { stdout: example_report }
+  })
+}
+
+test "a percentage that's out of range, too exact or on a gift is refused" with scenarios {
+  (beside, percent, message) = each(
+    (`"fee": 150`, "100.01", `"commitments[1].percent": must be 0 to 100`),
+    (`"fee": 150`, "-1", `"commitments[1].percent": must be 0 to 100`),
+    (
+      `"fee": 150`,
+      "12.345",
+      `"commitments[1].percent": must have at most 2 digits after the point`,
+    ),
+    (`"value": 200`, "50", `"gifts[0]": line 42: the name at column 36 isn't allowed here`),
+  )
+  with_tool(() => {
+    write_percent(beside, percent)
+    expect run_command("offers home tv --from 2027-02") == refusal("offers: {message}")
+  })
+}
+
 test "dropping a free extra never saves money" with scenarios {
   with_tool(() => {
     output = run_command("offers home backup --from 2030-01").stdout
