@@ -162,6 +162,9 @@ pub fn price_over(
   if is_free(account, service, active) { return 0 }
   intro = plan.intro else return i128(plan.price.units) * (end - start)
   intro_end = intro.months.clamp(start, end)
+  proof two_prices_add_up(
+    account, service, active, start, end, intro.months, intro.price.units, plan.price.units,
+  )
   i128(intro.price.units) * (intro_end - start) + i128(plan.price.units) * (end - intro_end)
 }
 

@@ -21,7 +21,7 @@ import ./money { Amount, Money, TooLarge }
 import ./payback { first_month_ahead, saved_by }
 import ./settlement {
   Settlement, charges_nothing_twice, is_settled, settle, settling_later_costs_no_more,
-  stays_within_gifts,
+  spares_what_stays, stays_within_gifts,
 }
 import ./setup { Setup, are_set_up, setups_for }
 import ./terms { Months }
@@ -64,6 +64,7 @@ pub spec fn is_priced(answer: Quote, account: Account) -> Bool {
   charges = answer.settlement.total
   is_settled(answer.settlement, account, answer.kept, answer.from)
     and stays_within_gifts(answer.settlement, account)
+    and spares_what_stays(answer.settlement, account, answer.kept)
     and charges_nothing_twice(answer.settlement)
     and are_set_up(answer.setups, account, answer.kept)
     and answer.setup_fees.units == answer.setups.sum(setup => setup.fee.units)

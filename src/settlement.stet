@@ -155,6 +155,62 @@ pub spec fn stays_within_gifts(settlement: Settlement, account: Account) -> Bool
   }
 }
 
+// The most that one of an agreement's services could cost in a month, or 0 if it stays as it is or
+// its switch is allowed.
+pub spec fn most_given_up(
+  account: Account,
+  service: Service,
+  allows: [Text],
+  kept: [Service],
+) -> Int {
+  if kept.has(service) or kept.any(each => each.id == service.id and allows.has(each.plan)) {
+    return 0
+  }
+
+  plan = account.listed_plan(service) else return 0
+  if plan.intro is some(intro) {
+    max(intro.price.units, plan.price.units)
+  } else {
+    plan.price.units
+  }
+}
+
+// The cents go past `fee` and `per_month` by no more than the percentage of what's given up.
+pub spec fn is_only_for_leavers(
+  cents: Int,
+  account: Account,
+  agreement: Agreement,
+  commitment: Commitment,
+  kept: [Service],
+  left: Int,
+) -> Bool {
+  given_up = account.household.services.sum(service => if agreement.services.has(service.id) {
+    most_given_up(account, service, commitment.allows, kept) * left
+  } else {
+    0
+  })
+
+  cents
+    <= commitment.fee.units
+      + commitment.per_month.units * left
+      + given_up * commitment.percent.units / 100_00
+}
+
+pub spec fn spares_what_stays(settlement: Settlement, account: Account, kept: [Service]) -> Bool {
+  opaque
+
+  every standing in settlement.commitments {
+    if standing.owed is some(owed) {
+      any commitment in account.catalog.commitments {
+        commitment.id == standing.agreement.terms
+          and is_only_for_leavers(
+            owed.units, account, standing.agreement, commitment, kept, standing.months_left,
+          )
+      }
+    }
+  }
+}
+
 pub spec fn charges_nothing_twice(settlement: Settlement) -> Bool {
   opaque
 
@@ -177,6 +233,7 @@ internal spec fn Settlement.costs_no_more_than(self, other: Settlement) -> Bool 
 pub fn settle(account: Account, kept: [Service], month: YearMonth) -> Settlement {
   claim if succeeds { is_settled(result, account, kept, month) }
   claim if succeeds { stays_within_gifts(result, account) }
+  claim if succeeds { spares_what_stays(result, account, kept) }
   claim if succeeds { charges_nothing_twice(result) }
 
   home = account.household
@@ -202,6 +259,8 @@ pub fn settle(account: Account, kept: [Service], month: YearMonth) -> Settlement
   // Nor can it list one twice. The prover takes over a minute to see that by itself.
   proof running_ones_are_different(home.commitments, each => fee_due(account, each, kept, month))
   proof running_ones_are_different(home.gifts, each => repayment_due(account.catalog, each, month))
+
+  proof fees_are_only_for_leavers(account, kept, month)
 
   commitments = all_commitments.filter(standing => standing.months_left > 0)
   gifts = all_gifts.filter(standing => standing.months_left > 0)

@@ -78,3 +78,31 @@ proof fn ranks_lead_back(
     }
   }
 }
+
+// The service costs `before` until the age `change`, and `after` from then on.
+proof fn two_prices_add_up(
+  account: Account,
+  service: Service,
+  active: [Service],
+  start: Int,
+  end: Int,
+  change: Int,
+  before: Int,
+  after: Int,
+) {
+  require start <= end
+  require every age: Int {
+    price_at_age(account, service, active, age) == if age < change { before } else { after }
+  }
+
+  decreases end - start
+
+  spec split = min(max(change, start), end)
+
+  claim prices_due(account, service, active, start, end)
+    == before * (split - start) + after * (end - split)
+
+  if start < end {
+    two_prices_add_up(account, service, active, start, end - 1, change, before, after)
+  }
+}

@@ -121,3 +121,54 @@ proof fn repayments_never_grow(
   claim repayment_due(offers, agreement, late).months_left
     <= repayment_due(offers, agreement, early).months_left
 }
+
+proof fn fees_are_only_for_leavers(account: Account, kept: [Service], month: YearMonth) {
+  claim every each in account.household.commitments {
+    any commitment in account.catalog.commitments {
+      due = fee_due(account, each, kept, month)
+      commitment.id == each.terms
+        and is_only_for_leavers(due.cents, account, each, commitment, kept, due.months_left)
+    }
+  } by {
+    if account.catalog.commitments.first_where(commitment => commitment.id == each.terms)
+        is some(commitment) {
+      only_leavers_are_priced(
+        account,
+        each,
+        commitment,
+        kept,
+        terms.months_left(commitment.months, each.since, month),
+      )
+    }
+  }
+}
+
+proof fn only_leavers_are_priced(
+  account: Account,
+  agreement: Agreement,
+  commitment: Commitment,
+  kept: [Service],
+  left: Int,
+) {
+  require left >= 0
+
+  spec prices = leaving_prices_due(account, agreement, commitment, kept, left)
+
+  claim is_only_for_leavers(
+    commitment.cost_to_leave(left, prices),
+    account,
+    agreement,
+    commitment,
+    kept,
+    left,
+  )
+
+  home = account.household
+  prove every service in home.services {
+    end = service.since.months_until(agreement.since) + commitment.months
+    if leaves(service.id, commitment.allows, home, kept) {
+      prices_due(account, service, home.services, end - left, end)
+        <= most_given_up(account, service, commitment.allows, kept) * left
+    }
+  }
+}
