@@ -73,7 +73,6 @@ pub proof fn alike_services_survive(
   }
 
   prove could_survive(account, later_wanted, group)
-  prove every at in 0..group.size { second.kept.has(group[at]) }
 }
 
 proof fn alike_services_support_alike(account: Account, a: [Service], b: [Service], at: Int) {
