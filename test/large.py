@@ -6,19 +6,24 @@ import subprocess
 from support.built import PROGRAM
 
 
-def first_bills(plans, bundles, service_plans, changes=("s0",)):
-    """Makes the changes, and returns the old and the new bill of the first month."""
+def first_row(catalog, service_plans, changes, commitments=()):
+    """Makes the changes, and returns the cells of the first month's row."""
     services = [
         {"id": f"s{at}", "plan": plan, "since": "2026-01"} for at, plan in enumerate(service_plans)
     ]
     with open("catalog.json", "w") as file:
-        json.dump({"plans": plans, "bundles": bundles}, file)
+        json.dump(catalog, file)
     with open("household.json", "w") as file:
-        json.dump({"services": services}, file)
+        json.dump({"services": services, "commitments": commitments}, file)
 
     arguments = "catalog.json household.json --from 2027-01 --months 1".split() + list(changes)
     output = subprocess.check_output([PROGRAM, *arguments], text=True, timeout=60)
-    return output.splitlines()[-1].split()[1:3]
+    return output.splitlines()[-1].split()
+
+
+def first_bills(plans, bundles, service_plans, changes=("s0",)):
+    """Makes the changes, and returns the old and the new bill of the first month."""
+    return first_row({"plans": plans, "bundles": bundles}, service_plans, changes)[1:3]
 
 
 def bundle(number, lines, amount, excludes):
@@ -58,3 +63,12 @@ extra = {"id": "extra", "price": 2, "requires": [{"plans": ["lite"], "count": 10
 changes = [f"s{n}" for n in range(1000)] + [f"--switch=s{n}=lite" for n in range(1000, 2000)]
 changes += [f"--add=x{n}=extra" for n in range(2000)]
 assert first_bills([line, lite, extra], [], ["line"] * 2000, changes) == ["200000.00", "14000.00"]
+
+# Half of 2,000 lines leave the longest term. Each has 12 months left at 40, and 119,976 at 100.
+catalog = {
+    "plans": [{**line, "intro": {"price": 40, "months": 24}}],
+    "commitments": [{"id": "long", "months": 120000, "percent": 50}],
+}
+ids = [f"s{n}" for n in range(2000)]
+agreement = {"terms": "long", "since": "2026-01", "services": ids}
+assert first_row(catalog, ["line"] * 2000, ids[:1000], [agreement])[3] == "5999040000.00"
