@@ -136,7 +136,9 @@ The provider's [catalog](examples/catalog.json) has these lists, in which each e
 | | `excludes?` | Bundles that it can't share a service with. Either may name the other |
 | | `through?` | The last month in which it's given |
 | `commitments?` | `months` | The term |
-| | `fee?`, `per_month?`, `cap?` | Leaving early costs `fee`, plus `per_month` for each month left, up to `cap` |
+| | `fee?`, `per_month?` | Leaving early costs `fee`, plus `per_month` for each month left |
+| | `percent?` | It also costs this percentage of the leaving services' prices, for each month left |
+| | `cap?` | The most that those three come to together |
 | | `allows?` | Plans that its services may switch to. Any other switch counts as leaving |
 | `gifts?` | `value`, `months` | Leaving early repays `value` × months left ÷ `months` |
 | | `allows?` | As for a commitment |
@@ -145,6 +147,21 @@ A need such as `{"plans": ["a", "b"], "count": 2}` asks for at least two service
 `count` is 1 if it's left out. A service counts toward every need that lists its plan, so "one premium
 line and two more of any kind" is written as one premium line and three of any kind. A bundle is given
 at most once, so write each tier or repeat of an offer as a bundle of its own that excludes the others.
+
+A commitment's `percent` is from 0 to 100, with up to two decimal places, and is 0 if it's left out. A
+gift can't have one. "Half of the monthly price for each month that's left" is:
+
+```json
+{"id": "fiber-contract", "months": 24, "percent": 50}
+```
+
+- Only the commitment's services that leave count: those that are dropped, that end too, or that are
+  switched to a plan that it doesn't allow.
+- Each month that's left counts at that month's price on the old bill, before any bundle. So a switched
+  service counts on its old plan, and a free extra costs nothing. With one introductory month at 25.00
+  left, and then six at 65.00, the percentage is of 415.00.
+- The amount is rounded down to a cent once, for the whole commitment. The report shows it as part of the
+  commitment's fee.
 
 A catalog is refused if a plan's `free_with` leads back to that plan, directly or through other plans'
 `free_with`, whatever the household has. So write a free second line as a plan of its own:
@@ -183,6 +200,8 @@ Proved, for every quote that the library returns:
   total is the sum over all the household's broken agreements. No gift's repayment is more than its
   value, and no fee is above its cap. No two commitments that are listed, and no two gifts, have the
   same terms, start and services.
+- **A commitment's percentage** is of just the prices that [are described above](#the-input), rounded down
+  once. None of it is paid on a service that stays as it is, or whose switch is allowed.
 - **Setup fees.** Each switched or added service is listed once with its new plan's whole fee, no other
   service is, and the total is their sum.
 - **The table** has a row for each month that was asked for, with the totals of that month's bills, the
@@ -243,5 +262,6 @@ of 1:
 
 An effort of 30 answers all ten of the largest, the slowest in 70 s and 1.3 GB. Memory has no limit of
 its own, and grows with the effort. With a hundred or more services and as many bundles, it can pass
-500 MB at an effort of 1. Reading the files, pricing the services and setting aside the bundles that
-they don't qualify for aren't part of the search, and aren't limited.
+500 MB at an effort of 1. Reading the files, pricing the services, working out the exit charges and
+setting aside the bundles that the services don't qualify for aren't part of the search, and aren't
+limited.
