@@ -181,9 +181,9 @@ gifts in one month, for the same services, need two ids in the catalog.
 
 Proved, for every quote that the library returns:
 - **Services.** A dropped service is on none of the new bills. A switched or added one is on all of them,
-  and only on its new plan, a switched one with its old `since` and an added one since the month of the
-  changes. Every service on the new bills has the services that it requires, and none ends that could
-  have gone on. The rest are listed as stranded.
+  and only on its new plan. A switched one keeps its `since`, and an added one starts in the month of the
+  changes. Every service on the new bills has the services that it requires. One that wasn't dropped ends
+  only if it couldn't have gone on, and is then listed as stranded ("Also ends" in the report).
 - **Prices.** A bill has one line for each of its services. An extra is free just when other services
   on that bill qualify it, and some chain of those leads back to a service that isn't a free extra.
   Otherwise a service costs its introductory price for its first months, and its plan's price after.
@@ -192,9 +192,12 @@ Proved, for every quote that the library returns:
   terms take off those services' prices. A bundle is on a bill at most once, and never after its last
   month. No service supports two bundles that exclude each other. Bundles that do share a service can
   together take off more than it costs.
-- **Totals.** A bill's total is its lines less its discounts, or zero if they come to more. All of this
-  holds of both bills, in every month from the changes to the end of the calendar. They're only
-  listed again from a month in which one of them changes.
+- **Totals.** A bill's total is its lines less its discounts, or zero if the discounts come to more.
+- **Every month.** Those rules on prices, discounts and totals hold of the old bill and the new one, in
+  every month from the changes to the end of the calendar.
+- **Repeats.** The bills should only be listed again from a month in which one of them changes. It's only
+  proved that something in them differs, which may be just the order of their discounts. So the report
+  can [show the same bills twice](REVIEWS.md).
 - **Exit charges.** Every agreement that's still running is listed once. It's charged just when one of
   its services ends or is switched to a plan that it doesn't allow, on the terms that it names, and the
   total is the sum over all the household's broken agreements. No gift's repayment is more than its
@@ -207,32 +210,38 @@ Proved, for every quote that the library returns:
 - **The table** has a row for each month that was asked for, with the totals of that month's bills, the
   exit charges and setup fees in the first row alone, and the running sum of what's saved.
 - **The month that's named** is the first from which that sum stays above zero for good, even past the
-  table. None is named only if the new bill ends up the higher one, or the sum isn't above zero in
-  9999-12.
+  table. If no month is named, then either the new bill ends up the higher one, or the sum isn't above
+  zero in 9999-12.
 
 Proved of two quotes for one account:
 - The same changes give the same quote in any order. If one order is refused at the search's limit, so
   is every other, and if `quote_changes` refuses a change, every order gets that same refusal.
 - Making the same changes later never raises a gift's repayment, or the exit charges' total.
 
-It's also proved that the changes listed under [the command](#the-command), a month before something
-starts and a table that runs past 9999-12 are refused, as is `quote_changes` with no change. The only
-other refusals of a quote are that its amounts are too large, and that its search reached the limit.
+Proved of refusals:
+- The wrong changes that are listed under [the command](#the-command) are refused, as is `quote_changes`
+  with no change.
+- A quote is refused if a service or an agreement starts after the month of the changes, or if the table
+  would run past 9999-12.
+- Otherwise a quote is only refused if its amounts are too large, or its search reaches the limit.
 
 Where the proofs stop:
 - **That the grouping is the best one is only tested,** against a model that tries every subset, on up
   to six services and six bundles, and on large accounts with known answers. A bill that left out a
   discount would meet the claims, and the saving is only as right as the bills.
 - **The limit is only tested:** that a search that's cut short is refused, that more effort gives the
-  same quote, that ordinary offers stay within the limit, and how soon a refusal comes.
+  same quote, and how soon a refusal comes. Ordinary offers should stay within the limit, and some are
+  tested to. But [others reach it](REVIEWS.md), such as three tiers of a 20-channel pack that also need
+  television.
 - Also only tested: when amounts count as too large, the need that's given as the reason why a service
   is stranded, which service or plan a refusal names, the order of the services on a new bill, which
   catalogs and households are accepted, reading the files and the command line, and the printed report.
 - It isn't proved that a quote finishes, or that it never panics. An index, a sum or a range that the
   compiler can't show to be safe is checked at run time.
 
-The claims are on `quote` and `quote_changes` in src/cancellation.stet and the four lemmas below them,
-and the package's two calls are proved to be the same. `stet prove --list-claims` prints them.
+The claims are on `quote` and `quote_changes` in src/cancellation.stet and the four lemmas below them.
+The package's calls of those names are proved to give the same answers as those two.
+`stet prove --list-claims` prints the claims.
 
 ## How long it takes
 
