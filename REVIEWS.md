@@ -80,3 +80,69 @@ Each of these was seen, and follows README.md or NOTES.md as they stand, but cou
 - **Following the chain of losses has no limit,** and README.md doesn't list it among the parts that have
   none. With 1,000 services that each require another, of which half end, it takes 6 s, and with 2,000 it
   takes 47 s. With 200 it takes 0.04 s, so no family would notice.
+
+## 2027-01-07, of df9543e
+A second look at the same code, where the review above didn't go. One new bug was found, and it gives no
+wrong amount. The two above are still open. What README.md calls proved wasn't checked again.
+
+### What was tried
+- The best grouping, at larger sizes, against a new exhaustive search: about 9,900 drawn accounts, with 11
+  to 15 services and up to ten bundles, or up to six services and 16 bundles. They had free services,
+  prices of a few cents and all but equal percentages. The discounts on both bills matched to the cent.
+  Another 48 were too large for that search.
+- README.md's advice on writing a catalog, followed word for word: repeats of an offer, and a free second
+  line. That found the bug, and the first two items for the owner.
+- Times for 14 shapes of offer on 12 to 30 channels, families of up to 12 lines whose introductory prices
+  end in different months, 5,000 plans with 2,000 bundles, 1,500 rivals for one line, and a table that
+  runs to 9999-12.
+- About 80 odd inputs: byte order marks, UTF-16 and Latin-1, amounts with exponents or in quotes, a discount
+  of both kinds, deep nesting, linked files, repeated options, a full disk, and ids that are empty, wide or
+  like options. None panicked or was misread.
+
+### Bug 3: "10% off each channel" gets no quote for 18 channels
+**Input.** Eighteen channels cost 1.00 to 18.00. The offer is written as README.md says to write a repeat:
+a bundle for each, which excludes the others.
+
+```python
+import json
+channels = [f"c{n}" for n in range(1, 19)]
+plans = [{"id": c, "price": int(c[1:])} for c in channels]
+bundles = [{"id": f"off-{n}", "needs": [{"plans": channels}], "discount": {"percent": 10},
+            "excludes": [f"off-{m}" for m in range(n)]} for n in range(len(channels))]
+services = [{"id": c, "plan": c, "since": "2026-05"} for c in channels]
+json.dump({"plans": plans, "bundles": bundles}, open("tmp/catalog.json", "w"))
+json.dump({"services": services}, open("tmp/household.json", "w"))
+```
+
+    tmp/unbundle tmp/catalog.json tmp/household.json c1 --from 2027-02
+
+**Right answer.** Bills of 153.90 and 153.00, within seconds. The bundles are all alike and there's one for
+every channel, so each channel gets its 10%. README.md says that ordinary offers should stay within the
+limit. With a bundle that names just its own channel, the same offer takes under 0.1 s.
+
+**What it did.** It exits with 2 after about 2 s: "too many bundles compete to find the best grouping".
+`--effort 2` gives the right bills. With `--effort 1000`, 20 channels take 15 s, 22 take 76 s, and 24 take
+280 s. With prices drawn from 1.99 to 19.99, 15 channels are refused, as are 20 with "15% off each pair".
+Unlike in bug 1, each bundle has just one need. As there, NOTES.md permits a refusal at the limit, so the
+fault is that so plain an offer reaches it.
+
+### For the owner to decide
+Each of these was seen, and follows README.md or NOTES.md as they stand, but could hurt a family. The first
+three give a wrong idea of the saving, with no warning.
+- **README.md's "free second line" makes any number of lines free.** With its two plans and four lines at
+  30.00, switching three to "second-line" is quoted a bill of 30.00. With two of each, dropping a paid line
+  leaves both second lines free, and is shown to save 30.00 a month. If each paid line earns one free one,
+  it saves nothing. `free_with` can't say how many extras a service makes free.
+- **README.md's advice on repeats fails if they share a service.** Take "10.00 off each line, with fiber",
+  fiber at 60.00 and three lines at 30.00. As three bundles that exclude each other, only one is given, so
+  the bill is 140.00 and not 120.00, and dropping fiber is shown to save 50.00 where it saves 30.00. Without
+  `excludes`, one line keeps all three discounts when the other two are dropped. Tiers of fiber with one,
+  two and three lines are right, but README.md doesn't say to write it that way.
+- **Two needs with the same plans are met by one service.** A bundle that lists "a or b" twice, for "any
+  two", is accepted, and is still given when only one service is left.
+- **Offers that a family can't get can cost it its quote.** Bug 3's offer on 16 channels is quoted in 1 s.
+  It's refused once the catalog has two offers that end in 2027-03 and 2027-04, on a plan that the family
+  doesn't have. So a provider's whole catalog reaches the limit much sooner than README.md's times suggest.
+- **Nothing says that waiting a month would be cheaper.** In the example, `internet --from 2028-04` costs
+  158.33 and saves money from 2029-11. From 2028-05 it costs nothing, and saves money at once. The only hint
+  is the 1 under "Months left".
