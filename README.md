@@ -164,11 +164,15 @@ gift can't have one. "Half of the monthly price for each month that's left" is:
   commitment's fee.
 
 A catalog is refused if a plan's `free_with` leads back to that plan, directly or through other plans'
-`free_with`, whatever the household has. So write a free second line as a plan of its own:
+`free_with`, whatever the household has. So write "each paid line earns a free one" with a plan of its own:
 
 ```json
-{"id": "line", "price": 30},
-{"id": "second-line", "price": 30, "free_with": [{"plans": ["line"]}]}
+{
+  "plans": [
+    {"id": "line", "price": 30},
+    {"id": "second-line", "price": 30, "free_with": [{"plans": ["line"]}]}
+  ]
+}
 ```
 
 The [household](examples/household.json) has `services`, each with an `id`, a `plan` and the month
