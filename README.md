@@ -147,6 +147,34 @@ A need such as `{"plans": ["a", "b"], "count": 2}` asks for at least two service
 `count` is 1 if it's left out. A service counts toward every need that lists its plan, so "one premium
 line and two more of any kind" is written as one premium line and three of any kind. A bundle is given
 at most once, so write each tier or repeat of an offer as a bundle of its own that excludes the others.
+This is "10.00 off each line, with fiber", for up to three lines:
+
+```json
+{
+  "plans": [{"id": "fiber", "price": 60}, {"id": "line", "price": 30}],
+  "bundles": [
+    {"id": "one", "needs": [{"plans": ["fiber"]}, {"plans": ["line"]}],
+     "discount": {"amount": 10}},
+    {"id": "two", "needs": [{"plans": ["fiber"]}, {"plans": ["line"]}],
+     "discount": {"amount": 10}, "excludes": ["one"]},
+    {"id": "three", "needs": [{"plans": ["fiber"]}, {"plans": ["line"]}],
+     "discount": {"amount": 10}, "excludes": ["one", "two"]}
+  ]
+}
+```
+
+This is "5.00 off two lines, or 9.00 off three":
+
+```json
+{
+  "plans": [{"id": "line", "price": 30}],
+  "bundles": [
+    {"id": "two", "needs": [{"plans": ["line"], "count": 2}], "discount": {"amount": 5}},
+    {"id": "three", "needs": [{"plans": ["line"], "count": 3}], "discount": {"amount": 9},
+     "excludes": ["two"]}
+  ]
+}
+```
 
 A commitment's `percent` is from 0 to 100, with up to two decimal places, and is 0 if it's left out. A
 gift can't have one. "Half of the monthly price for each month that's left" is:
