@@ -32,9 +32,9 @@
     No discount reduces it, and it's no exit charge.
 15. I never pay a commitment's percentage on a service that stays as it is, or whose switch is allowed.
 16. A catalog without a commitment's `percent` gives the same quotes as before there was one, as fast.
+17. An offer that I write as README.md advises gives the bills that its words promise.
 
 ## Other rules
-- Two bundles that exclude each other can both be given, if no service supports both.
 - The provider gives the grouping with the largest discount in every month, whether or not the family
   changes anything. A family that's on a worse grouping today would save more than is shown.
 - Changes start to save money in the first month from which the total saved, after exit charges and

@@ -145,36 +145,7 @@ The provider's [catalog](examples/catalog.json) has these lists, in which each e
 
 A need such as `{"plans": ["a", "b"], "count": 2}` asks for at least two services on those plans.
 `count` is 1 if it's left out. A service counts toward every need that lists its plan, so "one premium
-line and two more of any kind" is written as one premium line and three of any kind. A bundle is given
-at most once, so write each tier or repeat of an offer as a bundle of its own that excludes the others.
-This is "10.00 off each line, with fiber", for up to three lines:
-
-```json
-{
-  "plans": [{"id": "fiber", "price": 60}, {"id": "line", "price": 30}],
-  "bundles": [
-    {"id": "one", "needs": [{"plans": ["fiber"]}, {"plans": ["line"]}],
-     "discount": {"amount": 10}},
-    {"id": "two", "needs": [{"plans": ["fiber"]}, {"plans": ["line"]}],
-     "discount": {"amount": 10}, "excludes": ["one"]},
-    {"id": "three", "needs": [{"plans": ["fiber"]}, {"plans": ["line"]}],
-     "discount": {"amount": 10}, "excludes": ["one", "two"]}
-  ]
-}
-```
-
-This is "5.00 off two lines, or 9.00 off three":
-
-```json
-{
-  "plans": [{"id": "line", "price": 30}],
-  "bundles": [
-    {"id": "two", "needs": [{"plans": ["line"], "count": 2}], "discount": {"amount": 5}},
-    {"id": "three", "needs": [{"plans": ["line"], "count": 3}], "discount": {"amount": 9},
-     "excludes": ["two"]}
-  ]
-}
-```
+line and two more of any kind" is written as one premium line and three of any kind.
 
 A commitment's `percent` is from 0 to 100, with up to two decimal places, and is 0 if it's left out. A
 gift can't have one. "Half of the monthly price for each month that's left" is:
@@ -191,23 +162,70 @@ gift can't have one. "Half of the monthly price for each month that's left" is:
 - The amount is rounded down to a cent once, for the whole commitment. The report shows it as part of the
   commitment's fee.
 
-A catalog is refused if a plan's `free_with` leads back to that plan, directly or through other plans'
-`free_with`, whatever the household has. So write "each paid line earns a free one" with a plan of its own:
-
-```json
-{
-  "plans": [
-    {"id": "line", "price": 30},
-    {"id": "second-line", "price": 30, "free_with": [{"plans": ["line"]}]}
-  ]
-}
-```
+**`free_with` makes every service on its plan free, however many there are.** It can't give one free
+service for each paid one, so write that [with bundles](#offers-that-repeat-or-have-tiers). A catalog is
+refused if a plan's `free_with` leads back to that plan, directly or through other plans' `free_with`,
+whatever the household has.
 
 The [household](examples/household.json) has `services`, each with an `id`, a `plan` and the month
 `since` which it's billed. Its `commitments?` and `gifts?` each name their `terms` in the catalog, a
 month `since`, and the `services` that all have to be kept. Two commitments, or two gifts, with the same
 `terms`, `since` and `services` in any order are refused as one that was entered twice. So two like
 gifts in one month, for the same services, need two ids in the catalog.
+
+### Offers that repeat or have tiers
+
+A bundle is given at most once, and `excludes` only keeps two bundles from sharing a service. So these
+offers take several bundles.
+
+**If each repeat has services of its own,** write a like bundle for each time that the offer may be given,
+and have them all exclude each other. That suits 10% off each channel, or 15% off each pair. This is
+"each paid line earns a free one", for up to four lines of one price, which are all on one plan:
+
+```json
+{
+  "plans": [{"id": "line", "price": 30}],
+  "bundles": [
+    {"id": "first-pair", "needs": [{"plans": ["line"], "count": 2}], "discount": {"percent": 50}},
+    {"id": "second-pair", "needs": [{"plans": ["line"], "count": 2}], "discount": {"percent": 50},
+     "excludes": ["first-pair"]}
+  ]
+}
+```
+
+**If the repeats share a service,** only one of those bundles would be given. Write tiers that exclude each
+other instead, each with the whole amount for its count. This is "10.00 off each line, with fiber", for up
+to three lines. A `percent` would be taken off the fiber too.
+
+```json
+{
+  "plans": [{"id": "fiber", "price": 60}, {"id": "line", "price": 30}],
+  "bundles": [
+    {"id": "one", "needs": [{"plans": ["fiber"]}, {"plans": ["line"]}],
+     "discount": {"amount": 10}},
+    {"id": "two", "needs": [{"plans": ["fiber"]}, {"plans": ["line"], "count": 2}],
+     "discount": {"amount": 20}, "excludes": ["one"]},
+    {"id": "three", "needs": [{"plans": ["fiber"]}, {"plans": ["line"], "count": 3}],
+     "discount": {"amount": 30}, "excludes": ["one", "two"]}
+  ]
+}
+```
+
+**Tiers that exclude each other are given together** if there are services enough for both, as when five
+lines get a tier for two and a tier for three. A household only gets one tier if they all need a service
+that it has just one of, such as its television, or an account that's listed as a service and costs
+nothing. Tiers that are amounts can instead exclude nothing, and each take off just what it adds to the
+one before. This is "5.00 off two lines, or 9.00 off three", once for a household:
+
+```json
+{
+  "plans": [{"id": "line", "price": 30}],
+  "bundles": [
+    {"id": "two", "needs": [{"plans": ["line"], "count": 2}], "discount": {"amount": 5}},
+    {"id": "third", "needs": [{"plans": ["line"], "count": 3}], "discount": {"amount": 4}}
+  ]
+}
+```
 
 ## What's proved, and what's tested
 
@@ -268,6 +286,8 @@ Where the proofs stop:
 - Also only tested: when amounts count as too large, the need that's given as the reason why a service
   is stranded, which service or plan a refusal names, the order of the services on a new bill, which
   catalogs and households are accepted, reading the files and the command line, and the printed report.
+  The three [sample offers](#offers-that-repeat-or-have-tiers) are read from this page, and tested on
+  every small household.
 - It isn't proved that a quote finishes, or that it never panics. An index, a sum or a range that the
   compiler can't show to be safe is checked at run time.
 

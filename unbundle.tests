@@ -65,7 +65,7 @@ test "a free extra can make another one free" {
   expect row.old_bill == 60.00 and row.new_bill == 10.00
 }
 
-test "a free second line is a plan of its own" {
+test "free_with makes every service on its plan free, however many there are" {
   plans = [
     Plan { id: "line", price: 30 },
     Plan { id: "second-line", price: 30, free_with: [Need { plans: ["line"] }] },
@@ -74,6 +74,9 @@ test "a free second line is a plan of its own" {
   account = Account(Catalog { plans }, household_on(["line", "second-line"]))
   row = quote(account, [each("s0", "s1")], month("2027-02")).months[0]
   expect row.old_bill == 30.00 and row.new_bill == 30.00
+
+  home = household_on(["line", "second-line", "second-line", "second-line"])
+  expect quote(Account(Catalog { plans }, home), [], month("2027-02")).months[0].old_bill == 30.00
 }
 
 test "like gifts from different months are both repaid" {
