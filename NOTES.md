@@ -1,11 +1,7 @@
 # Notes
 
 ## Open questions
-- Which month's price does a commitment's `percent` use, if an introductory price ends during the term?
-  The ticket says "the prices on the old bill", and in none of its cases does a price change in the months
-  that are left. Each of those months counts at its own price on the old bill. Using the first month's
-  price for them all would break rule 10: with the ticket's catalog, "tv-contract" would cost 99.75 from
-  2027-04 and 120.00 from 2027-05. It costs 120.00 from both.
+None.
 
 ## Rules that must always hold
 1. I never get a discount, or an extra for free, without the services that qualify for it, nor on the
