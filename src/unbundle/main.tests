@@ -204,6 +204,43 @@ test "two lines can't make each other free" with scenarios {
   })
 }
 
+// Drops the first of two services that cost 20.00 each. The catalog also has these entries.
+fn drop_one_of_two(plan: Str = "", bundle: Str = "") -> CommandResult {
+  plans = `{"id": "a", "price": 20}, {"id": "b", "price": 20}` + plan
+  write_file("offers", `{"plans": [` + plans + `], "bundles": [` + bundle + `]}`)
+  write_file("home", json.encode(household_on(["a", "b"])))
+  run_command("offers home s0 --from 2027-02 --months 1")
+}
+
+fn any_two(needs: Str) -> Text {
+  `{"id": "any-two", "discount": {"amount": 8}, "needs": ` + needs + `}`
+}
+
+test "a need that's listed twice is refused, whatever its count" with scenarios {
+  needs = each(
+    `[{"plans": ["a", "b"]}, {"plans": ["b", "a"]}]`,
+    `[{"plans": ["a", "b"]}, {"plans": ["b", "a"], "count": 2}]`,
+  )
+  advice = "has two needs with the same plans; write one need with a count"
+  with_tool(() => {
+    expect drop_one_of_two(bundle: any_two(needs)) == refusal(`the bundle "any-two" ` + advice)
+    for field in ["requires", "free_with"] {
+      plan = `, {"id": "third", "price": 1, "` + field + `": ` + needs + `}`
+      expect drop_one_of_two(plan) == refusal(`the plan "third" ` + advice)
+    }
+  })
+}
+
+test "any two is written with a count, and needs may overlap" with scenarios {
+  needs = each(
+    `[{"plans": ["a", "b"], "count": 2}]`,
+    `[{"plans": ["a"]}, {"plans": ["a", "b"], "count": 2}]`,
+  )
+  with_tool(() => {
+    expect drop_one_of_two(bundle: any_two(needs)).stdout.contains("\n2027-02     32.00     20.00 ")
+  })
+}
+
 test "an agreement that's entered twice isn't charged twice" with scenarios {
   kind = each("gift", "commitment")
   with_tool(() => {
