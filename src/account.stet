@@ -9,6 +9,7 @@ pub type Account { pub readonly catalog: Catalog, pub readonly household: Househ
   claim are_distinct(@household.services)
   claim are_different(@household.commitments) and are_different(@household.gifts)
   claim @catalog.has_no_free_circle()
+  claim @catalog.has_no_repeated_need()
   // Each service and agreement names exactly one entry of the catalog.
   claim @catalog.has_unique_ids()
   claim every service in @household.services { @catalog.plans.any(plan => plan.id == service.plan) }

@@ -118,6 +118,25 @@ fn check_needs(needs: [Need], plans: Set<Text>) {
   for need in needs { check_known(:plan, need.plans, plans) }
 }
 
+// Of any two needs, one lists a plan that the other doesn't.
+spec fn differ_in_plans(needs: [Need]) -> Bool {
+  every i, a in needs {
+    every j, b in needs {
+      if i != j {
+        a.plans.any(id => not b.plans.has(id)) or b.plans.any(id => not a.plans.has(id))
+      }
+    }
+  }
+}
+
+internal spec fn Catalog.has_no_repeated_need(self) -> Bool {
+  opaque
+
+  @bundles.all(bundle => differ_in_plans(bundle.needs)) and every plan in @plans {
+    differ_in_plans(plan.requires) and if plan.free_with is some(needs) { differ_in_plans(needs) }
+  }
+}
+
 // Following `free_with` from this plan leads back to it, so its services could make each other
 // free, and the catalog doesn't say which of them is paid.
 pub data FreeCircle { plan: Text }
