@@ -145,7 +145,9 @@ The provider's [catalog](examples/catalog.json) has these lists, in which each e
 
 A need such as `{"plans": ["a", "b"], "count": 2}` asks for at least two services on those plans.
 `count` is 1 if it's left out. A service counts toward every need that lists its plan, so "one premium
-line and two more of any kind" is written as one premium line and three of any kind.
+line and two more of any kind" is written as one premium line and three of any kind. Listing a need twice
+wouldn't ask for two services, so a catalog is refused if one list of needs has two with the same plans,
+in any order and whatever their counts. Write one need with a `count`.
 
 A commitment's `percent` is from 0 to 100, with up to two decimal places, and is 0 if it's left out. A
 gift can't have one. "Half of the monthly price for each month that's left" is:
@@ -274,6 +276,8 @@ Proved of refusals:
 - A quote is refused if a service or an agreement starts after the month of the changes, or if the table
   would run past 9999-12.
 - Otherwise a quote is only refused if its amounts are too large, or its search reaches the limit.
+- No account is accepted whose catalog has two needs with the same plans in one `needs`, `requires` or
+  `free_with`.
 
 Where the proofs stop:
 - **That the grouping is the best one is only tested,** against a model that tries every subset, on up

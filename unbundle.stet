@@ -64,6 +64,7 @@ pub type Month = cancellation.Month
 pub type BadId = catalog.BadId
 pub type Kind = catalog.Kind
 pub type FreeCircle = catalog.FreeCircle
+pub type RepeatedNeed = catalog.RepeatedNeed
 pub type RepeatedAgreement = accounts.RepeatedAgreement
 pub type Unsupported = accounts.Unsupported
 

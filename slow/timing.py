@@ -25,10 +25,16 @@ def draw_plan(rng, name):
     }
 
 
+def needs_on(plan_lists, count=1):
+    """Makes a need for each list, but for those that repeat another's plans, which are refused."""
+    different = {frozenset(plans): plans for plans in plan_lists}
+    return [{"plans": plans, "count": count} for plans in different.values()]
+
+
 def draw_bundle(rng, number):
     return {
         "id": f"b{number}",
-        "needs": [{"plans": rng.sample(PLANS, 3)} for _ in range(rng.choice([2, 3]))],
+        "needs": needs_on([rng.sample(PLANS, 3) for _ in range(rng.choice([2, 3]))]),
         "discount": (
             {"percent": rng.randint(5, 25)} if rng.random() < 0.5 else {"amount": rng.randint(5, 30)}
         ),

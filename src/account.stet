@@ -1,7 +1,9 @@
 // A household together with its provider's catalog, checked to fit each other.
 import json
 import time { YearMonth }
-import ./catalog { BadId, Catalog, FreeCircle, Kind, Need, Plan, check_known, unique_ids }
+import ./catalog {
+  BadId, Catalog, FreeCircle, Kind, Need, Plan, RepeatedNeed, as_set, check_known, unique_ids,
+}
 import ./household { Agreement, Household, Service, are_different, are_distinct, meets }
 import ./terms { Commitment, Gift }
 
@@ -42,9 +44,10 @@ pub RepeatedAgreement is Shown {
 }
 
 pub fn Account.new(take offers: Catalog, take home: Household) -> Account
-    fails BadId | FreeCircle | RepeatedAgreement | Unsupported {
+    fails BadId | FreeCircle | RepeatedNeed | RepeatedAgreement | Unsupported {
   offers.check_ids()
   offers.check_free_with()
+  offers.check_repeated_needs()
   services = unique_ids(:service, home.services.map(service => service.id))
   plans = Set.of(offers.plans.map(plan => plan.id))
   check_known(:plan, home.services.map(service => service.plan), plans)
@@ -90,16 +93,6 @@ fn check_listed_once(kind: Kind, agreements: [Agreement]) {
   } by {
     same_members_sorted(as_set(a.services), as_set(b.services), (x, y) => x < y)
   }
-}
-
-// Gives the same list for the same items, in whatever order and however often they're named.
-pub fn as_set<T: Ordered + Copy>(items: [T]) -> List<T> {
-  claim result.strictly_sorted((a, b) => a < b)
-  claim every item: T { result.has(item) == items.has(item) }
-
-  var sorted = items.sorted()
-  sorted.dedup()
-  sorted
 }
 
 // Returns the named services in the household's order, so that the order of `ids` leaves no trace.

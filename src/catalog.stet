@@ -118,6 +118,17 @@ fn check_needs(needs: [Need], plans: Set<Text>) {
   for need in needs { check_known(:plan, need.plans, plans) }
 }
 
+// One of this bundle's or plan's lists has two needs with the same plans. A service counts toward
+// both, so they don't ask for two services, as they seem to.
+pub data RepeatedNeed { kind: Kind, id: Text }
+
+pub RepeatedNeed is Shown {
+  fn text(self) -> Text {
+    owner = "the {@kind.name} {json.quote(@id)}"
+    "{owner} has two needs with the same plans; write one need with a count"
+  }
+}
+
 // Of any two needs, one lists a plan that the other doesn't.
 spec fn differ_in_plans(needs: [Need]) -> Bool {
   every i, a in needs {
@@ -134,6 +145,41 @@ internal spec fn Catalog.has_no_repeated_need(self) -> Bool {
 
   @bundles.all(bundle => differ_in_plans(bundle.needs)) and every plan in @plans {
     differ_in_plans(plan.requires) and if plan.free_with is some(needs) { differ_in_plans(needs) }
+  }
+}
+
+internal fn Catalog.check_repeated_needs(self) {
+  claim if succeeds { @has_no_repeated_need() }
+
+  for plan in @plans {
+    check_plans_differ(:plan, plan.id, plan.requires)
+    if plan.free_with is some(needs) { check_plans_differ(:plan, plan.id, needs) }
+  }
+
+  for bundle in @bundles { check_plans_differ(:bundle, bundle.id, bundle.needs) }
+}
+
+fn check_plans_differ(kind: Kind, id: Str, needs: [Need]) {
+  claim if succeeds { differ_in_plans(needs) }
+
+  keys = needs.map(need => as_set(need.plans))
+  var seen = Set<List<Text>>()
+  for key in keys {
+    if not seen.add(key) { fail RepeatedNeed { kind, id } }
+  }
+
+  prove every i in 0..keys.size {
+    every j in 0..i { keys[i] != keys[j] }
+  }
+
+  prove every a in needs {
+    every b in needs {
+      if a.plans.all(plan => b.plans.has(plan)) and b.plans.all(plan => a.plans.has(plan)) {
+        as_set(a.plans) == as_set(b.plans)
+      }
+    }
+  } by {
+    same_members_sorted(as_set(a.plans), as_set(b.plans), (x, y) => x < y)
   }
 }
 
@@ -207,4 +253,14 @@ fn Catalog.free_links(self) -> List<(Int, Int)> {
   }
 
   links
+}
+
+// Gives the same list for the same items, in whatever order and however often they're named.
+pub fn as_set<T: Ordered + Copy>(items: [T]) -> List<T> {
+  claim result.strictly_sorted((a, b) => a < b)
+  claim every item: T { result.has(item) == items.has(item) }
+
+  var sorted = items.sorted()
+  sorted.dedup()
+  sorted
 }

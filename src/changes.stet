@@ -3,8 +3,8 @@ part proofs/changes
 
 import json
 import time { YearMonth }
-import ./account { Account, as_set }
-import ./catalog { BadId, Catalog, Need }
+import ./account { Account }
+import ./catalog { BadId, Catalog, Need, as_set }
 import ./household { Household, Service, are_distinct, have_likes_in }
 
 // These all happen together. Their order doesn't matter, and one that's named twice counts once.

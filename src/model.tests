@@ -7,7 +7,7 @@ import ./account { Account, RepeatedAgreement, Unsupported }
 import ./billing { Bill, bill_for }
 import ./budget { Budget, TooManyBundles, steps_per_effort }
 import ./cancellation { Quote }
-import ./catalog { BadId, Bundle, Catalog, FreeCircle, Intro, Need, Plan }
+import ./catalog { BadId, Bundle, Catalog, FreeCircle, Intro, Need, Plan, RepeatedNeed }
 import ./changes { BadChange, Changes, Choice }
 import ./helpers { household_on }
 import ./household { Agreement, Household, Service }
@@ -234,12 +234,23 @@ fn draw_ids(edit rng: Rng, prefix: Str, below: Int) -> List<Text> {
   List.filled_by(1 + rng.below(2), _ => "{prefix}{rng.below(below)}")
 }
 
+fn draw_need(edit rng: Rng, below: Int) -> Need {
+  Need { plans: draw_ids(edit rng, "p", below), count: 1 + rng.below(4) / 3 }
+}
+
+// Needs with the same plans are refused, so this keeps the one of them that asks for the most.
+fn merged(needs: [Need]) -> List<Need> {
+  var kept = List<Need>()
+  for need in needs.sorted_by(each => -each.count) {
+    if kept.all(each => Set.of(each.plans) != Set.of(need.plans)) { kept.push(need) }
+  }
+
+  kept
+}
+
 fn draw_needs(edit rng: Rng, below: Int = plan_count) -> List<Need> {
   most = if rng.below(4) == 0 { 5 } else { 2 }  // Long lists are seldom met, so they're kept rare.
-  List.filled_by(1 + rng.below(most), _ => Need {
-    plans: draw_ids(edit rng, "p", below),
-    count: 1 + rng.below(4) / 3,
-  })
+  merged(List.filled_by(1 + rng.below(most), _ => draw_need(edit rng, below)))
 }
 
 fn draw_plan(edit rng: Rng, at: Int) -> Plan {
@@ -523,6 +534,25 @@ test "a catalog is refused just when free_with has a circle, and a plan in it is
   expect world.plans_in_circles().is_empty()
 }
 
+test "a catalog is refused just when one list has two needs with the same plans" (seed: u64) {
+  var rng = random.new(seed)
+  lists = List.filled_by(3, _ => List.filled_by(1 + rng.below(3), _ => draw_need(edit rng, 3)))
+  extra = Plan { id: "extra", price: 1, requires: lists[0], free_with: lists[1] }
+  offers = Catalog {
+    plans: List.filled_by(3, at => Plan { id: "p{at}", price: 1 }) + [extra],
+    bundles: [Bundle { id: "offer", needs: lists[2], discount: :amount(1) }],
+  }
+
+  repeats = lists.map(needs => merged(needs).size < needs.size)
+  _ = Account(offers, household_on([])) catch RepeatedNeed { kind, id } {
+    expect (kind, id) == (:plan, "extra") and (repeats[0] or repeats[1])
+      or (kind, id) == (:bundle, "offer") and repeats[2]
+    return
+  }
+
+  expect not repeats.has(true)
+}
+
 test "a household is refused just when an agreement is repeated, and its terms are named" (
   seed: u64,
 ) {
@@ -589,10 +619,10 @@ fn draw_varied_world(edit rng: Rng) -> World {
   for at in 0..4 {
     bundles.push(Bundle {
       id: "b{at}",
-      needs: List.filled_by(1 + rng.below(2), _ => Need {
+      needs: merged(List.filled_by(1 + rng.below(2), _ => Need {
         plans: draw_ids(edit rng, "p", ids.size) + ids.filter(_ => rng.below(3) != 0),
         count: 1 + rng.below(3),
-      }),
+      })),
       discount: if rng.below(3) == 0 {
         :percent(Percent.units(rng.below(100_01)))
       } else {

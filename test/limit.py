@@ -9,7 +9,7 @@ from concurrent.futures import ThreadPoolExecutor
 
 sys.dont_write_bytecode = True
 sys.path.append(str(pathlib.Path(__file__).resolve().parents[1] / "slow"))
-from timing import draw_account
+from timing import draw_account, needs_on
 from support.built import PROGRAM
 
 
@@ -78,10 +78,7 @@ def hard_account(seed, channels, copies, bundles, needs, count, rivalry, months)
     offers = [
         {
             "id": f"b{number}",
-            "needs": [
-                {"plans": rng.sample(names, (channels + 1) // 2), "count": count}
-                for _ in range(needs)
-            ],
+            "needs": needs_on([rng.sample(names, (channels + 1) // 2) for _ in range(needs)], count),
             "discount": {"percent": rng.randint(5, 25)},
             "excludes": [f"b{other}" for other in range(number) if rng.random() < rivalry],
             "through": f"{2028 + number % months // 12}-{1 + number % months % 12:02}",
