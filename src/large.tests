@@ -189,3 +189,24 @@ test "a dearer channel goes to the lower tier if rounding then loses less" {
   bill = drop_last_channel(prices, terms).periods[0].old_bill
   expect bill.awards.sum(award => award.discount.units) == 35_65
 }
+
+// Channel n costs n times this many cents.
+fn rising(count: Int, step: Int) -> List<Int> { List.filled_by(count, at => step * (at + 1)) }
+
+// Writes a repeat as README.md advises, and quotes dropping the first of these channels.
+fn with_repeats(prices: [Int], copies: Int, count: Int, percent: Percent) -> Quote {
+  drop_last_channel(prices.reversed(), List.filled(copies, (count, percent)))
+}
+
+fn first_bills(answer: Quote) -> Text {
+  "{answer.months[0].old_bill} and {answer.months[0].new_bill}"
+}
+
+test "10% off each of 18 or 30 channels" {
+  expect first_bills(with_repeats(rising(18, 1_00), 18, 1, 10)) == "153.90 and 153.00"
+  expect first_bills(with_repeats(rising(30, 1_07), 30, 1, 10)) == "447.93 and 446.96"
+}
+
+test "15% off each pair of 20 channels" {
+  expect first_bills(with_repeats(rising(20, 1_07), 10, 2, 15)) == "191.00 and 190.42"
+}
