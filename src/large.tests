@@ -5,7 +5,7 @@ import ../unbundle { quote }
 import ./account { Account }
 import ./billing { Bill }
 import ./cancellation { Quote }
-import ./catalog { Bundle, Catalog, Need, Plan }
+import ./catalog { Bundle, Catalog, Discount, Need, Plan }
 import ./helpers { household_on, month }
 import ./money { Money, Percent }
 
@@ -82,12 +82,20 @@ fn percent_tiers(channels: [Text], terms: [(Int, Percent)]) -> List<Bundle> {
   })
 }
 
-// Quotes dropping the last of these channels, whose prices are in cents.
-fn drop_last_channel(prices: [Int], terms: [(Int, Percent)]) -> Quote {
+// The channels' prices are in cents.
+fn channel_catalog(prices: [Int], terms: [(Int, Percent)]) -> Catalog {
   plans = List.filled_by(prices.size, at => Plan { id: "c{at}", price: Money.units(prices[at]) })
-  channels = plans.map(plan => plan.id)
-  offers = Catalog { plans, bundles: percent_tiers(channels, terms) }
-  quote(Account(offers, household_on(channels)), ["s{prices.size - 1}"], month("2027-02"), 1)
+  Catalog { bundles: percent_tiers(plans.map(plan => plan.id), terms), plans }
+}
+
+// The household has a service on each plan, and drops the last.
+fn drop_last(offers: Catalog) -> Quote {
+  home = household_on(offers.plans.map(plan => plan.id))
+  quote(Account(offers, home), ["s{offers.plans.size - 1}"], month("2027-02"), 1)
+}
+
+fn drop_last_channel(prices: [Int], terms: [(Int, Percent)]) -> Quote {
+  drop_last(channel_catalog(prices, terms))
 }
 
 // Each award's discount, and the prices of its cheapest and its dearest channel.
@@ -209,4 +217,76 @@ test "10% off each of 18 or 30 channels" {
 
 test "15% off each pair of 20 channels" {
   expect first_bills(with_repeats(rising(20, 1_07), 10, 2, 15)) == "191.00 and 190.42"
+}
+
+// Some lists are far apart, some are a few cents apart, and some have ties or all end alike.
+fn draw_prices(edit rng: Rng, count: Int) -> List<Int> {
+  lowest = [0, rng.below(30_00)][rng.below(2)]
+  step = [1, 1, 50, 1_00][rng.below(4)]
+  spread = [3, 20, 40, 2_000][rng.below(4)]
+  List.filled_by(count, _ => lowest + step * rng.below(spread))
+}
+
+fn cents_off(discount: Discount, price: Int) -> Int {
+  match discount {
+    :amount(amount) => min(amount.units, price)
+    :percent(percent) => price * percent.units / 100_00
+  }
+}
+
+// Tries every way to put channels in groups of `count`, with `spare` of them in none.
+type Splits {
+  prices: List<Int>,
+  count: Int,
+  discount: Discount,
+  known: Map<(Int, Int), Int> = Map(),
+}
+
+// `used` has a bit for each channel that's dealt with. The first that isn't is spare, or starts a
+// group.
+fn Splits.best(edit self, used: Int, spare: Int) -> Int {
+  if @known.get((used, spare)) is some(most) { return most }
+  var first = 0
+  while (used & (1 << first)) != 0 { first += 1 }
+  if @prices.size - (used.count_ones()) == spare { return 0 }
+
+  var most = @best_with(used | (1 << first), spare, first + 1, @count - 1, @prices[first])
+  if spare > 0 { most = max(most, @best(used | (1 << first), spare - 1)) }
+  @known[(used, spare)] = most
+  most
+}
+
+// A group costs `price` so far, and takes `missing` more channels, from the one at `from` on.
+fn Splits.best_with(edit self, used: Int, spare: Int, from: Int, missing: Int, price: Int) -> Int {
+  if missing == 0 { return cents_off(@discount, price) + @best(used, spare) }
+
+  var most = 0
+  for at in from..@prices.size {
+    if (used & (1 << at)) != 0 { continue }
+    most = max(most, @best_with(used | (1 << at), spare, at + 1, missing - 1, price + @prices[at]))
+  }
+
+  most
+}
+
+test "an offer on each channel, pair or three gets its best, whatever they cost" (seed: u64) {
+  set_time_limit(120s)
+  var rng = random.new(seed)
+  (count, size) = [(1, 30), (2, 20), (3, 15)][rng.below(3)]
+  prices = draw_prices(edit rng, size)
+  copies = size / count + [0, 0, 2, -1, -3][rng.below(5)]
+  discount: Discount = match rng.below(4) {
+    0 => :amount(Money.units(count * prices[0]))  // Cheaper groups stop at their price.
+    1 => :percent(Percent.units(rng.below(100_01)))
+    else => :percent(Percent.units(5_00 * (1 + rng.below(4))))
+  }
+
+  var offers = channel_catalog(prices, List.filled(copies, (count, 0)))
+  for edit bundle in offers.bundles { bundle.discount = discount }
+  period = drop_last(offers).periods[0]
+  for (bill, billed) in [(period.old_bill, prices[..]), (period.new_bill, prices[..size - 1])] {
+    var splits = Splits { prices: billed, count, discount }
+    spare = billed.size - count * min(copies, billed.size / count)
+    expect bill.awards.sum(award => award.discount.units) == splits.best(0, spare)
+  }
 }

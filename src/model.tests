@@ -635,12 +635,15 @@ fn draw_varied_world(edit rng: Rng) -> World {
   World { offers: Catalog { plans, bundles }, home: household_on(ids) }
 }
 
-test "a household on many plans gets the model's best discount" (seed: u64) {
-  var rng = random.new(seed)
-  world = draw_varied_world(edit rng)
+fn expect_best_discount(world: World) {
   bill = quote(Account(world.offers, world.home), [], month_at(cancel_month), 1).periods[0].old_bill
   expect bill.awards.sum(award => award.discount.units)
     == world.best_discount(world.everyone(), cancel_month, [])
+}
+
+test "a household on many plans gets the model's best discount" (seed: u64) {
+  var rng = random.new(seed)
+  expect_best_discount(draw_varied_world(edit rng))
 }
 
 // Tiers on a few channels, whose prices and percentages are often so close that rounding decides.
@@ -679,10 +682,37 @@ fn draw_tiered_world(edit rng: Rng) -> World {
 
 test "tiers get the model's best discount, to the cent" (seed: u64) {
   var rng = random.new(seed)
-  world = draw_tiered_world(edit rng)
-  bill = quote(Account(world.offers, world.home), [], month_at(cancel_month), 1).periods[0].old_bill
-  expect bill.awards.sum(award => award.discount.units)
-    == world.best_discount(world.everyone(), cancel_month, [])
+  expect_best_discount(draw_tiered_world(edit rng))
+}
+
+// A repeat of one offer, where rounding or an amount's stop at the price decides the groups. Now
+// and then one bundle differs from the others in a single way.
+fn draw_repeated_world(edit rng: Rng) -> World {
+  var world = draw_tiered_world(edit rng)
+  ids = world.offers.plans.map(plan => plan.id)
+  like = Bundle { ..world.offers.bundles[0], needs: [Need { plans: ids, count: 1 + rng.below(3) }] }
+  var bundles = List<Bundle>()
+  for at in 0..2 + rng.below(3) {
+    bundles.push(Bundle { ..like, id: "b{at}", excludes: bundles.map(earlier => earlier.id) })
+  }
+
+  edit odd = bundles[rng.below(bundles.size)]
+  match rng.below(10) {
+    0 => odd.needs[0].count += 1
+    1 => odd.needs[0].plans = draw_ids(edit rng, "p", 7) + ids[..2]
+    2 => odd.needs.push(Need { plans: draw_ids(edit rng, "p", 7) })
+    3 => odd.discount = world.offers.bundles[1].discount
+    4 => _ = odd.excludes.pop()
+    else => {}
+  }
+
+  world.offers.bundles = bundles
+  world
+}
+
+test "repeats get the model's best discount, to the cent" (seed: u64) {
+  var rng = random.new(seed)
+  expect_best_discount(draw_repeated_world(edit rng))
 }
 
 // Returns none if the search needs more than this many steps.
