@@ -312,6 +312,10 @@ One pack such as "any 15 of 30 channels" takes about 0.01 s, and so do a few tie
 15% and 20% off any 5, 10 or 15 of 20 differently priced channels. Tiers whose percentages are all but
 the same can take a second, since rounding then decides.
 
+A repeat on each of 30 channels, or on each pair of them, takes about 0.01 s at any prices. A repeat on
+larger groups is usually as quick, but rounding can make it slow: 15% off each three of 30 channels was
+refused for 3 of 60 drawn price lists.
+
 [slow/timing.py](slow/timing.py) draws services on 8 plans, each plan with a 12-month introductory
 price. Each bundle has two or three needs of three plans each, about half are percentages, and each
 pair exclude each other with a chance of 0.3. These are from ten draws of each size, with an effort

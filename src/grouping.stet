@@ -5,7 +5,7 @@
 // other, and remembers what each contest is worth. Services that the undecided bundles can't tell
 // apart are tried just once, even if they're on different plans, and a group isn't tried if its
 // ceiling shows that it can't beat the best so far. If the budget runs out first, the search fails.
-part proofs/grouping
+part repeats, proofs/grouping
 
 import bitset { BitSet }
 import graph { UnionFind }
@@ -224,6 +224,9 @@ type Known = Map<List<Profile>, Amount>
 // The lines for one bundle, or none to pass it up, and what it and the later ones then come to.
 data Choice { group: List<Int>, total: Amount }
 
+// The least ceiling, in parts of a cent, with which another choice could beat this one.
+fn Choice.goal(self) -> i128 { (i128(@total.units) + 1) * parts_per_cent }
+
 spec fn Search.is_allowed(self, bundle: Int, open: Open, group: [Int]) -> Bool {
   0 <= bundle < @bundles.size
     and just_meets(group, @quotas[bundle])
@@ -266,6 +269,8 @@ fn Search.best_choice(self, contest: Contest, edit known: Known, edit budget: Bu
     result.group.is_empty() or @is_allowed(contest.hub, contest.open, result.group)
   }
 
+  if @are_repeats(contest) { return @best_repeat(contest, edit known, edit budget) }
+
   Contest { open, hub, .. } = contest
   without = @best_total(@after_choice(hub, open, []), edit known, edit budget)
   var best = Choice { group: [], total: without }
@@ -273,18 +278,29 @@ fn Search.best_choice(self, contest: Contest, edit known: Known, edit budget: Bu
   var groups = @candidates(hub, open)
   as_tiers = @as_tiers(contest)
   loop {
-    goal = (i128(best.total.units) + 1) * parts_per_cent
-    group = groups.next(goal, edit budget, (chosen, rest, edit left) => {
+    group = groups.next(best.goal(), edit budget, (chosen, rest, edit left) => {
       left.spend(12 * (chosen.size + rest.size) + (as_tiers?.steps_per_ceiling() else 0))
       @ceiling(hub, chosen, rest, without, as_tiers)
     }) else break
 
-    later = @best_total(@after_choice(hub, open, group), edit known, edit budget)
-    total = money.add(@discount(hub, group), later)
+    total = @total_with(hub, open, group, edit known, edit budget)
     if total > best.total { best = Choice { group, total } }
   }
 
   best
+}
+
+// What `bundle` and the later ones come to, if it takes the lines in `group`.
+fn Search.total_with(
+  self,
+  bundle: Int,
+  open: Open,
+  group: [Int],
+  edit known: Known,
+  edit budget: Budget,
+) -> Amount {
+  later = @best_total(@after_choice(bundle, open, group), edit known, edit budget)
+  money.add(@discount(bundle, group), later)
 }
 
 // The most that a contest can come to, in parts of a cent, if `bundle` takes the `chosen` lines and
@@ -306,14 +322,16 @@ fn Search.ceiling(
   }
 }
 
-// Returns none unless there are several bundles, which have one need each and are all rivals.
-fn Search.as_tiers(self, contest: Contest) -> Tiers? {
-  members = contest.members
-  are_tiers = members.size > 1
-    and members.all(a => @quotas[a].size == 1 and members.all(b => a == b or @rivals[a][b]))
-  if not are_tiers { return none }
+// There are several bundles, which have one need each and are all rivals.
+fn Search.are_tiers(self, bundles: [Int]) -> Bool {
+  bundles.size > 1
+    and bundles.all(a => @quotas[a].size == 1 and bundles.all(b => a == b or @rivals[a][b]))
+}
 
-  others = members.filter(bundle => bundle != contest.hub).map(bundle => @tier(bundle))
+fn Search.as_tiers(self, contest: Contest) -> Tiers? {
+  if not @are_tiers(contest.members) { return none }
+
+  others = contest.members.filter(bundle => bundle != contest.hub).map(bundle => @tier(bundle))
   open_lines = positions(@lines.size).filter(line => not contest.open[line].is_empty())
   Tiers(@tier(contest.hub), others, @cents(open_lines))
 }

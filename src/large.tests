@@ -7,7 +7,7 @@ import ./billing { Bill }
 import ./cancellation { Quote }
 import ./catalog { Bundle, Catalog, Discount, Need, Plan }
 import ./helpers { household_on, month }
-import ./money { Money, Percent }
+import ./money { Money, Percent, TooLarge }
 
 const lowest_price = 2_00
 
@@ -289,4 +289,9 @@ test "an offer on each channel, pair or three gets its best, whatever they cost"
     spare = billed.size - count * min(copies, billed.size / count)
     expect bill.awards.sum(award => award.discount.units) == splits.best(0, spare)
   }
+}
+
+test "repeats on prices that are too large to add up are refused" {
+  prices = List.filled(4, Int.max_value())
+  expect with_repeats(prices, 2, each(1..=3), 10) fails TooLarge {}
 }

@@ -639,6 +639,7 @@ fn expect_best_discount(world: World) {
   bill = quote(Account(world.offers, world.home), [], month_at(cancel_month), 1).periods[0].old_bill
   expect bill.awards.sum(award => award.discount.units)
     == world.best_discount(world.everyone(), cancel_month, [])
+  expect bill.awards.all(award => award.discount > 0)
 }
 
 test "a household on many plans gets the model's best discount" (seed: u64) {

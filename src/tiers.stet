@@ -71,7 +71,7 @@ pub fn Tiers.ceiling(self, chosen: [Int], cheapest: Int) -> i128 {
   add_tiers(edit best, @lower, free[missing..])
 
   totals = running_totals(free)
-  chosen_price = chosen.sum()
+  chosen_price = chosen.sum(price => i128(price))
   for taken, edit worth in best {
     start = min(taken, last_start)
     worth += @own.worth(chosen_price + totals[start + missing] - totals[start])
