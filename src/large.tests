@@ -295,3 +295,38 @@ test "repeats on prices that are too large to add up are refused" {
   prices = List.filled(4, Int.max_value())
   expect with_repeats(prices, 2, each(1..=3), 10) fails TooLarge {}
 }
+
+const three_tiers: List<(Int, Percent)> = [(5, 10), (10, 15), (15, 20)]
+
+// Puts a plan before the channels, so that the last channel is still the one that's dropped.
+fn with_plan(offers: Catalog, id: Str, price: Int) -> Catalog {
+  Catalog { ..offers, plans: [Plan { id, price: Money.units(price) }] + offers.plans }
+}
+
+fn tiers_with_tv(prices: [Int], terms: [(Int, Percent)]) -> Catalog {
+  var offers = with_plan(channel_catalog(prices, terms), "tv", 40_00)
+  for edit tier in offers.bundles { tier.needs.push(Need { plans: ["tv"] }) }
+  offers
+}
+
+// The small bundle needs fiber and one of the first two channels, and excludes each tier.
+fn tiers_with_small_rival(prices: [Int]) -> Catalog {
+  var offers = with_plan(channel_catalog(prices, three_tiers), "fiber", 60_00)
+  offers.bundles.push(Bundle {
+    id: "small",
+    needs: [Need { plans: ["fiber"] }, Need { plans: ["c0", "c1"] }],
+    discount: :amount(5),
+    excludes: offers.bundles.map(tier => tier.id),
+  })
+
+  offers
+}
+
+test "tiers that also need television, on 20 or 30 channels" {
+  expect first_bills(drop_last(tiers_with_tv(rising(20, 1_00), three_tiers))) == "203.00 and 186.00"
+  expect first_bills(drop_last(tiers_with_tv(rising(30, 1_00), three_tiers))) == "428.00 and 401.00"
+}
+
+test "tiers on 20 channels that a small bundle excludes" {
+  expect first_bills(drop_last(tiers_with_small_rival(rising(20, 1_07)))) == "237.97 and 219.78"
+}
