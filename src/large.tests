@@ -330,3 +330,56 @@ test "tiers that also need television, on 20 or 30 channels" {
 test "tiers on 20 channels that a small bundle excludes" {
   expect first_bills(drop_last(tiers_with_small_rival(rising(20, 1_07)))) == "237.97 and 219.78"
 }
+
+// There's one television, so the best is one tier on the dearest channels.
+test "any tiers that need television get their best, whatever the channels cost" (seed: u64) {
+  var rng = random.new(seed)
+  prices = draw_prices(edit rng, 20 + rng.below(11))
+  terms =
+    List.filled_by(2 + rng.below(4), _ => (1 + rng.below(19), Percent.units(rng.below(40_00))))
+  var offers = tiers_with_tv(prices, terms)
+  for edit tier in offers.bundles { rng.shuffle(edit tier.needs) }
+
+  period = drop_last(offers).periods[0]
+  kept = prices[..prices.size - 1]
+  for (bill, billed) in [(period.old_bill, prices[..]), (period.new_bill, kept)] {
+    worths = terms.map(((count, percent)) => {
+      cents_off(:percent(percent), 40_00 + billed.sorted().last_items(count).sum())
+    })
+
+    expect worths.max() == bill.awards.sum(award => award.discount.units)
+  }
+}
+
+test "tiers and any small bundle that excludes them get their best" (seed: u64) {
+  set_time_limit(120s)
+  var rng = random.new(seed)
+  prices = draw_prices(edit rng, 20)
+  listed = List.filled_by(1 + rng.below(3), _ => rng.below(19))
+  needs_fiber = rng.below(2) == 0
+  discount: Discount = if rng.below(2) == 0 {
+    :amount(Money.units(rng.below(10_00)))
+  } else {
+    :percent(Percent.units(rng.below(60_00)))
+  }
+
+  var offers = tiers_with_small_rival(prices)
+  edit small = offers.bundles[3]
+  small.discount = discount
+  small.needs[1].plans = listed.map(at => "c{at}")
+  if not needs_fiber { _ = small.needs.remove(0) }
+  rng.shuffle(edit offers.bundles)
+
+  period = drop_last(offers).periods[0]
+  percents = three_tiers.map(tier => tier.1)
+  for (bill, billed) in [(period.old_bill, prices[..]), (period.new_bill, prices[..19])] {
+    var best = best_of_three_tiers(percents, billed.sorted().reversed(), [])
+    for at in listed {
+      own = cents_off(discount, billed[at] + (if needs_fiber { 60_00 } else { 0 }))
+      rest = billed[..at] + billed[at + 1..]
+      best = max(best, own + best_of_three_tiers(percents, rest.sorted().reversed(), []))
+    }
+
+    expect bill.awards.sum(award => award.discount.units) == best
+  }
+}

@@ -686,6 +686,32 @@ test "tiers get the model's best discount, to the cent" (seed: u64) {
   expect_best_discount(draw_tiered_world(edit rng))
 }
 
+// Most tiers also need one of a few services, or else the last bundle is a small one.
+fn draw_hemmed_in_world(edit rng: Rng) -> World {
+  var world = draw_tiered_world(edit rng)
+  scarce = Need { plans: draw_ids(edit rng, "p", 7) }
+  edit bundles = world.offers.bundles
+  if rng.below(2) == 0 {
+    for edit tier in bundles {
+      if rng.below(5) != 0 { tier.needs = merged(tier.needs + [scarce]) }
+    }
+  } else {
+    bundles.push(Bundle {
+      id: "small",
+      needs: merged([scarce] + List.filled_by(rng.below(2), _ => draw_need(edit rng, 7))),
+      discount: bundles[0].discount,
+      excludes: bundles.filter(_ => rng.below(4) != 0).map(tier => tier.id),
+    })
+  }
+
+  world
+}
+
+test "tiers with another need or a small rival get the model's best discount" (seed: u64) {
+  var rng = random.new(seed)
+  expect_best_discount(draw_hemmed_in_world(edit rng))
+}
+
 // A repeat of one offer, where rounding or an amount's stop at the price decides the groups. Now
 // and then one bundle differs from the others in a single way.
 fn draw_repeated_world(edit rng: Rng) -> World {
