@@ -275,7 +275,7 @@ fn Search.best_choice(self, contest: Contest, edit known: Known, edit budget: Bu
   without = @best_total(@after_choice(hub, open, []), edit known, edit budget)
   var best = Choice { group: [], total: without }
   budget.spend(1000 + 200 * open.size + 12 * steps_to_copy(open))
-  var groups = @candidates(hub, open)
+  var groups = @candidates(hub, open, @crowded_out(contest, edit budget))
   as_tiers = @as_tiers(contest)
   loop {
     group = groups.next(best.goal(), edit budget, (chosen, rest, edit left) => {
@@ -412,15 +412,45 @@ fn Search.urgency(self, bundle: Int, rival_count: Int) -> (Int, Bool, Int) {
   (rival_count, @depends_on_prices[bundle], -@bundles[bundle].needs.sum(need => need.count))
 }
 
+// The rivals that can't be given beside the hub, whichever lines it takes, as when both need the
+// one television. Between them, a need of each asks for more lines than they list.
+fn Search.crowded_out(self, contest: Contest, edit budget: Budget) -> BitSet {
+  Contest { members, open, hub } = contest
+  var open_lines = BitSet(), crowded = BitSet()
+  for line, bundles in open {
+    if not bundles.is_empty() { open_lines.add(line) }
+  }
+
+  for own in @quotas[hub] {
+    var elsewhere = copy open_lines
+    elsewhere.remove_all(own.lines)
+    to_spare = own.lines.count_shared(open_lines) - own.count
+    for other in members {
+      if not @rivals[hub][other] { continue }
+      budget.spend(@quotas[other].size * (4 + open.size / 64))
+      if @quotas[other].any(quota => quota.lines.count_shared(elsewhere) + to_spare < quota.count) {
+        crowded.add(other)
+      }
+    }
+  }
+
+  crowded
+}
+
 // Of lines that have the same role in `bundle` and leave the same behind, the dearest are never
-// worse to take, so only groups that take those first are tried.
-fn Search.candidates(self, bundle: Int, open: Open) -> Groups {
+// worse to take, so only groups that take those first are tried. What's left to the rivals that
+// are `crowded` out doesn't matter.
+fn Search.candidates(self, bundle: Int, open: Open, crowded: BitSet) -> Groups {
   claim 0 <= bundle < @bundles.size and result.quotas == @quotas[bundle]
   claim every at in result.pool {
     0 <= at < @lines.size and at < open.size and open[at].has(bundle)
   }
 
-  kinds = List.filled_by(@lines.size, at => (@roles[bundle][at], @at_stake(bundle, at, open[at])))
+  kinds = List.filled_by(@lines.size, at => {
+    others = open[at].filter(other => other != bundle and not crowded.has(other))
+    (@roles[bundle][at], @at_stake(bundle, at, others))
+  })
+
   var free = positions(@lines.size).filter(at => open[at].has(bundle))
   free.sort_with((a, b) => if kinds[a] == kinds[b] {
     @lines[a].price > @lines[b].price
@@ -439,8 +469,7 @@ fn Search.candidates(self, bundle: Int, open: Open) -> Groups {
 
 // A line's profile for the other bundles that it's open to. If none of them is a rival, they lose
 // nothing when `bundle` takes the line, and so it's the profile for no bundles.
-fn Search.at_stake(self, bundle: Int, line: Int, open_to: [Int]) -> Profile {
-  others = open_to.filter(other => other != bundle)
+fn Search.at_stake(self, bundle: Int, line: Int, others: [Int]) -> Profile {
   @profile(line, if others.any(other => @rivals[bundle][other]) { others } else { [] })
 }
 
