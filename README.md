@@ -285,8 +285,7 @@ Where the proofs stop:
   discount would meet the claims, and the saving is only as right as the bills.
 - **The limit is only tested:** that a search that's cut short is refused, that more effort gives the
   same quote, and how soon a refusal comes. Ordinary offers should stay within the limit, and some are
-  tested to. But [others reach it](REVIEWS.md), such as three tiers of a 20-channel pack that also need
-  television.
+  tested to. But [others reach it](#how-long-it-takes).
 - Also only tested: when amounts count as too large, the need that's given as the reason why a service
   is stranded, which service or plan a refusal names, the order of the services on a new bill, which
   catalogs and households are accepted, reading the files and the command line, and the printed report.
@@ -310,11 +309,13 @@ slowest of about 200 drawn ones took 6 seconds.
 
 One pack such as "any 15 of 30 channels" takes about 0.01 s, and so do a few tiers of it, such as 10%,
 15% and 20% off any 5, 10 or 15 of 20 differently priced channels. Tiers whose percentages are all but
-the same can take a second, since rounding then decides.
+the same can take a second, since rounding then decides. Tiers on 30 channels are as quick if they all
+need the household's one television, or if a small bundle excludes them.
 
 A repeat on each of 30 channels, or on each pair of them, takes about 0.01 s at any prices. A repeat on
 larger groups is usually as quick, but rounding can make it slow: 15% off each three of 30 channels was
-refused for 3 of 60 drawn price lists.
+refused for 3 of 60 drawn price lists. Tiers on 30 channels that each take one of two televisions can be
+refused too, as can a mix of repeats and other large packs that exclude each other.
 
 [slow/timing.py](slow/timing.py) draws services on 8 plans, each plan with a 12-month introductory
 price. Each bundle has two or three needs of three plans each, about half are percentages, and each

@@ -398,12 +398,55 @@ fn Search.contests(self, open: Open, edit budget: Budget) -> List<Contest> {
   labels = linked.labels(@bundles.size)
   linked_bundles = live.group_by(bundle => labels[bundle])
   budget.spend(linked_bundles.size * steps_to_copy(open))
-  linked_bundles.map((label, members) => Contest {
-    members,
-    open: open.map(bundles => bundles.filter(bundle => labels[bundle] == label)),
-    hub: members.max_by(bundle => @urgency(bundle, rival_counts[bundle]))
-      else panic("a group has a member"),
+  linked_bundles.map((label, members) => {
+    most_urgent = members.max_by(bundle => @urgency(bundle, rival_counts[bundle]))
+      else panic("a group has a member")
+    small = @small_rivals(most_urgent, members, open_lines)
+    Contest {
+      members,
+      open: open.map(bundles => bundles.filter(bundle => labels[bundle] == label)),
+      hub: small.max_by(bundle => @urgency(bundle, rival_counts[bundle])) else most_urgent,
+    }
   })
+}
+
+// With fewer ways to decide some bundles than this, it's quick to try them all.
+const many_ways = 1000
+
+// Tiers and repeats are only quick to decide once they have their lines to themselves. So if
+// `bundle` is one, and they have many ways to go, this returns their small rivals to decide first.
+fn Search.small_rivals(self, bundle: Int, members: [Int], open_lines: [BitSet]) -> List<Int> {
+  [own] = @quotas[bundle] else return []
+  tiers = members.filter(each => @quotas[each] is [quota] and quota.lines == own.lines)
+  if @ways(tiers, open_lines) < many_ways or not @are_tiers(tiers) { return [] }
+
+  small = members.filter(each => {
+    not tiers.has(each)
+      and tiers.any(tier => @rivals[tier][each])
+      and @ways([each], open_lines) < many_ways
+  })
+
+  if @ways(small, open_lines) < many_ways { small } else { [] }
+}
+
+// Roughly how many ways there are to give these bundles or pass them up. It stops at `many_ways`.
+fn Search.ways(self, bundles: [Int], open_lines: [BitSet]) -> Int {
+  var ways = 1
+  for bundle in bundles {
+    var groups = 1
+    for quota in @quotas[bundle] {
+      listed = quota.lines.count_shared(open_lines[bundle])
+      for taken in 0..min(quota.count, listed - quota.count) {
+        groups = groups * (listed - taken) / (taken + 1)
+        if groups >= many_ways { return many_ways }
+      }
+    }
+
+    ways *= groups + 1
+    if ways >= many_ways { return many_ways }
+  }
+
+  ways
 }
 
 // Deciding the bundle with the most rivals is likeliest to split the rest. Among those, one that

@@ -310,8 +310,8 @@ fn tiers_with_tv(prices: [Int], terms: [(Int, Percent)]) -> Catalog {
 }
 
 // The small bundle needs fiber and one of the first two channels, and excludes each tier.
-fn tiers_with_small_rival(prices: [Int]) -> Catalog {
-  var offers = with_plan(channel_catalog(prices, three_tiers), "fiber", 60_00)
+fn with_small_rival(tiers: Catalog) -> Catalog {
+  var offers = with_plan(tiers, "fiber", 60_00)
   offers.bundles.push(Bundle {
     id: "small",
     needs: [Need { plans: ["fiber"] }, Need { plans: ["c0", "c1"] }],
@@ -328,7 +328,8 @@ test "tiers that also need television, on 20 or 30 channels" {
 }
 
 test "tiers on 20 channels that a small bundle excludes" {
-  expect first_bills(drop_last(tiers_with_small_rival(rising(20, 1_07)))) == "237.97 and 219.78"
+  offers = with_small_rival(channel_catalog(rising(20, 1_07), three_tiers))
+  expect first_bills(drop_last(offers)) == "237.97 and 219.78"
 }
 
 // There's one television, so the best is one tier on the dearest channels.
@@ -351,6 +352,14 @@ test "any tiers that need television get their best, whatever the channels cost"
   }
 }
 
+// Fiber and the channels come to 507.93. The cheapest gets 5.00 off, in place of its 0.10.
+test "a small bundle that excludes a repeat takes its channel first" {
+  prices = rising(30, 1_07)
+  offers = with_small_rival(channel_catalog(prices, List.filled(30, (1, 10))))
+  period = drop_last(offers).periods[0]
+  expect period.old_bill.total == 503.03
+}
+
 test "tiers and any small bundle that excludes them get their best" (seed: u64) {
   set_time_limit(120s)
   var rng = random.new(seed)
@@ -363,7 +372,7 @@ test "tiers and any small bundle that excludes them get their best" (seed: u64) 
     :percent(Percent.units(rng.below(60_00)))
   }
 
-  var offers = tiers_with_small_rival(prices)
+  var offers = with_small_rival(channel_catalog(prices, three_tiers))
   edit small = offers.bundles[3]
   small.discount = discount
   small.needs[1].plans = listed.map(at => "c{at}")
