@@ -1,6 +1,9 @@
 // These tests run the real main on a simulated machine.
 import server/scenarios { CommandResult, run_command, write_file }
-import ../helpers { catalog_json, example_account, household_json, household_on, month }
+import ../catalog { Bundle, Need }
+import ../helpers {
+  catalog_json, example_account, example_catalog, household_json, household_on, month,
+}
 import ../household { Agreement }
 
 const example_report: Str = embed "../../examples/drop-tv.txt"
@@ -31,6 +34,40 @@ test "a drop's report only shows the plans that a need lists" with scenarios {
     write_file("offers", catalog_json.replace(`["tv", "stream"]`, `["tv"]`))
     expect run_command("offers home tv --from 2027-02 --months 10")
       == CommandResult { stdout: example_report.replace("tv or stream", "tv") }
+  })
+}
+
+// Adds a last bundle to the example's catalog, which takes 2.00 off television through 2027-08.
+fn write_promo(excludes: List<Text>) {
+  var offers = example_catalog()
+  offers.bundles.push(Bundle {
+    id: "promo",
+    needs: [Need { plans: ["tv"] }],
+    discount: :amount(2),
+    excludes,
+    through: month("2027-08"),
+  })
+
+  write_file("offers", json.encode(offers))
+}
+
+test "the bills aren't listed again when an offer that's never given runs out" with scenarios {
+  with_tool(() => {
+    write_promo(["fiber-and-mobile", "all-in"])
+    expect run_command("offers home tv --from 2027-02 --months 10")
+      == CommandResult { stdout: example_report }
+  })
+}
+
+test "the bills are listed again when a discount on one of them runs out" with scenarios {
+  with_tool(() => {
+    write_promo([])
+    rows =
+      run_command("offers home tv --from 2027-02").stdout.lines().map(row => row.words().list())
+    expect rows.filter(row => row.has("Each")).map(row => row[3])
+      == ["2027-02", "2027-05", "2027-09"]
+    expect rows.filter(row => row.first() == "Total").map(row => row[1])
+      == ["147.00", "187.00", "189.00"]
   })
 }
 
