@@ -105,6 +105,14 @@ pub spec fn is_fair(bill: Bill, account: Account, active: [Service], month: Year
     }
 }
 
+// It's the same as the bill before, unless a price differs, or one of that bill's discounts has run
+// out by `month`.
+internal spec fn Bill.follows(self, before: Bill, month: YearMonth) -> Bool {
+  self == before
+    or @lines != before.lines
+    or before.awards.any(award => award.bundle.through is some(last) and last < month)
+}
+
 pub fn bill_for(
   account: Account,
   active: [Service],

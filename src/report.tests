@@ -1,7 +1,7 @@
 import random
 import ./account { Account, RepeatedAgreement, Unsupported }
 import ./cancellation
-import ./catalog { BadId, FreeCircle }
+import ./catalog { BadId, FreeCircle, Need }
 import ./changes { BadChange }
 import ./helpers { asking, example_account, month }
 import ./model { draw_accepted_world, draw_changes, draw_world }
@@ -52,6 +52,29 @@ test "a report prints the quote's amounts, and they add up to its totals" (seed:
   expect rows_under(report, "Month").map(row => row.join(" ")) == answer.months.map(
     each => "{each.month} {each.old_bill} {each.new_bill} {each.exit_charges} {each.total_saved}"
   )
+}
+
+// The offers are easy to get and often worth the same, so groupings tie. Half of them run out.
+test "the bills are only listed again if a price changes or a discount runs out" (seed: u64) {
+  var rng = random.new(seed)
+  var world = draw_accepted_world(edit rng)
+  for edit bundle in world.offers.bundles {
+    bundle.needs = [Need { plans: bundle.needs[0].plans }]
+    bundle.discount = :amount(Money.units(1 + rng.below(2)))
+    bundle.through = if rng.below(2) == 0 { month("2027-0{1 + rng.below(9)}") } else { none }
+  }
+
+  answer = cancellation.quote(Account(world.offers, world.home), ["s0"], month("2027-01"), 1, 1)
+  tables =
+    answer.periods.map(period => rows_under(describe(answer), "Each month from {period.from}"))
+  for at in 1..tables.size {
+    ended = world.offers.bundles.filter(
+      bundle => bundle.through?.plus_months(1) == answer.periods[at].from
+    )
+    prices = [at - 1, at].map(each => tables[each][..world.home.services.size])
+    expect prices[0] != prices[1]
+      or tables[at - 1].any(row => ended.any(bundle => bundle.id == row[0]))
+  }
 }
 
 test "a report of switches and additions has a row for each, and adds up too" (seed: u64) {

@@ -19,13 +19,19 @@ pub spec fn are_in_order(periods: [Period]) -> Bool {
   }
 }
 
-// A period only begins when one of the bills changes.
+// Each bill stays just as it was, unless a price on it changes or a discount on it runs out.
+spec fn Period.follows(self, before: Period) -> Bool {
+  @old_bill.follows(before.old_bill, @from) and @new_bill.follows(before.new_bill, @from)
+}
+
+// A period only begins when one of the bills changes, for one of those reasons.
 pub spec fn have_no_repeats(periods: [Period]) -> Bool {
   opaque
 
   every at in 1..periods.size {
-    periods[at].old_bill != periods[at - 1].old_bill
-      or periods[at].new_bill != periods[at - 1].new_bill
+    periods[at].follows(periods[at - 1])
+      and (periods[at].old_bill != periods[at - 1].old_bill
+        or periods[at].new_bill != periods[at - 1].new_bill)
   }
 }
 
