@@ -29,6 +29,7 @@ None.
 15. I never pay a commitment's percentage on a service that stays as it is, or whose switch is allowed.
 16. A catalog without a commitment's `percent` gives the same quotes as before there was one, as fast.
 17. An offer that I write as README.md advises gives the bills that its words promise.
+18. I'm never shown my bills again for a month in which nothing on them changes.
 
 ## Other rules
 - The provider gives the grouping with the largest discount in every month, whether or not the family
@@ -59,7 +60,7 @@ None.
 - A quote is refused if any service or agreement starts after its month, and a household is refused
   if one of its services already lacks what it requires.
 - The calendar ends in 9999-12. A saving that would start later counts as never starting.
-- The limit on the search covers both bills in every month in which a price or a bundle runs out, even
-  past the table, since those decide the long run. So showing fewer months doesn't avoid a refusal.
+- The limit on the search covers every change to either bill, even past the table, since those decide the
+  long run. So showing fewer months doesn't avoid a refusal.
 - Amounts that add up to more than 64 bits of cents are refused.
 - The library's types may gain fields with defaults, so a pattern that lists every field may need a `..`.

@@ -247,9 +247,8 @@ Proved, for every quote that the library returns:
 - **Totals.** A bill's total is its lines less its discounts, or zero if the discounts come to more.
 - **Every month.** Those rules on prices, discounts and totals hold of the old bill and the new one, in
   every month from the changes to the end of the calendar.
-- **Repeats.** The bills should only be listed again from a month in which one of them changes. It's only
-  proved that something in them differs, which may be just the order of their discounts. So the report
-  can [show the same bills twice](REVIEWS.md).
+- **Changes over time.** The bills are only listed again from a month in which a price on one of them
+  changes, or a discount on one of them runs out. If that happens to just one, the other stays as it was.
 - **Exit charges.** Every agreement that's still running is listed once. It's charged just when one of
   its services ends or is switched to a plan that it doesn't allow, on the terms that it names, and the
   total is the sum over all the household's broken agreements. No gift's repayment is more than its
@@ -301,11 +300,11 @@ The package's calls of those names are proved to give the same answers as those 
 ## How long it takes
 
 The search for the best grouping is exact. Its work grows exponentially with the bundles that compete
-for the same services, and it runs again for each month in which an introductory price or any of the
-catalog's bundles runs out. So **a whole quote is limited to 4 billion steps of search, times its
-effort,** and is refused at that limit. Steps are counted and not timed, so a quote ends the same way on
-every machine. On the one that was measured, a refusal takes 1 to 5 seconds for most catalogs. The
-slowest of about 200 drawn ones took 6 seconds.
+for the same services, and it runs again for a bill whenever a price on it changes or a discount on it
+runs out. So **a whole quote is limited to 4 billion steps of search, times its effort,** and is refused
+at that limit. Steps are counted and not timed, so a quote ends the same way on every machine. On the one
+that was measured, a refusal takes 1 to 5 seconds for most catalogs. The slowest of about 200 drawn ones
+took 6 seconds.
 
 One pack such as "any 15 of 30 channels" takes about 0.01 s, and so do a few tiers of it, such as 10%,
 15% and 20% off any 5, 10 or 15 of 20 differently priced channels. Tiers whose percentages are all but

@@ -123,7 +123,7 @@ pub fn bill_for(
 
   claim if succeeds { is_fair(result, account, active, month) }
 
-  lines = active.map(service => Line { service, price: price_of(account, service, active, month) })
+  lines = lines_for(account, active, month)
   awards =
     regroup(account.catalog.bundles.filter(bundle => is_offered(bundle, month)), lines, edit budget)
   prices = money.total(lines.map(line => line.price))
@@ -134,6 +134,31 @@ pub fn bill_for(
   free_extras = active.filter(service => is_free(account, service, active))
   proof extras_lead_back(account, active)
   Bill { lines, free_extras, awards, total }
+}
+
+// The bill for a later month. No offer begins later, so while its prices and discounts last, the
+// one `before` is still the best. Searching again could pick another that's worth the same.
+pub fn next_bill(
+  before: Bill,
+  account: Account,
+  active: [Service],
+  month: YearMonth,
+  edit budget: Budget,
+) -> Bill {
+  proved require are_distinct(active)
+  proved require any start: YearMonth { is_fair(before, account, active, start) }
+
+  claim if succeeds {
+    is_fair(result, account, active, month) and result.follows(before, month)
+  }
+
+  lasts = before.lines == lines_for(account, active, month)
+    and before.awards.all(award => is_offered(award.bundle, month))
+  if lasts { before } else { bill_for(account, active, month, edit budget) }
+}
+
+fn lines_for(account: Account, active: [Service], month: YearMonth) -> List<Line> {
+  active.map(service => Line { service, price: price_of(account, service, active, month) })
 }
 
 fn price_of(account: Account, service: Service, active: [Service], month: YearMonth) -> Amount {

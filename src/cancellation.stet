@@ -5,7 +5,7 @@ import json
 import time { YearMonth }
 import ./account { Account }
 import ./billing {
-  Bill, bill_for, bill_lasts_until_a_change, is_fair, is_price_change, price_changes,
+  Bill, bill_for, bill_lasts_until_a_change, is_fair, is_price_change, next_bill, price_changes,
 }
 import ./budget { Budget, Effort, TooManyBundles }
 import ./changes {

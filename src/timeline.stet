@@ -20,18 +20,20 @@ pub spec fn are_in_order(periods: [Period]) -> Bool {
 }
 
 // Each bill stays just as it was, unless a price on it changes or a discount on it runs out.
-spec fn Period.follows(self, before: Period) -> Bool {
-  @old_bill.follows(before.old_bill, @from) and @new_bill.follows(before.new_bill, @from)
+spec fn follow_each_other(periods: [Period]) -> Bool {
+  every at in 1..periods.size {
+    periods[at].old_bill.follows(periods[at - 1].old_bill, periods[at].from)
+      and periods[at].new_bill.follows(periods[at - 1].new_bill, periods[at].from)
+  }
 }
 
 // A period only begins when one of the bills changes, for one of those reasons.
 pub spec fn have_no_repeats(periods: [Period]) -> Bool {
   opaque
 
-  every at in 1..periods.size {
-    periods[at].follows(periods[at - 1])
-      and (periods[at].old_bill != periods[at - 1].old_bill
-        or periods[at].new_bill != periods[at - 1].new_bill)
+  follow_each_other(periods) and every at in 1..periods.size {
+    periods[at].old_bill != periods[at - 1].old_bill
+      or periods[at].new_bill != periods[at - 1].new_bill
   }
 }
 
@@ -131,12 +133,30 @@ fn periods_from(
   claim if succeeds { have_no_repeats(result) }
 
   var budget = Budget(effort)  // All the bills share it.
-  starts = price_changes(account, account.household.services + kept, from)
-  periods = starts.map(month => Period {
-    from: month,
-    old_bill: bill_for(account, account.household.services, month, edit budget),
-    new_bill: bill_for(account, kept, month, edit budget),
-  })
+  services = account.household.services
+  starts = price_changes(account, services + kept, from)
+  var periods: List<Period> = [
+    Period {
+      from,
+      old_bill: bill_for(account, services, from, edit budget),
+      new_bill: bill_for(account, kept, from, edit budget),
+    },
+  ]
+
+  for at in 1..starts.size {
+    invariant periods.size == at
+    invariant every i, period in periods {
+      period.from == starts[i] and period.is_fair_in(period.from, account, kept)
+    }
+
+    invariant follow_each_other(periods)
+
+    periods.push(Period {
+      from: starts[at],
+      old_bill: next_bill(periods[at - 1].old_bill, account, services, starts[at], edit budget),
+      new_bill: next_bill(periods[at - 1].new_bill, account, kept, starts[at], edit budget),
+    })
+  }
 
   proof periods_last_until_the_next(periods, account, kept, from)
   changes = without_repeats(periods)
@@ -146,7 +166,7 @@ fn periods_from(
 
 // A price or a bundle can run out without changing either bill, as when the family never had it.
 fn without_repeats(periods: [Period]) -> List<Period> {
-  proved require are_in_order(periods)
+  proved require are_in_order(periods) and follow_each_other(periods)
 
   claim are_in_order(result) and result[0] == periods[0] and have_no_repeats(result)
   claim result.all(period => periods.has(period))
@@ -156,6 +176,7 @@ fn without_repeats(periods: [Period]) -> List<Period> {
   for at in 1..periods.size {
     // A period that's left out is covered by the one before it, so no month loses its bills.
     invariant every period in periods[..at] { is_covered(period, changes) }
+    invariant periods[at - 1].has_same_bills(changes[changes.size - 1])
 
     if not periods[at].has_same_bills(changes[changes.size - 1]) { changes.push(periods[at]) }
   }
