@@ -72,3 +72,34 @@ catalog = {
 ids = [f"s{n}" for n in range(2000)]
 agreement = {"terms": "long", "since": "2026-01", "services": ids}
 assert first_row(catalog, ["line"] * 2000, ids[:1000], [agreement])[3] == "5999040000.00"
+
+
+def channel_offers(count, terms, needs=()):
+    """Channel n costs n times 1.07, and there's a bundle for each count and percentage in `terms`."""
+    plans = [{"id": f"c{n}", "price": 107 * n / 100} for n in range(1, count + 1)]
+    bundles = [
+        {
+            "id": f"b{at}",
+            "needs": [{"plans": [plan["id"] for plan in plans], "count": size}, *needs],
+            "discount": {"percent": percent},
+            "excludes": [f"b{other}" for other in range(at)],
+        }
+        for at, (size, percent) in enumerate(terms)
+    ]
+    return plans, bundles
+
+
+def bills_on_all(plans, bundles):
+    """There's a service on each plan, and the first is dropped."""
+    return first_bills(plans, bundles, [plan["id"] for plan in plans])
+
+
+# 200 channels cost 21,507.00. With 10% off each, they lose 0.90 in all to rounding.
+assert bills_on_all(*channel_offers(200, [(1, 10)] * 200)) == ["19357.20", "19356.23"]
+
+# With 15% off each pair, every channel has a partner with which nothing is lost to rounding.
+assert bills_on_all(*channel_offers(200, [(2, 15)] * 100))[0] == "18280.95"
+
+# With the one television, only 20% off it and the dearest 150 is given, which is 4,036.55.
+plans, tiers = channel_offers(200, [(50, 10), (100, 15), (150, 20)], [{"plans": ["tv"]}])
+assert bills_on_all(plans + [{"id": "tv", "price": 40}], tiers) == ["17510.45", "17509.38"]
