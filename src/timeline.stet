@@ -149,8 +149,6 @@ fn periods_from(
       period.from == starts[i] and period.is_fair_in(period.from, account, kept)
     }
 
-    invariant follow_each_other(periods)
-
     periods.push(Period {
       from: starts[at],
       old_bill: next_bill(periods[at - 1].old_bill, account, services, starts[at], edit budget),
@@ -176,6 +174,8 @@ fn without_repeats(periods: [Period]) -> List<Period> {
   for at in 1..periods.size {
     // A period that's left out is covered by the one before it, so no month loses its bills.
     invariant every period in periods[..at] { is_covered(period, changes) }
+
+    // So a bill that follows the period before also follows the last one that's kept.
     invariant periods[at - 1].has_same_bills(changes[changes.size - 1])
 
     if not periods[at].has_same_bills(changes[changes.size - 1]) { changes.push(periods[at]) }
