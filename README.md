@@ -280,21 +280,21 @@ Proved of refusals:
 
 Where the proofs stop:
 - **That the grouping is the best one is only tested,** against a model that tries every subset, on up
-  to six services and six bundles, and on large accounts with known answers. A bill that left out a
+  to seven services and six bundles, and on large accounts with known answers. A bill that left out a
   discount would meet the claims, and the saving is only as right as the bills.
 - **The limit is only tested:** that a search that's cut short is refused, that more effort gives the
   same quote, and how soon a refusal comes. Ordinary offers should stay within the limit, and some are
   tested to. But [others reach it](#how-long-it-takes).
 - Also only tested: when amounts count as too large, the need that's given as the reason why a service
   is stranded, which service or plan a refusal names, the order of the services on a new bill, which
-  catalogs and households are accepted, reading the files and the command line, and the printed report.
-  The three [sample offers](#offers-that-repeat-or-have-tiers) are read from this page, and tested on
-  every small household.
+  other catalogs and households are accepted, reading the files and the command line, and the printed
+  report. The three [sample offers](#offers-that-repeat-or-have-tiers) are read from this page, and
+  tested on every small household.
 - It isn't proved that a quote finishes, or that it never panics. An index, a sum or a range that the
   compiler can't show to be safe is checked at run time.
 
-The claims are on `quote` and `quote_changes` in src/cancellation.stet and the four lemmas below them.
-The package's calls of those names are proved to give the same answers as those two.
+The claims are on `quote` and `quote_changes` in src/cancellation.stet and the four lemmas below them,
+and on `Account` in src/account.stet. The package's two calls are proved to give the same answers.
 `stet prove --list-claims` prints the claims.
 
 ## How long it takes
@@ -307,9 +307,9 @@ that was measured, a refusal takes 1 to 5 seconds for most catalogs. The slowest
 took 6 seconds.
 
 One pack such as "any 15 of 30 channels" takes about 0.01 s, and so do a few tiers of it, such as 10%,
-15% and 20% off any 5, 10 or 15 of 20 differently priced channels. Tiers whose percentages are all but
-the same can take a second, since rounding then decides. Tiers on 30 channels are as quick if they all
-need the household's one television, or if a small bundle excludes them.
+15% and 20% off any 5, 10 or 15 of 30 differently priced channels. Those are as quick if they all need
+the household's one television, or if a small bundle excludes them all. Tiers whose percentages are all
+but the same can take a second on 20 channels, since rounding then decides.
 
 A repeat on each of 30 channels, or on each pair of them, takes about 0.01 s at any prices. A repeat on
 larger groups is usually as quick, but rounding can make it slow: 15% off each three of 30 channels was
@@ -324,13 +324,13 @@ of 1:
 | Services | Bundles | Fastest | Median | Slowest | Refused | Most memory |
 |-:|-:|-:|-:|-:|-:|-:|
 | 8 | 10 | 0.01 s | 0.01 s | 0.02 s | 0 | 14 MB |
-| 12 | 10 | 0.01 s | 0.02 s | 0.06 s | 0 | 14 MB |
-| 8 | 20 | 0.01 s | 0.3 s | 2.7 s | 1 | 33 MB |
-| 12 | 15 | 0.05 s | 0.2 s | 1.1 s | 0 | 14 MB |
-| 12 | 20 | 0.1 s | 2.0 s | 2.2 s | 7 | 87 MB |
+| 12 | 10 | 0.01 s | 0.01 s | 0.05 s | 0 | 14 MB |
+| 8 | 20 | 0.01 s | 0.3 s | 2.8 s | 2 | 33 MB |
+| 12 | 15 | 0.02 s | 0.2 s | 1.2 s | 0 | 14 MB |
+| 12 | 20 | 0.1 s | 2.0 s | 2.8 s | 7 | 85 MB |
 
 An effort of 30 answers all ten of the largest, the slowest in 70 s and 1.3 GB. Memory has no limit of
 its own, and grows with the effort. With a hundred or more services and as many bundles, it can pass
-500 MB at an effort of 1. Reading the files, pricing the services, working out the exit charges and
-setting aside the bundles that the services don't qualify for aren't part of the search, and aren't
-limited.
+500 MB at an effort of 1. Reading the files, following the chain of losses, pricing the services, working
+out the exit charges and setting aside the bundles that the services don't qualify for aren't part of the
+search, and aren't limited.
