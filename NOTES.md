@@ -55,6 +55,8 @@ None.
   last until one of them ends.
 - A service that's named twice in an agreement counts once, so a gift for "tv" and a like one for
   "tv, tv" are refused as the same gift.
+- A plan that's named twice in a need counts once, so needs for "a, b" and for "a, a, b" are refused as
+  having the same plans.
 - A service that's being added can't also be dropped or switched, since the household doesn't have it.
 - If several changes are wrong, one of them is named.
 - A quote is refused if any service or agreement starts after its month, and a household is refused
