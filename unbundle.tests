@@ -53,6 +53,106 @@ test "an offer that the family doesn't get starts no new period when it ends" {
   expect answer.periods.map(period => period.from) == [month("2027-02"), month("2027-05")]
 }
 
+// Lists the old bill and the new one, for each month from which the quote lists them.
+fn listed_bills(answer: Quote) -> List<Text> {
+  answer.periods.map(each => "{each.old_bill.total} and {each.new_bill.total} from {each.from}")
+}
+
+// The household has a service on each of these plans since 2026-05, and drops the one called `id`.
+fn drop_one(offers: Catalog, plans: [Text], id: Text, months: Months = 24) -> Quote {
+  quote(Account(offers, household_on(plans, since: "2026-05")), [id], month("2027-02"), months)
+}
+
+test "stacked bundles can take off more than their service costs, so dropping it costs money" {
+  offers = Catalog {
+    plans: [Plan { id: "fiber", price: 60 }, Plan { id: "line", price: 10 }],
+    bundles: ["a", "b", "c"].map(id => Bundle {
+      id,
+      needs: [Need { plans: ["line"] }],
+      discount: :amount(10),
+    }),
+  }
+
+  answer = drop_one(offers, ["fiber", "line"], "s1")
+  expect listed_bills(answer) == ["40.00 and 60.00 from 2027-02"]
+  expect answer.saves_from is none
+}
+
+test "tiers that exclude each other are both given, if there are lines enough" {
+  offers = Catalog {
+    plans: [Plan { id: "line", price: 10 }],
+    bundles: [
+      Bundle { id: "two", needs: [Need { plans: ["line"], count: 2 }], discount: :amount(5) },
+      Bundle {
+        id: "three",
+        needs: [Need { plans: ["line"], count: 3 }],
+        discount: :amount(9),
+        excludes: ["two"],
+      },
+    ],
+  }
+
+  answer = drop_one(offers, List<Text>.filled(5, "line"), "s0")
+  expect listed_bills(answer) == ["36.00 and 31.00 from 2027-02"]
+  expect answer.periods[0].old_bill.awards.map(each => each.bundle.id).sorted() == ["three", "two"]
+}
+
+test "a loss that begins long after the table still decides the long run" {
+  fiber = Need { plans: ["fiber"] }
+  offers = Catalog {
+    plans: [Plan { id: "fiber", price: 60 }, Plan { id: "tv", price: 20 }],
+    bundles: [
+      Bundle { id: "duo", needs: [fiber, Need { plans: ["tv"] }], discount: :amount(21) },
+      Bundle {
+        id: "solo",
+        needs: [fiber],
+        discount: :amount(10),
+        excludes: ["duo"],
+        through: month("2099-12"),
+      },
+    ],
+  }
+
+  answer = drop_one(offers, ["fiber", "tv"], "s1", months: 1)
+  expect listed_bills(answer) == ["59.00 and 50.00 from 2027-02", "59.00 and 60.00 from 2100-01"]
+  expect answer.saves_from is none
+}
+
+// Drops a service that costs a cent a month, and has a commitment with this fee.
+fn first_saving_after(fee: Amount) -> YearMonth? {
+  offers = Catalog {
+    plans: [Plan { id: "news", price: 0.01 }],
+    commitments: [Commitment { id: "contract", months: 24, fee }],
+  }
+
+  var home = household_on(["news"], since: "2026-05")
+  home.commitments = [Agreement { terms: "contract", since: month("2026-05"), services: ["s0"] }]
+  quote(Account(offers, home), ["s0"], month("2027-02")).saves_from
+}
+
+test "a saving can start in the calendar's last month, and no later" {
+  expect first_saving_after(956.74) == month("9999-12")
+  expect first_saving_after(956.75) is none
+}
+
+test "the bills are listed again when an extra's price rises, but not while it's free" {
+  app = Plan {
+    id: "app",
+    price: 8,
+    intro: Intro { price: 3, months: 12 },
+    requires: [Need { plans: ["tv"] }],
+    free_with: [Need { plans: ["fiber"] }],
+  }
+
+  offers = Catalog { plans: [Plan { id: "tv", price: 30 }, Plan { id: "fiber", price: 60 }, app] }
+  expect listed_bills(drop_one(offers, ["tv", "fiber", "app"], "s1"))
+    == ["90.00 and 33.00 from 2027-02", "90.00 and 38.00 from 2027-05"]
+
+  without_tv = drop_one(offers, ["tv", "fiber", "app"], "s0")
+  expect without_tv.stranded.map(each => each.service.plan) == ["app"]
+  expect listed_bills(without_tv) == ["90.00 and 60.00 from 2027-02"]
+}
+
 test "a free extra can make another one free" {
   plans = [
     Plan { id: "fiber", price: 60 },
@@ -133,6 +233,15 @@ test "an addition saves what a drop would end, and gets its whole introductory p
   expect answer.settlement.total == 197.00
   expect new_bills(answer) == "168.00 from 2027-02, 175.00 from 2027-08"
   expect answer.setup_fees == 5.00 and payback(answer) == "14.00 in 2028-10"
+}
+
+test "a plan that's dropped and added again earns its introductory price again" {
+  answer = quote_changes(example_account(), asking(drop: "tv", add: "box=tv"), month("2028-05"))
+  expect answer.settlement.total == 0
+  expect listed_bills(answer)
+    == ["189.00 and 149.00 from 2028-05", "189.00 and 189.00 from 2029-05"]
+  expect answer.months[12].month == month("2029-05") and answer.months[12].total_saved == 480.00
+  expect answer.saves_from == month("2028-05")
 }
 
 test "a switch doesn't start the introductory period again" {

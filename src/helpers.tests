@@ -22,11 +22,15 @@ pub fn percent_catalog() -> Catalog {
   offers
 }
 
-// Makes a household with a service on each of these plans since 2026-01, called s0, s1 and so on.
-pub fn household_on(plans: [Text]) -> Household {
-  since = month("2026-01")
+// Makes a household with a service on each of these plans, called s0, s1 and so on.
+pub fn household_on(plans: [Text], since: Str = "2026-01") -> Household {
+  start = month(since)
   Household {
-    services: List.filled_by(plans.size, at => Service { id: "s{at}", plan: plans[at], since }),
+    services: List.filled_by(plans.size, at => Service {
+      id: "s{at}",
+      plan: plans[at],
+      since: start,
+    }),
   }
 }
 
