@@ -6,13 +6,13 @@ pub module
 
 import time { YearMonth }
 import ./src/account as accounts
+import ./src/awards
 import ./src/billing
 import ./src/budget
 import ./src/cancellation
 import ./src/catalog
 import ./src/changes as requests
 import ./src/eligibility
-import ./src/grouping
 import ./src/household
 import ./src/money
 import ./src/settlement
@@ -56,8 +56,8 @@ pub type Standing = settlement.Standing
 pub type Setup = setup.Setup
 pub type Period = cancellation.Period
 pub type Bill = billing.Bill
-pub type Line = grouping.Line
-pub type Award = grouping.Award
+pub type Line = awards.Line
+pub type Award = awards.Award
 pub type Month = cancellation.Month
 
 // Why an account is refused.

@@ -3,9 +3,10 @@ part proofs/billing
 
 import time { YearMonth }
 import ./account { Account, others }
+import ./awards { Award, Line, are_given_once, respects_exclusions }
 import ./budget { Budget }
 import ./catalog { Bundle }
-import ./grouping { Award, Line, are_given_once, regroup, respects_exclusions }
+import ./grouping { regroup }
 import ./household { Service, are_distinct, meets_all, qualify }
 import ./money { Amount }
 import ./terms { months_left }
