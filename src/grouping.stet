@@ -5,7 +5,7 @@
 // other, and remembers what each contest is worth. Services that the undecided bundles can't tell
 // apart are tried just once, even if they're on different plans, and a group isn't tried if its
 // ceiling shows that it can't beat the best so far. If the budget runs out first, the search fails.
-part repeats, proofs/grouping
+part repeats, grouping/contests, grouping/ordering, proofs/grouping
 
 import bitset { BitSet }
 import graph { UnionFind }
@@ -287,104 +287,6 @@ fn Search.contest_total(self, contest: Contest, edit known: Known, edit budget: 
   total = @best_choice(contest, edit known, edit budget).total
   known[key] = total
   total
-}
-
-// Undecided bundles that compete for lines with each other, and with no other bundle. `hub` is the
-// one to decide first.
-data Contest { members: List<Int>, open: Open, hub: Int }
-
-// Leaves out the bundles that too few lines are open to.
-fn Search.contests(self, open: Open, edit budget: Budget) -> List<Contest> {
-  claim if succeeds {
-    every contest in result {
-      contest.open.size == open.size and every at, bundles in contest.open {
-        every bundle in bundles { open[at].has(bundle) }
-      }
-    }
-  }
-
-  // This also pays for `after_choice`, whose result always comes here.
-  budget.spend(12 * steps_to_copy(open) + @quotas.sum(quotas => 30 + quotas.size))
-  var open_lines = List.filled(@bundles.size, BitSet())
-  for line, bundles in open {
-    for bundle in bundles { open_lines[bundle].add(line) }
-  }
-
-  live = positions(@bundles.size).filter(bundle => {
-    @quotas[bundle].all(quota => quota.lines.count_shared(open_lines[bundle]) >= quota.count)
-  })
-
-  var linked = UnionFind(), rival_counts = List.filled(@bundles.size, 0)
-  for at, a in live {
-    for b in live[..at] {
-      if @rivals[a][b] and open_lines[a].has_any(open_lines[b]) {
-        _ = linked.union(a, b)
-        rival_counts[a] += 1
-        rival_counts[b] += 1
-      }
-    }
-  }
-
-  budget.spend(live.size * (80 + live.size / 8) + 5 * rival_counts.sum())
-
-  labels = linked.labels(@bundles.size)
-  linked_bundles = live.group_by(bundle => labels[bundle])
-  budget.spend(linked_bundles.size * steps_to_copy(open))
-  linked_bundles.map((label, members) => {
-    most_urgent = members.max_by(bundle => @urgency(bundle, rival_counts[bundle]))
-      else panic("a group has a member")
-    small = @small_rivals(most_urgent, members, open_lines)
-    Contest {
-      members,
-      open: open.map(bundles => bundles.filter(bundle => labels[bundle] == label)),
-      hub: small.max_by(bundle => @urgency(bundle, rival_counts[bundle])) else most_urgent,
-    }
-  })
-}
-
-// With fewer ways to decide some bundles than this, it's quick to try them all.
-const many_ways = 1000
-
-// Tiers and repeats are only quick to decide once they have their lines to themselves. So if
-// `bundle` is one, and they have many ways to go, this returns their small rivals to decide first.
-fn Search.small_rivals(self, bundle: Int, members: [Int], open_lines: [BitSet]) -> List<Int> {
-  [own] = @quotas[bundle] else return []
-  tiers = members.filter(each => @quotas[each] is [quota] and quota.lines == own.lines)
-  if @ways(tiers, open_lines) < many_ways or not @are_tiers(tiers) { return [] }
-
-  small = members.filter(each => {
-    not tiers.has(each)
-      and tiers.any(tier => @rivals[tier][each])
-      and @ways([each], open_lines) < many_ways
-  })
-
-  if @ways(small, open_lines) < many_ways { small } else { [] }
-}
-
-// Roughly how many ways there are to give these bundles or pass them up. It stops at `many_ways`.
-fn Search.ways(self, bundles: [Int], open_lines: [BitSet]) -> Int {
-  var ways = 1
-  for bundle in bundles {
-    var groups = 1
-    for quota in @quotas[bundle] {
-      listed = quota.lines.count_shared(open_lines[bundle])
-      for taken in 0..min(quota.count, listed - quota.count) {
-        groups = groups * (listed - taken) / (taken + 1)
-        if groups >= many_ways { return many_ways }
-      }
-    }
-
-    ways *= groups + 1
-    if ways >= many_ways { return many_ways }
-  }
-
-  ways
-}
-
-// Deciding the bundle with the most rivals is likeliest to split the rest. Among those, one that
-// depends on prices makes its rivals tell lines apart, and a small one has fewer groups to try.
-fn Search.urgency(self, bundle: Int, rival_count: Int) -> (Int, Bool, Int) {
-  (rival_count, @depends_on_prices[bundle], -@bundles[bundle].needs.sum(need => need.count))
 }
 
 // The rivals that can't be given beside the hub, whichever lines it takes, as when both need the
