@@ -4,7 +4,7 @@
 // If nothing were rounded, the dearest lines would go to the highest percentage, and that's quick
 // to add up. But each tier is rounded down by itself, so another grouping can be a cent better. The
 // sum is therefore only a ceiling, which leaves the search a few groups to try.
-import ./catalog { Discount }
+import ../catalog { Discount }
 
 // Ceilings are in ten-thousandths of a cent, in which every percentage of a price is exact.
 pub const parts_per_cent = 100_00

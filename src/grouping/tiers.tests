@@ -1,5 +1,5 @@
 import random
-import ./money { Money, Percent }
+import ../money { Money, Percent }
 
 fn cents_off(tier: Tier, price: Int) -> Int {
   match tier.discount {

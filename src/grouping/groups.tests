@@ -1,4 +1,4 @@
-import ./catalog { Need }
+import ../catalog { Need }
 
 // Lists the groups of services on these plans, which are called s0, s1 and so on.
 fn groups_of(needs: [Need], plans: [Text], are_alike: Bool = false) -> List<Text> {

@@ -1,5 +1,7 @@
-// Decides a contest among repeats of one offer, such as "15% off each pair". They can trade groups
-// without changing the total, so only one order of the groups is tried.
+// A shortcut that skips groups, so a mistake here could lose a discount.
+//
+// Repeats of one offer, such as "15% off each pair", can trade groups without changing the total,
+// so only one order of the groups is tried.
 part of grouping
 
 // They're tiers with the same count and discount, and the same lines are open to all of them.

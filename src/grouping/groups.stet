@@ -1,8 +1,8 @@
 // Finds the groups of lines that could support one bundle. A line is known by its position on the
 // bill, so that the search compares no ids.
 import bitset { BitSet }
-import ./budget { Budget, TooManyBundles }
-import ./catalog { Count }
+import ../budget { Budget, TooManyBundles }
+import ../catalog { Count }
 
 // A need, as it applies to one bill: `count` of these lines.
 pub data Quota { lines: BitSet, count: Count }
