@@ -9,7 +9,8 @@
 // - contests.stet splits the undecided bundles into contests that can't affect each other.
 // - groups.stet lists the groups that could support a bundle.
 //
-// These shortcuts skip groups, so they could lose a discount, and only tests would show it:
+// These shortcuts skip groups, so they could lose a discount, and only tests would show it. The
+// search gets the groups that they leave from shortlist.stet.
 // - alike.stet tries only one of the groups, or contests, that come to the same thing.
 // - ceilings.stet leaves out groups that can't beat the best so far. It uses tiers.stet.
 // - repeats.stet tries like bundles, such as "15% off each pair", in just one order.
@@ -17,7 +18,7 @@
 // This one only chooses an order, so it can't lose a discount:
 // - ordering.stet picks the bundle to decide first.
 part grouping/tables, grouping/contests
-part grouping/alike, grouping/ceilings, grouping/repeats
+part grouping/shortlist, grouping/alike, grouping/ceilings, grouping/repeats
 part grouping/ordering
 part proofs/grouping
 
@@ -127,38 +128,24 @@ fn Search.best_choice(self, contest: Contest, edit known: Known, edit budget: Bu
     result.group.is_empty() or @is_allowed(contest.hub, contest.open, result.group)
   }
 
-  if @are_repeats(contest) { return @best_repeat(contest, edit known, edit budget) }
-
   Contest { open, hub, .. } = contest
-  without = @best_total(@after_choice(hub, open, []), edit known, edit budget)
-  var best = Choice { group: [], total: without }
-  budget.spend(1000 + 200 * open.size + 12 * steps_to_copy(open))
-  var groups = @candidates(hub, open, @crowded_out(contest, edit budget))
-  as_tiers = @as_tiers(contest)
-  loop {
-    group = groups.next(best.goal(), edit budget, (chosen, rest, edit left) => {
-      left.spend(12 * (chosen.size + rest.size) + (as_tiers?.steps_per_ceiling() else 0))
-      @ceiling(hub, chosen, rest, without, as_tiers)
-    }) else break
+  var best = Choice { group: [], total: 0 }
+  var shortlist = if @are_repeats(contest) {
+    @repeat_shortlist(contest, edit budget)  // Passing up a repeat never gains anything.
+  } else {
+    best.total = @best_total(@after_choice(hub, open, []), edit known, edit budget)
+    @shortlist(contest, without: best.total, edit budget)
+  }
 
-    total = @total_with(hub, open, group, edit known, edit budget)
+  while @next_group(edit shortlist, to_beat: best.total, edit budget) is some(group) {
+    discount = @discount(hub, group)
+    if discount == 0 { continue }  // A bundle that's worth nothing isn't shown.
+    later = @best_total(@after_choice(hub, open, group), edit known, edit budget)
+    total = money.add(discount, later)
     if total > best.total { best = Choice { group, total } }
   }
 
   best
-}
-
-// What `bundle` and the later ones come to, if it takes the lines in `group`.
-fn Search.total_with(
-  self,
-  bundle: Int,
-  open: Open,
-  group: [Int],
-  edit known: Known,
-  edit budget: Budget,
-) -> Amount {
-  later = @best_total(@after_choice(bundle, open, group), edit known, edit budget)
-  money.add(@discount(bundle, group), later)
 }
 
 fn Search.best_total(self, open: Open, edit known: Known, edit budget: Budget) -> Amount {

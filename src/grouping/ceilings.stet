@@ -4,25 +4,35 @@
 // high only costs time, but one that's too low hides the best group.
 part of grouping
 
-// The least ceiling, in parts of a cent, with which another choice could beat this one.
-fn Choice.goal(self) -> i128 { (i128(@total.units) + 1) * parts_per_cent }
+// What a contest's ceilings are worked out from.
+type Ceiling =
+  | general(without: Amount, as_tiers: Tiers?)  // `without` is its total if the hub is passed up
+  | repeat(dearest: Int, as_tiers: Tiers)       // the hub has to take the `dearest` line
 
-// The most that a contest can come to, in parts of a cent, if `bundle` takes the `chosen` lines and
-// perhaps some of the `rest`. `without` is what it comes to if that bundle is passed up.
+// The most that a contest can come to, in parts of a cent, if `hub` takes the `chosen` lines and
+// perhaps some of the `rest`.
 fn Search.ceiling(
   self,
-  bundle: Int,
+  ceiling: Ceiling,
+  hub: Int,
   chosen: [Int],
   rest: [Int],
-  without: Amount,
-  as_tiers: Tiers?,
+  edit budget: Budget,
 ) -> i128 {
-  // Giving a bundle can't make the later ones worth more than they are without it.
-  loose = (i128(@discount(bundle, chosen + rest).units) + without.units) * parts_per_cent
-  if as_tiers is some(all) {
-    min(loose, all.ceiling(@cents(chosen), @cents(rest).min() else 0))
-  } else {
-    loose
+  match ceiling {
+    :general(without, as_tiers) => {
+      budget.spend(12 * (chosen.size + rest.size) + (as_tiers?.steps_per_ceiling() else 0))
+
+      // Giving a bundle can't make the later ones worth more than they are without it.
+      loose = (i128(@discount(hub, chosen + rest).units) + without.units) * parts_per_cent
+      all = as_tiers else return loose
+      min(loose, all.ceiling(@cents(chosen), @cents(rest).min() else 0))
+    }
+    :repeat(dearest, as_tiers) => {
+      if not chosen.has(dearest) { return 0 }
+      budget.spend(12 * chosen.size + as_tiers.steps_per_ceiling())
+      as_tiers.ceiling(@cents(chosen), 0)
+    }
   }
 }
 

@@ -13,11 +13,10 @@ fn Search.are_repeats(self, contest: Contest) -> Bool {
 }
 
 // Another repeat, or a dearer line, is never worth less. So as many are given as fit, on the
-// dearest lines, and the hub may as well be the one that has the dearest of all.
-fn Search.best_repeat(self, contest: Contest, edit known: Known, edit budget: Budget) -> Choice {
-  claim if succeeds {
-    result.group.is_empty() or @is_allowed(contest.hub, contest.open, result.group)
-  }
+// dearest lines. If any of them is worth something, so is the one with the dearest line of all, and
+// that may as well be the hub.
+fn Search.repeat_shortlist(self, contest: Contest, edit budget: Budget) -> Shortlist {
+  claim if succeeds { @is_shortlist_for(result, contest) }
 
   Contest { members, open, hub } = contest
   budget.spend(1000 + 50 * open.size + steps_to_copy(open))
@@ -36,22 +35,8 @@ fn Search.best_repeat(self, contest: Contest, edit known: Known, edit budget: Bu
 
   prices = @cents(pool)
   is_like_previous = List.filled_by(pool.size, at => at > 0 and prices[at] == prices[at - 1])
-  var groups = Groups(@quotas[hub], pool, is_like_previous)
-  var best = Choice { group: [], total: 0 }
-  loop {
-    group = groups.next(best.goal(), edit budget, (chosen, _, edit left) => {
-      if not chosen.has(dearest) { return 0 }
-      left.spend(12 * chosen.size + as_tiers.steps_per_ceiling())
-      as_tiers.ceiling(@cents(chosen), 0)
-    }) else break
-
-    // A bundle that's worth nothing isn't shown. If another is worth more, the dearest can join it.
-    if @discount(hub, group) == 0 { continue }
-    total = @total_with(hub, open, group, edit known, edit budget)
-    if total > best.total { best = Choice { group, total } }
-  }
-
-  best
+  groups = Groups(@quotas[hub], pool, is_like_previous)
+  Shortlist { hub, groups, ceiling: :repeat(dearest, as_tiers) }
 }
 
 // `prices` are dearest first, and are all to be put in pairs. Returns the position of one that's
