@@ -2,18 +2,21 @@
 import json
 import time { YearMonth }
 import ./catalog {
-  BadId, Catalog, FreeCircle, Kind, Need, Plan, RepeatedNeed, as_set, check_known, unique_ids,
+  BadId, Catalog, FreeCircle, Kind, Need, Plan, RepeatedNeed, as_set, check_known, distinct_ids,
 }
-import ./household { Agreement, Household, Service, are_different, are_distinct, meets }
+import ./household {
+  Agreement, Household, Service, are_distinct_agreements, are_distinct_services, meets,
+}
 import ./terms { Commitment, Gift }
 
 pub type Account { pub readonly catalog: Catalog, pub readonly household: Household }
-  claim are_distinct(@household.services)
-  claim are_different(@household.commitments) and are_different(@household.gifts)
+  claim are_distinct_services(@household.services)
+  claim are_distinct_agreements(@household.commitments)
+    and are_distinct_agreements(@household.gifts)
   claim @catalog.has_no_free_circle()
-  claim @catalog.has_no_repeated_need()
+  claim @catalog.has_distinct_needs()
   // Each service and agreement names exactly one entry of the catalog.
-  claim @catalog.has_unique_ids()
+  claim @catalog.has_distinct_ids()
   claim every service in @household.services { @catalog.plans.any(plan => plan.id == service.plan) }
   claim every agreement in @household.commitments {
     @catalog.commitments.any(commitment => commitment.id == agreement.terms)
@@ -48,7 +51,7 @@ pub fn Account.new(take offers: Catalog, take home: Household) -> Account
   offers.check_ids()
   offers.check_free_with()
   offers.check_repeated_needs()
-  services = unique_ids(:service, home.services.map(service => service.id))
+  services = distinct_ids(:service, home.services.map(service => service.id))
   plans = Set.of(offers.plans.map(plan => plan.id))
   check_known(:plan, home.services.map(service => service.plan), plans)
   check_agreements(:commitment, home.commitments, offers.commitments.map(each => each.id), services)
@@ -72,7 +75,7 @@ fn check_agreements(kind: Kind, agreements: [Agreement], offered: [Text], servic
 }
 
 fn check_listed_once(kind: Kind, agreements: [Agreement]) {
-  claim if succeeds { are_different(agreements) }
+  claim if succeeds { are_distinct_agreements(agreements) }
 
   keys = agreements.map(agreement => (agreement.terms, agreement.since, as_set(agreement.services)))
   var seen = Set<(Text, YearMonth, List<Text>)>()

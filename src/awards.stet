@@ -1,7 +1,7 @@
 // A bill's lines and the bundles that are given on them, with the rules that any grouping has to
 // follow.
-import ./catalog { Bundle, Need, are_unique }
-import ./household { Service, are_distinct, qualify }
+import ./catalog { Bundle, Need, are_distinct_ids }
+import ./household { Service, are_distinct_services, qualify }
 import ./money { Amount }
 
 // A service, and its price in one month before any bundle.
@@ -22,7 +22,7 @@ pub spec fn is_minimal(group: [Service], needs: [Need]) -> Bool {
 pub spec fn can_support(group: [Service], bundle: Bundle, lines: [Line]) -> Bool {
   qualify(group, bundle.needs)
     and is_minimal(group, bundle.needs)
-    and are_distinct(group)
+    and are_distinct_services(group)
     and every service in group {
       any line in lines { line.service == service }
     }
@@ -45,7 +45,7 @@ internal spec fn Award.is_earned(self, lines: [Line]) -> Bool {
 }
 
 pub spec fn are_given_once(awards: [Award]) -> Bool {
-  are_unique(awards.map(award => award.bundle.id))
+  are_distinct_ids(awards.map(award => award.bundle.id))
 }
 
 pub spec fn respects_exclusions(awards: [Award]) -> Bool {

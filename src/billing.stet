@@ -7,7 +7,7 @@ import ./awards { Award, Line, are_given_once, respects_exclusions }
 import ./budget { Budget }
 import ./catalog { Bundle }
 import ./grouping { regroup }
-import ./household { Service, are_distinct, meets_all, qualify }
+import ./household { Service, are_distinct_services, meets_all, qualify }
 import ./money { Amount }
 import ./terms { months_left }
 
@@ -120,7 +120,7 @@ pub fn bill_for(
   month: YearMonth,
   edit budget: Budget,
 ) -> Bill {
-  proved require are_distinct(active)
+  proved require are_distinct_services(active)
 
   claim if succeeds { is_fair(result, account, active, month) }
 
@@ -146,7 +146,7 @@ pub fn next_bill(
   month: YearMonth,
   edit budget: Budget,
 ) -> Bill {
-  proved require are_distinct(active)
+  proved require are_distinct_services(active)
   proved require any start: YearMonth { is_fair(before, account, active, start) }
 
   claim if succeeds {

@@ -16,7 +16,7 @@ import ./eligibility {
   Outcome, Stranded, alike_services_survive, could_survive, follow_losses, is_outcome,
   stranded_ones_cannot_survive,
 }
-import ./household { Household, Service, are_distinct }
+import ./household { Household, Service, are_distinct_services }
 import ./money { Amount, Money, TooLarge }
 import ./payback { first_month_ahead, saved_by }
 import ./settlement {
@@ -325,7 +325,7 @@ fn quote_for(
   months: Months,
   effort: Effort,
 ) -> Quote {
-  proved require are_distinct(outcome.kept)
+  proved require are_distinct_services(outcome.kept)
 
   claim if succeeds { is_priced(result, account) }
   claim if succeeds { result.from == from and result.months.size == months }

@@ -62,22 +62,22 @@ pub BadId is Shown {
   }
 }
 
-pub spec fn are_unique(ids: [Text]) -> Bool {
+pub spec fn are_distinct_ids(ids: [Text]) -> Bool {
   every i in 0..ids.size {
     every j in 0..i { ids[i] != ids[j] }
   }
 }
 
 // An id means just one entry of its list.
-internal spec fn Catalog.has_unique_ids(self) -> Bool {
-  are_unique(@plans.map(plan => plan.id))
-    and are_unique(@bundles.map(bundle => bundle.id))
-    and are_unique(@commitments.map(commitment => commitment.id))
-    and are_unique(@gifts.map(gift => gift.id))
+internal spec fn Catalog.has_distinct_ids(self) -> Bool {
+  are_distinct_ids(@plans.map(plan => plan.id))
+    and are_distinct_ids(@bundles.map(bundle => bundle.id))
+    and are_distinct_ids(@commitments.map(commitment => commitment.id))
+    and are_distinct_ids(@gifts.map(gift => gift.id))
 }
 
-pub fn unique_ids(kind: Kind, ids: [Text]) -> Set<Text> {
-  claim if succeeds { are_unique(ids) }
+pub fn distinct_ids(kind: Kind, ids: [Text]) -> Set<Text> {
+  claim if succeeds { are_distinct_ids(ids) }
 
   var seen = Set<Text>()
   for id in ids {
@@ -93,12 +93,12 @@ pub fn check_known(kind: Kind, ids: [Text], known: Set<Text>) {
 
 // Fails if an id is repeated, or if a condition names something that isn't in the catalog.
 internal fn Catalog.check_ids(self) {
-  claim if succeeds { @has_unique_ids() }
+  claim if succeeds { @has_distinct_ids() }
 
-  plans = unique_ids(:plan, @plans.map(plan => plan.id))
-  bundles = unique_ids(:bundle, @bundles.map(bundle => bundle.id))
-  _ = unique_ids(:commitment, @commitments.map(commitment => commitment.id))
-  _ = unique_ids(:gift, @gifts.map(gift => gift.id))
+  plans = distinct_ids(:plan, @plans.map(plan => plan.id))
+  bundles = distinct_ids(:bundle, @bundles.map(bundle => bundle.id))
+  _ = distinct_ids(:commitment, @commitments.map(commitment => commitment.id))
+  _ = distinct_ids(:gift, @gifts.map(gift => gift.id))
 
   for plan in @plans {
     check_needs(plan.requires, plans)
@@ -130,7 +130,7 @@ pub RepeatedNeed is Shown {
 }
 
 // Of any two needs, one lists a plan that the other doesn't.
-spec fn differ_in_plans(needs: [Need]) -> Bool {
+spec fn are_distinct_needs(needs: [Need]) -> Bool {
   every i, a in needs {
     every j, b in needs {
       if i != j {
@@ -140,16 +140,17 @@ spec fn differ_in_plans(needs: [Need]) -> Bool {
   }
 }
 
-internal spec fn Catalog.has_no_repeated_need(self) -> Bool {
+internal spec fn Catalog.has_distinct_needs(self) -> Bool {
   opaque
 
-  @bundles.all(bundle => differ_in_plans(bundle.needs)) and every plan in @plans {
-    differ_in_plans(plan.requires) and if plan.free_with is some(needs) { differ_in_plans(needs) }
+  @bundles.all(bundle => are_distinct_needs(bundle.needs)) and every plan in @plans {
+    are_distinct_needs(plan.requires)
+      and if plan.free_with is some(needs) { are_distinct_needs(needs) }
   }
 }
 
 internal fn Catalog.check_repeated_needs(self) {
-  claim if succeeds { @has_no_repeated_need() }
+  claim if succeeds { @has_distinct_needs() }
 
   for plan in @plans {
     check_plans_differ(:plan, plan.id, plan.requires)
@@ -160,7 +161,7 @@ internal fn Catalog.check_repeated_needs(self) {
 }
 
 fn check_plans_differ(kind: Kind, id: Str, needs: [Need]) {
-  claim if succeeds { differ_in_plans(needs) }
+  claim if succeeds { are_distinct_needs(needs) }
 
   keys = needs.map(need => as_set(need.plans))
   var seen = Set<List<Text>>()
@@ -209,7 +210,7 @@ internal spec fn Catalog.has_no_free_circle(self) -> Bool {
 }
 
 internal fn Catalog.check_free_with(self) {
-  proved require @has_unique_ids()
+  proved require @has_distinct_ids()
 
   claim if succeeds { @has_no_free_circle() }
 
@@ -224,7 +225,7 @@ internal fn Catalog.check_free_with(self) {
 
 // Pairs the position of each extra's plan with that of each plan that it's free with.
 fn Catalog.free_links(self) -> List<(Int, Int)> {
-  proved require @has_unique_ids()
+  proved require @has_distinct_ids()
 
   claim every a, plan in @plans {
     every b, other in @plans {

@@ -5,7 +5,7 @@ import json
 import time { YearMonth }
 import ./account { Account }
 import ./catalog { BadId, Catalog, Need, as_set }
-import ./household { Household, Service, are_distinct, have_likes_in }
+import ./household { Household, Service, are_distinct_services, have_likes_in }
 
 // These all happen together. Their order doesn't matter, and one that's named twice counts once.
 pub data Changes { drop: List<Text> = [], switch: List<Choice> = [], add: List<Choice> = [] }
@@ -96,7 +96,7 @@ internal fn Changes.apply(self, account: Account, from: YearMonth) -> List<Servi
   proved require @add.strictly_sorted((a, b) => a < b)
 
   claim succeeds == @fit(account)
-  claim if succeeds { are_distinct(result) }
+  claim if succeeds { are_distinct_services(result) }
   claim if succeeds {
     every service: Service {
       result.has(service) == @ask_for(service, account.household, from)
@@ -114,7 +114,8 @@ internal spec fn Changes.are_same_as(self, other: Changes) -> Bool {
     and (every choice: Choice { @add.has(choice) == other.add.has(choice) })
 }
 
-// Sorts the changes and leaves out repeats, so that their order can't even decide which is refused.
+// Sorts the changes and leaves out duplicates, so that their order can't even decide which is
+// refused.
 internal fn Changes.in_order(self) -> Changes {
   claim @are_same_as(result) and result.add.strictly_sorted((a, b) => a < b)
 
@@ -141,7 +142,7 @@ fn Changes.check(self, account: Account) {
 }
 
 fn Changes.check_switch(self, choice: Choice, home: Household) {
-  proved require are_distinct(home.services)
+  proved require are_distinct_services(home.services)
 
   claim succeeds
     == (home.has(choice.service)
@@ -172,7 +173,7 @@ fn Changes.staying(self, account: Account) -> List<Service> {
 
   spec home = account.household
 
-  claim are_distinct(result)
+  claim are_distinct_services(result)
   claim result.all(service => home.has(service.id))
   claim every service: Service { result.has(service) == @keep(service, home) }
 

@@ -3,7 +3,7 @@ part proofs/eligibility
 
 import ./account { Account }
 import ./catalog { Need }
-import ./household { Service, are_alike, are_distinct, have_likes_in, qualify }
+import ./household { Service, are_alike, are_distinct_services, have_likes_in, qualify }
 
 pub data Outcome {
   kept: List<Service>,
@@ -21,7 +21,7 @@ pub spec fn is_supported(account: Account, service: Service, active: [Service]) 
 
 // These services are all wanted, and could go on together.
 pub spec fn could_survive(account: Account, wanted: [Service], group: [Service]) -> Bool {
-  are_distinct(group) and every service in group {
+  are_distinct_services(group) and every service in group {
     is_supported(account, service, group) and wanted.has(service)
   }
 }
@@ -45,9 +45,9 @@ pub spec fn is_outcome(
 
 // `wanted` has the services as the family asks for them, after all of its changes.
 pub fn follow_losses(account: Account, wanted: [Service]) -> Outcome {
-  proved require are_distinct(wanted)
+  proved require are_distinct_services(wanted)
 
-  claim are_distinct(result.kept)
+  claim are_distinct_services(result.kept)
   claim every service in result.kept { wanted.has(service) }
   claim is_outcome(account, wanted, result.kept, result.stranded)
 

@@ -28,15 +28,15 @@ import ./awards {
   Award, Line, are_given_once, are_rivals, can_support, discount_on, respects_exclusions, taken_off,
 }
 import ./budget { Budget }
-import ./catalog { Bundle, Need, are_unique }
-import ./grouping/groups { Groups, Quota, has_no_repeats, just_meets }
+import ./catalog { Bundle, Need, are_distinct_ids }
+import ./grouping/groups { Groups, Quota, are_distinct_lines, just_meets }
 import ./grouping/tiers { Tier, Tiers, parts_per_cent }
-import ./household { Service, are_distinct, meets_all }
+import ./household { Service, are_distinct_services, meets_all }
 import ./money { Amount }
 
 pub fn regroup(offered: [Bundle], lines: [Line], edit budget: Budget) -> List<Award> {
-  proved require are_distinct(lines.map(line => line.service))
-  proved require are_unique(offered.map(bundle => bundle.id))
+  proved require are_distinct_services(lines.map(line => line.service))
+  proved require are_distinct_ids(offered.map(bundle => bundle.id))
 
   claim if succeeds {
     every award in result { offered.has(award.bundle) and award.is_earned(lines) }
@@ -63,7 +63,7 @@ pub fn regroup(offered: [Bundle], lines: [Line], edit budget: Budget) -> List<Aw
 
     at = contest.hub
     bundle = search.bundles[at]
-    chosen = search.best_choice(contest, edit known, edit budget).group
+    chosen = search.best_decision(contest, edit known, edit budget).group
     group = chosen.map(line => lines[line].service)
     proof quotas_stand_for_needs(search.quotas[at], bundle, chosen, lines)
     prove every award in awards {
@@ -74,7 +74,7 @@ pub fn regroup(offered: [Bundle], lines: [Line], edit budget: Budget) -> List<Aw
 
     prove if not group.is_empty() { not search.is_closed(open, bundle) }
 
-    open = search.after_choice(at, open, chosen)
+    open = search.after_decision(at, open, chosen)
     if not group.is_empty() {
       awards.push(Award { bundle, discount: discount_on(bundle, group, lines), services: group })
     }
@@ -92,12 +92,12 @@ fn steps_to_copy(open: Open) -> Int { open.sum(bundles => 4 + bundles.size) }
 type Known = Map<List<Profile>, Amount>
 
 // The lines for one bundle, or none to pass it up, and what it and the later ones then come to.
-data Choice { group: List<Int>, total: Amount }
+data Decision { group: List<Int>, total: Amount }
 
 spec fn Search.is_allowed(self, bundle: Int, open: Open, group: [Int]) -> Bool {
   0 <= bundle < @bundles.size
     and just_meets(group, @quotas[bundle])
-    and has_no_repeats(group)
+    and are_distinct_lines(group)
     and every at in group {
       0 <= at < @lines.size and at < open.size and open[at].has(bundle)
     }
@@ -123,26 +123,31 @@ spec fn Search.is_closed(self, open: Open, bundle: Bundle) -> Bool {
   }
 }
 
-fn Search.best_choice(self, contest: Contest, edit known: Known, edit budget: Budget) -> Choice {
+fn Search.best_decision(
+  self,
+  contest: Contest,
+  edit known: Known,
+  edit budget: Budget,
+) -> Decision {
   claim if succeeds {
     result.group.is_empty() or @is_allowed(contest.hub, contest.open, result.group)
   }
 
   Contest { open, hub, .. } = contest
-  var best = Choice { group: [], total: 0 }
+  var best = Decision { group: [], total: 0 }
   var shortlist = if @are_repeats(contest) {
     @repeat_shortlist(contest, edit budget)  // Passing up a repeat never gains anything.
   } else {
-    best.total = @best_total(@after_choice(hub, open, []), edit known, edit budget)
+    best.total = @best_total(@after_decision(hub, open, []), edit known, edit budget)
     @shortlist(contest, without: best.total, edit budget)
   }
 
   while @next_group(edit shortlist, to_beat: best.total, edit budget) is some(group) {
     discount = @discount(hub, group)
     if discount == 0 { continue }  // A bundle that's worth nothing isn't shown.
-    later = @best_total(@after_choice(hub, open, group), edit known, edit budget)
+    later = @best_total(@after_decision(hub, open, group), edit known, edit budget)
     total = money.add(discount, later)
-    if total > best.total { best = Choice { group, total } }
+    if total > best.total { best = Decision { group, total } }
   }
 
   best
@@ -157,13 +162,13 @@ fn Search.contest_total(self, contest: Contest, edit known: Known, edit budget: 
   key = @key_of(contest, edit budget)
   if known.get(key) is some(total) { return total }
 
-  total = @best_choice(contest, edit known, edit budget).total
+  total = @best_decision(contest, edit known, edit budget).total
   known[key] = total
   total
 }
 
 // Closes `bundle` to every line, and its rivals to the lines in `group`.
-fn Search.after_choice(self, bundle: Int, open: Open, group: [Int]) -> Open {
+fn Search.after_decision(self, bundle: Int, open: Open, group: [Int]) -> Open {
   claim result.size == @lines.size
   claim every at, bundles in result {
     every other in bundles { at < open.size and open[at].has(other) }

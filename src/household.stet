@@ -50,7 +50,7 @@ pub spec fn qualify(services: [Service], needs: [Need]) -> Bool {
 }
 
 // No service is counted twice.
-pub spec fn are_distinct(services: [Service]) -> Bool {
+pub spec fn are_distinct_services(services: [Service]) -> Bool {
   every i in 0..services.size {
     every j in 0..i { services[i].id != services[j].id }
   }
@@ -64,7 +64,7 @@ pub spec fn have_likes_in(services: [Service], others: [Service]) -> Bool {
 }
 
 // No two have the same terms, the same start and the same services, in whatever order.
-pub spec fn are_different(agreements: [Agreement]) -> Bool {
+pub spec fn are_distinct_agreements(agreements: [Agreement]) -> Bool {
   every i, a in agreements {
     every j, b in agreements {
       if i != j and a.terms == b.terms and a.since == b.since {

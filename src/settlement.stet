@@ -5,7 +5,7 @@ import time { YearMonth }
 import ./account { Account }
 import ./billing { price_over, prices_due }
 import ./catalog { Catalog }
-import ./household { Agreement, Household, Service, are_different, have_likes_in }
+import ./household { Agreement, Household, Service, are_distinct_agreements, have_likes_in }
 import ./money { Amount }
 import ./terms { Commitment }
 
@@ -214,8 +214,8 @@ pub spec fn spares_what_stays(settlement: Settlement, account: Account, kept: [S
 pub spec fn charges_nothing_twice(settlement: Settlement) -> Bool {
   opaque
 
-  are_different(settlement.commitments.map(standing => standing.agreement))
-    and are_different(settlement.gifts.map(standing => standing.agreement))
+  are_distinct_agreements(settlement.commitments.map(standing => standing.agreement))
+    and are_distinct_agreements(settlement.gifts.map(standing => standing.agreement))
 }
 
 // The total is no larger, and nor is the repayment of any one gift.
@@ -257,8 +257,8 @@ pub fn settle(account: Account, kept: [Service], month: YearMonth) -> Settlement
   )
 
   // Nor can it list one twice. The prover takes over a minute to see that by itself.
-  proof running_ones_are_different(home.commitments, each => fee_due(account, each, kept, month))
-  proof running_ones_are_different(home.gifts, each => repayment_due(account.catalog, each, month))
+  proof running_ones_are_distinct(home.commitments, each => fee_due(account, each, kept, month))
+  proof running_ones_are_distinct(home.gifts, each => repayment_due(account.catalog, each, month))
 
   proof fees_are_only_for_leavers(account, kept, month)
 

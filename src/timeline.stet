@@ -126,7 +126,7 @@ fn periods_from(
   from: YearMonth,
   effort: Effort,
 ) -> List<Period> {
-  proved require are_distinct(kept)
+  proved require are_distinct_services(kept)
 
   claim if succeeds { are_in_order(result) and result[0].from == from }
   claim if succeeds { cover_every_month(result, account, kept, from) }
@@ -245,11 +245,11 @@ fn first_saving_month(periods: [Period], up_front: Amount) -> YearMonth? {
       saved_by(passed, up_front, savings) == total_saved_after(periods, up_front.units, passed)
     }
   } by {
-    last_saving_repeats(periods, up_front, savings, passed)
+    last_saving_goes_on(periods, up_front, savings, passed)
   }
 
   spec end = from.months_until(YearMonth { year: 9999, month: 12 })
-  proof last_saving_repeats(periods, up_front, savings, end)
+  proof last_saving_goes_on(periods, up_front, savings, end)
   from.plus_months(try first_month_ahead(up_front, savings))
 }
 

@@ -16,7 +16,7 @@ fn Search.contests(self, open: Open, edit budget: Budget) -> List<Contest> {
     }
   }
 
-  // This also pays for `after_choice`, whose result always comes here.
+  // This also pays for `after_decision`, whose result always comes here.
   budget.spend(12 * steps_to_copy(open) + @quotas.sum(quotas => 30 + quotas.size))
   open_lines = @lines_open_to_each(open)
   live = positions(@bundles.size).filter(bundle => @can_be_given(bundle, open_lines[bundle]))

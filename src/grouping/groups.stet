@@ -17,7 +17,7 @@ pub spec fn just_meets(group: [Int], quotas: [Quota]) -> Bool {
   }
 }
 
-pub spec fn has_no_repeats(lines: [Int]) -> Bool {
+pub spec fn are_distinct_lines(lines: [Int]) -> Bool {
   every i in 0..lines.size {
     every j in 0..i { lines[i] != lines[j] }
   }
@@ -33,7 +33,7 @@ pub type Groups {
   is_like_previous: List<Bool>,
   pending: Heap<Partial>,
 }
-  claim has_no_repeats(@pool)
+  claim are_distinct_lines(@pool)
 
 // The start of a group, as positions in the pool, and the most that a group with that start can
 // lead to.
@@ -51,7 +51,7 @@ pub fn Groups.new(
   take pool: List<Int>,
   take is_like_previous: List<Bool>,
 ) -> Groups {
-  proved require has_no_repeats(pool)
+  proved require are_distinct_lines(pool)
 
   claim result.quotas == quotas and result.pool == pool
 
@@ -70,7 +70,7 @@ pub fn Groups.next<E>(
 ) -> List<Int>? fails E | TooManyBundles {
   claim @quotas == old @quotas and @pool == old @pool
   claim if succeeds and result is some(group) {
-    just_meets(group, @quotas) and has_no_repeats(group) and group.all(line => @pool.has(line))
+    just_meets(group, @quotas) and are_distinct_lines(group) and group.all(line => @pool.has(line))
   }
 
   while @pending.pop(comes_first) is some(partial) and partial.ceiling >= goal {

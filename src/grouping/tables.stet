@@ -11,8 +11,8 @@ type Search {
   roles: List<List<Int>>,
   depends_on_prices: List<Bool>,  // for each bundle
 }
-  claim are_distinct(@lines.map(line => line.service))
-  claim are_unique(@bundles.map(bundle => bundle.id))
+  claim are_distinct_services(@lines.map(line => line.service))
+  claim are_distinct_ids(@bundles.map(bundle => bundle.id))
   claim @quotas.size == @bundles.size
     and every at, quotas in @quotas { are_quotas_of(quotas, @bundles[at], @lines) }
   claim @rivals.size == @bundles.size and every a, row in @rivals {
@@ -26,8 +26,8 @@ fn steps_to_prepare(bundle: Bundle, bundle_count: Int, line_count: Int) -> Int {
 }
 
 fn Search.new(bundles: [Bundle], lines: [Line]) -> Search {
-  proved require are_distinct(lines.map(line => line.service))
-  proved require are_unique(bundles.map(bundle => bundle.id))
+  proved require are_distinct_services(lines.map(line => line.service))
+  proved require are_distinct_ids(bundles.map(bundle => bundle.id))
 
   quotas = bundles.map(bundle => bundle.needs.map(need => quota_of(need, lines)))
   var numbers = Map<(Int, List<Bool>), Int>()

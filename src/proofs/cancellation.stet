@@ -32,7 +32,7 @@ proof fn periods_last_until_the_next(
   }
 }
 
-proof fn last_saving_repeats(periods: [Period], up_front: Amount, savings: [Money], passed: Int) {
+proof fn last_saving_goes_on(periods: [Period], up_front: Amount, savings: [Money], passed: Int) {
   require are_in_order(periods), passed >= 0
   require savings.size == periods[0].from.months_until(periods[periods.size - 1].from) + 1
   require every at, saving in savings { saving.units == saving_after(periods, at) }
@@ -41,7 +41,7 @@ proof fn last_saving_repeats(periods: [Period], up_front: Amount, savings: [Mone
   claim saving_after(periods, passed) == savings[min(passed, savings.size - 1)].units
   claim saved_by(passed, up_front, savings) == total_saved_after(periods, up_front.units, passed)
 
-  if passed > 0 { last_saving_repeats(periods, up_front, savings, passed - 1) }
+  if passed > 0 { last_saving_goes_on(periods, up_front, savings, passed - 1) }
 }
 
 // The last of `changes` to begin by the time that this period does has the same bills.

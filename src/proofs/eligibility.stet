@@ -7,7 +7,7 @@ proof fn fewer_services_support_less(
   many: [Service],
   service: Service,
 ) {
-  require are_distinct(few), few.all(each => many.has(each))
+  require are_distinct_services(few), few.all(each => many.has(each))
 
   claim if is_supported(account, service, few) { is_supported(account, service, many) }
 
@@ -24,7 +24,7 @@ proof fn fewer_services_support_less(
 }
 
 proof fn fewer_services_match_less(few: [Service], many: [Service], need: Need) {
-  require are_distinct(few), few.all(each => many.has(each))
+  require are_distinct_services(few), few.all(each => many.has(each))
 
   claim few.count(each => need.plans.has(each.plan))
     <= many.count(each => need.plans.has(each.plan))
@@ -40,7 +40,7 @@ pub proof fn stranded_ones_cannot_survive(
   outcome: Outcome,
   lost: Stranded,
 ) {
-  require are_distinct(wanted), is_outcome(account, wanted, outcome.kept, outcome.stranded)
+  require are_distinct_services(wanted), is_outcome(account, wanted, outcome.kept, outcome.stranded)
   require outcome.stranded.has(lost)
 
   claim wanted.has(lost.service)
@@ -48,7 +48,7 @@ pub proof fn stranded_ones_cannot_survive(
     if could_survive(account, wanted, group) { not group.has(lost.service) }
   }
 
-  prove are_distinct(outcome.kept + outcome.stranded.map(each => each.service))
+  prove are_distinct_services(outcome.kept + outcome.stranded.map(each => each.service))
 }
 
 // Whether a service survives doesn't depend on when any of them started.

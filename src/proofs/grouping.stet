@@ -2,8 +2,9 @@
 part of grouping
 
 proof fn quotas_stand_for_needs(quotas: [Quota], bundle: Bundle, group: [Int], lines: [Line]) {
-  require are_quotas_of(quotas, bundle, lines), are_distinct(lines.map(line => line.service))
-  require has_no_repeats(group), group.all(at => 0 <= at < lines.size)
+  require are_quotas_of(quotas, bundle, lines),
+    are_distinct_services(lines.map(line => line.service))
+  require are_distinct_lines(group), group.all(at => 0 <= at < lines.size)
 
   spec services = group.map(at => lines[at].service)
 

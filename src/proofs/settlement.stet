@@ -27,10 +27,10 @@ proof fn finished_terms_owe_nothing(
   }
 }
 
-proof fn running_ones_are_different(agreements: [Agreement], due: fn(Agreement) -> Due) {
-  require are_different(agreements)
+proof fn running_ones_are_distinct(agreements: [Agreement], due: fn(Agreement) -> Due) {
+  require are_distinct_agreements(agreements)
 
-  claim are_different(agreements.filter(agreement => due(agreement).months_left > 0))
+  claim are_distinct_agreements(agreements.filter(agreement => due(agreement).months_left > 0))
 }
 
 pub proof fn settling_later_costs_no_more(
