@@ -114,7 +114,7 @@ A catalog and a household are plain data, which you can also build in code. Read
 `decode_strict`, so that a misspelled field can't turn a condition off. `Account` checks that the two fit
 each other, and both calls return all that the report shows. `months` is 24 and `effort` is 1 if
 they're left out. [unbundle.stet](unbundle.stet) lists all that's public, including a type for each
-failure. The workings start at [src/cancellation.stet](src/cancellation.stet). Only the command, in
+failure. The workings start at [src/quoting.stet](src/quoting.stet). Only the command, in
 src/unbundle/, uses files.
 
 ## The input
@@ -293,7 +293,7 @@ Where the proofs stop:
 - It isn't proved that a quote finishes, or that it never panics. An index, a sum or a range that the
   compiler can't show to be safe is checked at run time.
 
-The claims are on `quote` and `quote_changes` in src/cancellation.stet and the four lemmas below them,
+The claims are on `quote` and `quote_changes` in src/quoting.stet, in src/two_quotes.stet,
 and on `Account` in src/account.stet. The package's two calls are proved to give the same answers.
 `stet prove --list-claims` prints the claims.
 

@@ -9,12 +9,12 @@ import ./src/account as accounts
 import ./src/awards
 import ./src/billing
 import ./src/budget
-import ./src/cancellation
 import ./src/catalog
 import ./src/changes as requests
 import ./src/eligibility
 import ./src/household
 import ./src/money
+import ./src/quoting
 import ./src/settlement
 import ./src/setup
 import ./src/terms
@@ -49,16 +49,16 @@ pub type Changes = requests.Changes
 pub type Choice = requests.Choice
 
 // A quote, and its parts.
-pub type Quote = cancellation.Quote
+pub type Quote = quoting.Quote
 pub type Stranded = eligibility.Stranded
 pub type Settlement = settlement.Settlement
 pub type Standing = settlement.Standing
 pub type Setup = setup.Setup
-pub type Period = cancellation.Period
+pub type Period = quoting.Period
 pub type Bill = billing.Bill
 pub type Line = awards.Line
 pub type Award = awards.Award
-pub type Month = cancellation.Month
+pub type Month = quoting.Month
 
 // Why an account is refused.
 pub type BadId = catalog.BadId
@@ -70,7 +70,7 @@ pub type Unsupported = accounts.Unsupported
 
 // Why a quote is refused, apart from a BadId for an unknown service or plan.
 pub type BadChange = requests.BadChange
-pub type BadDate = cancellation.BadDate
+pub type BadDate = quoting.BadDate
 pub type TooLarge = money.TooLarge
 pub type TooManyBundles = budget.TooManyBundles
 
@@ -83,9 +83,9 @@ pub fn quote(
   months: Months = 24,
   effort: Effort = 1,
 ) -> Quote fails BadId | BadDate | TooLarge | TooManyBundles {
-  claim same as cancellation.quote
+  claim same as quoting.quote
 
-  cancellation.quote(account, ids, from, months, effort)
+  quoting.quote(account, ids, from, months, effort)
 }
 
 // Like `quote`, for any mix of services to drop, switch and add. It needs at least one change.
@@ -96,7 +96,7 @@ pub fn quote_changes(
   months: Months = 24,
   effort: Effort = 1,
 ) -> Quote fails BadId | BadChange | BadDate | TooLarge | TooManyBundles {
-  claim same as cancellation.quote_changes
+  claim same as quoting.quote_changes
 
-  cancellation.quote_changes(account, changes, from, months, effort)
+  quoting.quote_changes(account, changes, from, months, effort)
 }

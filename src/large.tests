@@ -4,10 +4,10 @@ import random { Rng }
 import ../unbundle { quote }
 import ./account { Account }
 import ./billing { Bill }
-import ./cancellation { Quote }
 import ./catalog { Bundle, Catalog, Discount, Need, Plan }
 import ./helpers { household_on, month }
 import ./money { Money, Percent, TooLarge }
+import ./quoting { Quote }
 
 const lowest_price = 2_00
 

@@ -6,12 +6,12 @@ import ../unbundle { quote, quote_changes }
 import ./account { Account, RepeatedAgreement, Unsupported }
 import ./billing { Bill, bill_for }
 import ./budget { Budget, TooManyBundles, steps_per_effort }
-import ./cancellation { Quote }
 import ./catalog { BadId, Bundle, Catalog, FreeCircle, Intro, Need, Plan, RepeatedNeed }
 import ./changes { BadChange, Changes, Choice }
 import ./helpers { household_on }
 import ./household { Agreement, Household, Service }
 import ./money { Money, Percent }
+import ./quoting { Quote }
 import ./settlement { Settlement, Standing }
 import ./terms { Commitment, Gift }
 

@@ -2,9 +2,9 @@
 import printf
 import unicode { Align }
 import ./billing { Bill }
-import ./cancellation { Month, Period, Quote }
 import ./eligibility { Stranded }
 import ./household { Service }
+import ./quoting { Month, Period, Quote }
 import ./settlement { Settlement, Standing }
 
 type Row = List<Text>

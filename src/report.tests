@@ -1,11 +1,11 @@
 import random
 import ./account { Account, RepeatedAgreement, Unsupported }
-import ./cancellation
 import ./catalog { BadId, FreeCircle, Need }
 import ./changes { BadChange }
 import ./helpers { asking, example_account, month }
 import ./model { draw_accepted_world, draw_changes, draw_world }
 import ./money { Money }
+import ./quoting
 
 // Returns the words of each row of the table whose heading begins this way, if there is one.
 fn rows_under(report: Str, heading: Str) -> List<Row> {
@@ -46,7 +46,7 @@ test "a report prints the quote's amounts, and they add up to its totals" (seed:
     return
   }
 
-  answer = cancellation.quote(account, ["s0"], month("2027-01"), 8, 1)
+  answer = quoting.quote(account, ["s0"], month("2027-01"), 8, 1)
   report = describe(answer)
   expect_sums(report, answer)
   expect rows_under(report, "Month").map(row => row.join(" ")) == answer.months.map(
@@ -64,7 +64,7 @@ test "the bills are only listed again if a price changes or a discount runs out"
     bundle.through = if rng.below(2) == 0 { month("2027-0{1 + rng.below(9)}") } else { none }
   }
 
-  answer = cancellation.quote(Account(world.offers, world.home), ["s0"], month("2027-01"), 1, 1)
+  answer = quoting.quote(Account(world.offers, world.home), ["s0"], month("2027-01"), 1, 1)
   tables =
     answer.periods.map(period => rows_under(describe(answer), "Each month from {period.from}"))
   for at in 1..tables.size {
@@ -84,7 +84,7 @@ test "a report of switches and additions has a row for each, and adds up too" (s
   changes = draw_changes(edit rng, world)
   if changes.switch.is_empty() and changes.add.is_empty() { return }
 
-  answer = cancellation.quote_changes(account, changes, month("2027-01"), 8, 1) catch BadId(_)
+  answer = quoting.quote_changes(account, changes, month("2027-01"), 8, 1) catch BadId(_)
       | BadChange(_) {
     return
   }
@@ -105,7 +105,7 @@ test "a report of switches and additions has a row for each, and adds up too" (s
 
 fn example_report(drop: Str = "", switch: Str = "", add: Str = "") -> Text {
   changes = asking(drop, switch, add)
-  describe(cancellation.quote_changes(example_account(), changes, month("2027-02"), 1, 1))
+  describe(quoting.quote_changes(example_account(), changes, month("2027-02"), 1, 1))
 }
 
 test "the changes are listed by id, and added services follow the household's in the bills" {

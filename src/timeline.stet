@@ -1,5 +1,5 @@
 // Lays the old and the new bills out over time, and adds up what's saved.
-part of cancellation
+part of quoting
 
 // A run of months in which neither bill changes.
 pub data Period { from: YearMonth, old_bill: Bill, new_bill: Bill }

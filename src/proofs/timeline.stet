@@ -1,5 +1,5 @@
-// Lemmas that the claims of the cancellation module rest on.
-part of cancellation
+// Lemmas that the claims in timeline.stet rest on.
+part of quoting
 
 proof fn periods_last_until_the_next(
   periods: [Period],
