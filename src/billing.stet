@@ -137,25 +137,30 @@ pub fn bill_for(
   Bill { lines, free_extras, awards, total }
 }
 
-// The bill for a later month. No offer begins later, so while its prices and discounts last, the
-// one `before` is still the best. Searching again could pick another that's worth the same.
-pub fn next_bill(
+// The bill for a later month, or none if the one `before` still stands. No offer begins later, so
+// while its prices and discounts last, that one is still the best. Searching again could pick
+// another that's worth the same.
+pub fn changed_bill(
   before: Bill,
   account: Account,
   active: [Service],
   month: YearMonth,
   edit budget: Budget,
-) -> Bill {
+) -> Bill? {
   proved require are_distinct_services(active)
   proved require any start: YearMonth { is_fair(before, account, active, start) }
 
   claim if succeeds {
-    is_fair(result, account, active, month) and result.follows(before, month)
+    match result {
+      some(bill) =>
+        is_fair(bill, account, active, month) and bill != before and bill.follows(before, month)
+      none => is_fair(before, account, active, month)
+    }
   }
 
   lasts = before.lines == lines_for(account, active, month)
     and before.awards.all(award => is_offered(award.bundle, month))
-  if lasts { before } else { bill_for(account, active, month, edit budget) }
+  if lasts { none } else { bill_for(account, active, month, edit budget) }
 }
 
 fn lines_for(account: Account, active: [Service], month: YearMonth) -> List<Line> {

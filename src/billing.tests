@@ -6,7 +6,7 @@ fn full_bill(account: Account, at: Str) -> Bill {
   bill_for(account, account.household.services, month(at), edit budget)
 }
 
-fn changes_from(account: Account, from: YearMonth) -> List<YearMonth> {
+fn price_changes_from(account: Account, from: YearMonth) -> List<YearMonth> {
   price_changes(account, account.household.services, from)
 }
 
@@ -26,8 +26,8 @@ test "the family's bill rises when the introductory price runs out" {
   account = example_account()
   expect full_bill(account, "2027-04").total == 149.00
   expect full_bill(account, "2027-05").total == 189.00
-  expect changes_from(account, month("2027-02")) == [month("2027-02"), month("2027-05")]
-  expect changes_from(account, month("2027-05")) == [month("2027-05")]
+  expect price_changes_from(account, month("2027-02")) == [month("2027-02"), month("2027-05")]
+  expect price_changes_from(account, month("2027-05")) == [month("2027-05")]
 }
 
 test "an extra is billed once a service that made it free is gone" {
@@ -43,7 +43,7 @@ test "a bundle is given through its last month, and stacked ones stop at a bill 
   account = line_with_bundles(["2026-12", "9999-12"])
   expect full_bill(account, "2026-12").total == 0
   expect full_bill(account, "2027-01").total == 4.00
-  expect changes_from(account, month("2026-01")) == [month("2026-01"), month("2027-01")]
+  expect price_changes_from(account, month("2026-01")) == [month("2026-01"), month("2027-01")]
 }
 
 test "the introductory price of a service that the household lacks runs out too" {

@@ -5,7 +5,7 @@ import json
 import time { YearMonth }
 import ./account { Account }
 import ./billing {
-  Bill, bill_for, bill_lasts_until_a_change, is_fair, is_price_change, next_bill, price_changes,
+  Bill, bill_for, bill_lasts_until_a_change, changed_bill, is_fair, is_price_change, price_changes,
 }
 import ./budget { Budget, Effort, TooManyBundles }
 import ./catalog { BadId }
@@ -69,7 +69,8 @@ pub spec fn is_priced(answer: Quote, account: Account) -> Bool {
     and are_set_up(answer.setups, account, answer.kept)
     and answer.setup_fees.units == answer.setups.sum(setup => setup.fee.units)
     and are_in_order(answer.periods)
-    and have_no_repeats(answer.periods)
+    and begin_with_a_changed_bill(answer.periods)
+    and change_only_with_cause(answer.periods)
     and answer.periods[0].from == answer.from
     and cover_every_month(answer.periods, account, answer.kept, answer.from)
     and is_table(answer.months, answer.periods, charges, answer.setup_fees)

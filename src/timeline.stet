@@ -19,21 +19,23 @@ pub spec fn are_in_order(periods: [Period]) -> Bool {
   }
 }
 
-// Each bill stays just as it was, unless a price on it changes or a discount on it runs out.
-spec fn follow_each_other(periods: [Period]) -> Bool {
+// A period only begins when one of the bills changes.
+pub spec fn begin_with_a_changed_bill(periods: [Period]) -> Bool {
+  opaque
+
   every at in 1..periods.size {
-    periods[at].old_bill.follows(periods[at - 1].old_bill, periods[at].from)
-      and periods[at].new_bill.follows(periods[at - 1].new_bill, periods[at].from)
+    periods[at].old_bill != periods[at - 1].old_bill
+      or periods[at].new_bill != periods[at - 1].new_bill
   }
 }
 
-// A period only begins when one of the bills changes, for one of those reasons.
-pub spec fn have_no_repeats(periods: [Period]) -> Bool {
+// Each bill stays just as it was, unless a price on it changes or a discount on it runs out.
+pub spec fn change_only_with_cause(periods: [Period]) -> Bool {
   opaque
 
-  follow_each_other(periods) and every at in 1..periods.size {
-    periods[at].old_bill != periods[at - 1].old_bill
-      or periods[at].new_bill != periods[at - 1].new_bill
+  every at in 1..periods.size {
+    periods[at].old_bill.follows(periods[at - 1].old_bill, periods[at].from)
+      and periods[at].new_bill.follows(periods[at - 1].new_bill, periods[at].from)
   }
 }
 
@@ -130,7 +132,9 @@ fn periods_from(
 
   claim if succeeds { are_in_order(result) and result[0].from == from }
   claim if succeeds { cover_every_month(result, account, kept, from) }
-  claim if succeeds { have_no_repeats(result) }
+  claim if succeeds {
+    begin_with_a_changed_bill(result) and change_only_with_cause(result)
+  }
 
   var budget = Budget(effort)  // All the bills share it.
   services = account.household.services
@@ -144,48 +148,28 @@ fn periods_from(
   ]
 
   for at in 1..starts.size {
-    invariant periods.size == at
-    invariant every i, period in periods {
-      period.from == starts[i] and period.is_fair_in(period.from, account, kept)
-    }
+    invariant are_in_order(periods) and periods[0].from == from
+    invariant begin_with_a_changed_bill(periods) and change_only_with_cause(periods)
+    invariant every period in periods { starts[..at].has(period.from) }
+    invariant every start in starts[..at] { are_fair_in(periods, start, account, kept) }
+    invariant periods[periods.size - 1].is_fair_in(starts[at - 1], account, kept)
 
+    last = periods[periods.size - 1]
+    old_bill = changed_bill(last.old_bill, account, services, starts[at], edit budget)
+    new_bill = changed_bill(last.new_bill, account, kept, starts[at], edit budget)
+
+    // A price or a bundle can run out without changing either bill, as when the family never had
+    // it.
+    if old_bill is none and new_bill is none { continue }
     periods.push(Period {
       from: starts[at],
-      old_bill: next_bill(periods[at - 1].old_bill, account, services, starts[at], edit budget),
-      new_bill: next_bill(periods[at - 1].new_bill, account, kept, starts[at], edit budget),
+      old_bill: old_bill else last.old_bill,
+      new_bill: new_bill else last.new_bill,
     })
   }
 
-  proof periods_last_until_the_next(periods, account, kept, from)
-  changes = without_repeats(periods)
-  proof same_bills_cover_every_month(periods, changes, account, kept, from)
-  changes
-}
-
-// A price or a bundle can run out without changing either bill, as when the family never had it.
-fn without_repeats(periods: [Period]) -> List<Period> {
-  proved require are_in_order(periods) and follow_each_other(periods)
-
-  claim are_in_order(result) and result[0] == periods[0] and have_no_repeats(result)
-  claim result.all(period => periods.has(period))
-  claim every period in periods { is_covered(period, result) }
-
-  var changes: List<Period> = [periods[0]]
-  for at in 1..periods.size {
-    // A period that's left out is covered by the one before it, so no month loses its bills.
-    invariant every period in periods[..at] { is_covered(period, changes) }
-
-    // So a bill that follows the period before also follows the last one that's kept.
-    invariant periods[at - 1].has_same_bills(changes[changes.size - 1])
-
-    if not periods[at].has_same_bills(changes[changes.size - 1]) { changes.push(periods[at]) }
-  }
-
-  changes
-}
-
-fn Period.has_same_bills(self, other: Period) -> Bool {
-  @old_bill == other.old_bill and @new_bill == other.new_bill
+  proof bills_last_between_starts(periods, starts, account, kept, from)
+  periods
 }
 
 fn month_by_month(
