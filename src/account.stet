@@ -2,11 +2,12 @@
 import json
 import time { YearMonth }
 import ./catalog {
-  BadId, Catalog, FreeCircle, Kind, Need, Plan, RepeatedNeed, as_set, check_known, distinct_ids,
+  BadId, Catalog, FreeCircle, Kind, Need, Plan, RepeatedNeed, check_known, distinct_ids,
 }
 import ./household {
   Agreement, Household, Service, are_distinct_agreements, are_distinct_services, meets,
 }
+import ./sets { as_set }
 import ./terms { Commitment, Gift }
 
 pub type Account { pub readonly catalog: Catalog, pub readonly household: Household }

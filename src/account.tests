@@ -34,6 +34,40 @@ test "extras that are free with each other are refused, even if the household ha
   expect Account(offers, household_on(["fiber"])) fails FreeCircle { plan: "music" | "video" }
 }
 
+// Gives the example's catalog each of these faults, and returns why it's refused.
+fn refusal_for(faults: [Text]) -> Text {
+  var offers = example_catalog()
+  for fault in faults {
+    match fault {
+      "plan's need" => offers.plans[9].requires = [Need { plans: ["dsl"] }]
+      "first bundle's rival" => offers.bundles[0].excludes.push("promo")
+      "second bundle's need" => offers.bundles[1].needs.push(Need { plans: ["cable"] })
+      "circle" => offers.plans[3].free_with = [Need { plans: ["stream"] }]
+      else => offers.plans[0].requires = [Need { plans: ["tv"] }, Need { plans: ["tv"] }]
+    }
+  }
+
+  _ = Account(offers, household_on([])) catch e { return "{e}" }
+  "accepted"
+}
+
+test "of several faults, a wrong id is named first, and the ids go in the catalog's order" {
+  faults: List<Text> = [
+    "plan's need",
+    "first bundle's rival",
+    "second bundle's need",
+    "circle",
+    "twice",
+  ]
+  expect List.filled_by(faults.size, at => refusal_for(faults[at..])) == [
+    `there's no plan called "dsl"`,
+    `there's no bundle called "promo"`,
+    `there's no plan called "cable"`,
+    `the free_with of the plan "stream" leads back to that plan`,
+    `the plan "fiber" has two needs with the same plans; write one need with a count`,
+  ]
+}
+
 test "services are selected in the household's order, and an unknown one is refused" {
   account = example_account()
   expect account.select(["ben", "tv", "ben"]).map(service => service.id) == ["tv", "ben"]

@@ -4,8 +4,9 @@ part proofs/changes
 import json
 import time { YearMonth }
 import ./account { Account }
-import ./catalog { BadId, Catalog, Need, as_set }
+import ./catalog { BadId, Catalog, Need }
 import ./household { Household, Service, are_distinct_services, have_likes_in }
+import ./sets { as_set }
 
 // These all happen together. Their order doesn't matter, and one that's named twice counts once.
 pub data Changes { drop: List<Text> = [], switch: List<Choice> = [], add: List<Choice> = [] }
