@@ -1,13 +1,12 @@
 // A household together with its provider's catalog, checked to fit each other.
 import json
-import time { YearMonth }
 import ./catalog {
   BadId, Catalog, FreeCircle, Kind, Need, Plan, RepeatedNeed, check_known, distinct_ids,
 }
 import ./household {
   Agreement, Household, Service, are_distinct_agreements, are_distinct_services, meets,
 }
-import ./sets { as_set }
+import ./sets { as_set, find_duplicate }
 import ./terms { Commitment, Gift }
 
 pub type Account { pub readonly catalog: Catalog, pub readonly household: Household }
@@ -51,14 +50,14 @@ pub fn Account.new(take offers: Catalog, take home: Household) -> Account
     fails BadId | FreeCircle | RepeatedNeed | RepeatedAgreement | Unsupported {
   offers.check_ids()
   offers.check_free_with()
-  offers.check_repeated_needs()
+  offers.check_distinct_needs()
   services = distinct_ids(:service, home.services.map(service => service.id))
   plans = Set.of(offers.plans.map(plan => plan.id))
   check_known(:plan, home.services.map(service => service.plan), plans)
   check_agreements(:commitment, home.commitments, offers.commitments.map(each => each.id), services)
   check_agreements(:gift, home.gifts, offers.gifts.map(gift => gift.id), services)
-  check_listed_once(:commitment, home.commitments)
-  check_listed_once(:gift, home.gifts)
+  check_distinct_agreements(:commitment, home.commitments)
+  check_distinct_agreements(:gift, home.gifts)
 
   account = Account { catalog: offers, household: home }
   for service in account.household.services {
@@ -75,27 +74,12 @@ fn check_agreements(kind: Kind, agreements: [Agreement], offered: [Text], servic
   for agreement in agreements { check_known(:service, agreement.services, services) }
 }
 
-fn check_listed_once(kind: Kind, agreements: [Agreement]) {
+fn check_distinct_agreements(kind: Kind, agreements: [Agreement]) {
   claim if succeeds { are_distinct_agreements(agreements) }
 
   keys = agreements.map(agreement => (agreement.terms, agreement.since, as_set(agreement.services)))
-  var seen = Set<(Text, YearMonth, List<Text>)>()
-  for key in keys {
-    if not seen.add(key) { fail RepeatedAgreement { kind, terms: key.0 } }
-  }
-
-  prove every i in 0..keys.size {
-    every j in 0..i { keys[i] != keys[j] }
-  }
-
-  prove every a in agreements {
-    every b in agreements {
-      if a.services.all(id => b.services.has(id)) and b.services.all(id => a.services.has(id)) {
-        as_set(a.services) == as_set(b.services)
-      }
-    }
-  } by {
-    same_members_sorted(as_set(a.services), as_set(b.services), (x, y) => x < y)
+  if find_duplicate(keys) is some(at) {
+    fail RepeatedAgreement { kind, terms: agreements[at].terms }
   }
 }
 

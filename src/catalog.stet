@@ -5,7 +5,7 @@ import graph { Graph }
 import json { Json }
 import time { YearMonth }
 import ./money { Amount, Percent }
-import ./sets { as_set }
+import ./sets { as_set, find_duplicate }
 import ./terms { Commitment, Gift, Months }
 
 pub data Catalog {
@@ -51,3 +51,35 @@ pub data Bundle {
 }
 
 pub type Discount = amount(Amount) | percent(Percent)
+
+// One list of needs, and the plan or bundle that it belongs to. Only a bundle's excludes anything.
+data Condition { kind: Kind, id: Str, needs: [Need], excludes: [Text] = [] }
+
+// Every plan's `requires` and `free_with`, and then every bundle's `needs`.
+fn Catalog.conditions(self) -> List<Condition> {
+  claim every plan in @plans {
+    result.any(each => each.needs == plan.requires)
+      and if plan.free_with is some(needs) { result.any(each => each.needs == needs) }
+  }
+
+  claim every bundle in @bundles { result.any(each => each.needs == bundle.needs) }
+
+  var conditions = List<Condition>()
+  for plan in @plans {
+    conditions.push(Condition { kind: :plan, id: plan.id, needs: plan.requires })
+    if plan.free_with is some(needs) {
+      conditions.push(Condition { kind: :plan, id: plan.id, needs })
+    }
+  }
+
+  for bundle in @bundles {
+    conditions.push(Condition {
+      kind: :bundle,
+      id: bundle.id,
+      needs: bundle.needs,
+      excludes: bundle.excludes,
+    })
+  }
+
+  conditions
+}

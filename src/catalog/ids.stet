@@ -52,20 +52,11 @@ internal fn Catalog.check_ids(self) {
   _ = distinct_ids(:commitment, @commitments.map(commitment => commitment.id))
   _ = distinct_ids(:gift, @gifts.map(gift => gift.id))
 
-  for plan in @plans {
-    check_needs(plan.requires, plans)
-    if plan.free_with is some(needs) { check_needs(needs, plans) }
-  }
-
-  for bundle in @bundles {
-    check_needs(bundle.needs, plans)
-    check_known(:bundle, bundle.excludes, bundles)
+  for condition in @conditions() {
+    for need in condition.needs { check_known(:plan, need.plans, plans) }
+    check_known(:bundle, condition.excludes, bundles)
   }
 
   for commitment in @commitments { check_known(:plan, commitment.allows, plans) }
   for gift in @gifts { check_known(:plan, gift.allows, plans) }
-}
-
-fn check_needs(needs: [Need], plans: Set<Text>) {
-  for need in needs { check_known(:plan, need.plans, plans) }
 }

@@ -32,37 +32,12 @@ internal spec fn Catalog.has_distinct_needs(self) -> Bool {
   }
 }
 
-internal fn Catalog.check_repeated_needs(self) {
+internal fn Catalog.check_distinct_needs(self) {
   claim if succeeds { @has_distinct_needs() }
 
-  for plan in @plans {
-    check_plans_differ(:plan, plan.id, plan.requires)
-    if plan.free_with is some(needs) { check_plans_differ(:plan, plan.id, needs) }
-  }
-
-  for bundle in @bundles { check_plans_differ(:bundle, bundle.id, bundle.needs) }
-}
-
-fn check_plans_differ(kind: Kind, id: Str, needs: [Need]) {
-  claim if succeeds { are_distinct_needs(needs) }
-
-  keys = needs.map(need => as_set(need.plans))
-  var seen = Set<List<Text>>()
-  for key in keys {
-    if not seen.add(key) { fail RepeatedNeed { kind, id } }
-  }
-
-  prove every i in 0..keys.size {
-    every j in 0..i { keys[i] != keys[j] }
-  }
-
-  prove every a in needs {
-    every b in needs {
-      if a.plans.all(plan => b.plans.has(plan)) and b.plans.all(plan => a.plans.has(plan)) {
-        as_set(a.plans) == as_set(b.plans)
-      }
+  for condition in @conditions() {
+    if find_duplicate(condition.needs.map(need => as_set(need.plans))) is not none {
+      fail RepeatedNeed { kind: condition.kind, id: condition.id }
     }
-  } by {
-    same_members_sorted(as_set(a.plans), as_set(b.plans), (x, y) => x < y)
   }
 }
