@@ -29,11 +29,9 @@ pub data Service { id: Text, plan: Text, since: YearMonth }
 // A promise to keep all of these services, under one of the catalog's commitments or gifts.
 pub data Agreement { terms: Text, since: YearMonth, services: Ids }
 
-pub fn matching(services: [Service], need: Need) -> Int {
-  services.count(service => need.plans.has(service.plan))
+pub fn meets(services: [Service], need: Need) -> Bool {
+  services.count(service => need.plans.has(service.plan)) >= need.count
 }
-
-pub fn meets(services: [Service], need: Need) -> Bool { matching(services, need) >= need.count }
 
 // Each need is judged by itself, so a service counts toward every need that lists its plan.
 pub fn meets_all(services: [Service], needs: [Need]) -> Bool {

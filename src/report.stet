@@ -10,11 +10,8 @@ import ./settlement { Settlement, Standing }
 type Row = List<Text>
 
 pub fn describe(quote: Quote) -> Text {
-  opening: List<Text> = if only_drops(quote) {
-    [drop_headline(quote)]
-  } else {
-    [changes_headline(quote), changes_table(quote)]
-  }
+  var opening: List<Text> = [headline(quote)]
+  if not only_drops(quote) { opening.push(changes_table(quote)) }
 
   sections = opening
     + [stranded_table(quote.stranded), settlement_table(quote.settlement)]
@@ -25,22 +22,17 @@ pub fn describe(quote: Quote) -> Text {
 
 fn only_drops(quote: Quote) -> Bool { quote.setups.is_empty() }
 
-fn drop_headline(quote: Quote) -> Text {
-  verdict = match quote.saves_from {
-    some(month) => "saves money from {month} on"
-    none => "doesn't save money in the long run"
+fn headline(quote: Quote) -> Text {
+  (subject, saves, does_not) = if only_drops(quote) {
+    ("Dropping {printf.replace_control_chars(names(quote.dropped))}", "saves", "doesn't")
+  } else {
+    ("These changes", "save", "don't")
   }
 
-  "Dropping {printf.replace_control_chars(names(quote.dropped))} in {quote.from} {verdict}.\n"
-}
-
-fn changes_headline(quote: Quote) -> Text {
-  verdict = match quote.saves_from {
-    some(month) => "save money from {month} on"
-    none => "don't save money in the long run"
+  match quote.saves_from {
+    some(month) => "{subject} in {quote.from} {saves} money from {month} on.\n"
+    none => "{subject} in {quote.from} {does_not} save money in the long run.\n"
   }
-
-  "These changes in {quote.from} {verdict}.\n"
 }
 
 fn changes_table(quote: Quote) -> Text {
