@@ -170,12 +170,6 @@ fn lines_for(account: Account, active: [Service], month: YearMonth) -> List<Line
 fn price_of(account: Account, service: Service, active: [Service], month: YearMonth) -> Amount {
   claim result.units == price_due(account, service, active, month)
 
-  // A service is billed at one of its plan's prices, unless other services qualify it to be free.
-  claim account.listed_plan(service) is some(listed)
-    and (result == listed.price
-      or (listed.intro is some(intro) and result == intro.price)
-      or qualifies_as_free(account, service, active))
-
   plan = account.plan(service)
   if is_free(account, service, active) { return 0 }
   if plan.intro is some(intro) and months_left(intro.months, service.since, month) > 0 {

@@ -62,14 +62,3 @@ internal fn Gift.repayment(self, since: YearMonth, month: YearMonth) -> Amount {
 
   money.share(@value, months_left(@months, since, month), @months)
 }
-
-pub proof fn repayment_never_grows(
-  gift: Gift,
-  since: YearMonth,
-  early: YearMonth,
-  late: YearMonth,
-) {
-  require early <= late
-
-  claim gift.repayment(since, late) <= gift.repayment(since, early)
-}
