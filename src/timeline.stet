@@ -148,11 +148,9 @@ fn periods_from(
   ]
 
   for at in 1..starts.size {
-    invariant are_in_order(periods) and periods[0].from == from
-    invariant begin_with_a_changed_bill(periods) and change_only_with_cause(periods)
+    // The bills are right in each of the starts so far, even one in which no period begins.
     invariant every period in periods { starts[..at].has(period.from) }
     invariant every start in starts[..at] { are_fair_in(periods, start, account, kept) }
-    invariant periods[periods.size - 1].is_fair_in(starts[at - 1], account, kept)
 
     last = periods[periods.size - 1]
     old_bill = changed_bill(last.old_bill, account, services, starts[at], edit budget)

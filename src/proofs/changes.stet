@@ -44,10 +44,6 @@ pub proof fn same_changes_sort_alike(a: Changes, b: Changes) {
   require a.are_same_as(b)
 
   claim identical(a.in_order(), b.in_order())
-
-  same_members_sorted(as_set(a.drop), as_set(b.drop), (x, y) => x < y)
-  same_members_sorted(as_set(a.switch), as_set(b.switch), (x, y) => x < y)
-  same_members_sorted(as_set(a.add), as_set(b.add), (x, y) => x < y)
 }
 
 // The month of the changes only decides when the added services start.

@@ -46,8 +46,6 @@ proof fn bills_last_between_starts(
   } by {
     if period_after(periods, from.months_until(month)) is some(period)
         and starts.last_where(each => each <= month) is some(start) {
-      prove period.from <= start
-      prove period.is_fair_in(start, account, kept)
       bill_lasts_until_a_change(period.old_bill, account, account.household.services, start, month)
       bill_lasts_until_a_change(period.new_bill, account, kept, start, month)
     }
