@@ -1,4 +1,4 @@
-import ./src/helpers { asking, example_account, household_on, month, percent_catalog }
+import ./src/testing/helpers { asking, example_account, household_on, month, percent_catalog }
 
 test "the family drops television, and keeps its internet and three lines" {
   answer = quote(example_account(), ["tv"], month("2027-02"), 9)

@@ -1,5 +1,8 @@
-import ./catalog { BadId, FreeCircle }
-import ./helpers { example_account, example_catalog, household_json, household_on }
+import random
+import ./catalog { Bundle }
+import ./testing/draws { draw_commitment, draw_gift, draw_ids, draw_need, draw_needs, merged }
+import ./testing/helpers { example_account, example_catalog, household_json, household_on }
+import ./testing/model { World, change_month, month_at, repeated_terms }
 
 fn open_edited(before: Str, after: Str) -> Account {
   Account(example_catalog(), json.decode_strict<Household>(household_json.replace(before, after)))
@@ -72,4 +75,73 @@ test "services are selected in the household's order, and an unknown one is refu
   account = example_account()
   expect account.select(["ben", "tv", "ben"]).map(service => service.id) == ["tv", "ben"]
   expect account.select(each(["fax", "pager"], ["pager", "fax"])) fails :unknown(:service, "fax")
+}
+
+test "a catalog is refused just when free_with has a circle, and a plan in it is named" (
+  seed: u64,
+) {
+  var rng = random.new(seed)
+  plans = List.filled_by(8, at => Plan {
+    id: "p{at}",
+    price: 1,
+    requires: draw_needs(edit rng, below: 8),
+    free_with: if rng.below(3) == 0 { draw_needs(edit rng, below: 8) } else { none },
+  })
+
+  world = World { offers: Catalog { plans }, home: household_on([]) }
+  _ = Account(world.offers, world.home) catch FreeCircle { plan } {
+    expect world.plans_in_circles().has(plan)
+    return
+  }
+
+  expect world.plans_in_circles().is_empty()
+}
+
+test "a catalog is refused just when one list has two needs with the same plans" (seed: u64) {
+  var rng = random.new(seed)
+  lists = List.filled_by(3, _ => List.filled_by(1 + rng.below(3), _ => draw_need(edit rng, 3)))
+  extra = Plan { id: "extra", price: 1, requires: lists[0], free_with: lists[1] }
+  offers = Catalog {
+    plans: List.filled_by(3, at => Plan { id: "p{at}", price: 1 }) + [extra],
+    bundles: [Bundle { id: "offer", needs: lists[2], discount: :amount(1) }],
+  }
+
+  repeats = lists.map(needs => merged(needs).size < needs.size)
+  _ = Account(offers, household_on([])) catch RepeatedNeed { kind, id } {
+    expect (kind, id) == (:plan, "extra") and (repeats[0] or repeats[1])
+      or (kind, id) == (:bundle, "offer") and repeats[2]
+    return
+  }
+
+  expect not repeats.has(true)
+}
+
+test "a household is refused just when an agreement is repeated, and its terms are named" (
+  seed: u64,
+) {
+  var rng = random.new(seed)
+  offers = Catalog {
+    plans: [Plan { id: "p0", price: 1 }],
+    commitments: List.filled_by(2, at => draw_commitment(edit rng, "t{at}")),
+    gifts: List.filled_by(2, at => draw_gift(edit rng, "t{at}")),
+  }
+
+  agreements = List.filled_by(6, _ => Agreement {
+    terms: "t{rng.below(2)}",
+    since: month_at(change_month - rng.below(2)),
+    services: draw_ids(edit rng, "s", 2),
+  })
+
+  home = Household {
+    ..household_on(["p0", "p0"]),
+    commitments: agreements[..3],
+    gifts: agreements[3..],
+  }
+
+  _ = Account(offers, home) catch RepeatedAgreement { kind, terms } {
+    expect repeated_terms(if kind == :gift { home.gifts } else { home.commitments }).has(terms)
+    return
+  }
+
+  expect repeated_terms(home.commitments) == [] and repeated_terms(home.gifts) == []
 }

@@ -3,7 +3,7 @@ import json
 import ../unbundle { quote }
 import ./account { Account }
 import ./catalog { Catalog }
-import ./helpers { household_on, month }
+import ./testing/helpers { household_on, month }
 
 const readme: Str = embed "../README.md"
 

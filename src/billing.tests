@@ -1,5 +1,5 @@
 import ./catalog { Catalog, Need, Plan }
-import ./helpers { example_account, household_on, month }
+import ./testing/helpers { example_account, household_on, month }
 
 fn full_bill(account: Account, at: Str) -> Bill {
   var budget = Budget(1)

@@ -1,4 +1,4 @@
-import ./helpers { catalog_json, example_catalog }
+import ./testing/helpers { catalog_json, example_catalog }
 
 fn check_edited(before: Str, after: Str) {
   json.decode_strict<Catalog>(catalog_json.replace(before, after)).check_ids()

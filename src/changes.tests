@@ -1,5 +1,5 @@
 import ./catalog { BadId }
-import ./helpers { asking, example_account, month }
+import ./testing/helpers { asking, example_account, month }
 
 fn wanted(drop: Str = "", switch: Str = "", add: Str = "") -> List<Text> {
   services = asking(drop, switch, add).in_order().apply(example_account(), month("2027-02"))

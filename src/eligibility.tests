@@ -1,5 +1,5 @@
 import ./catalog { Catalog, Plan }
-import ./helpers { example_account, household_on }
+import ./testing/helpers { example_account, household_on }
 
 fn without(account: Account, ids: [Text]) -> List<Service> {
   account.household.services.filter(service => not ids.has(service.id))

@@ -1,5 +1,5 @@
-import ./helpers { household_on }
 import ./money { Money }
+import ./testing/helpers { household_on }
 
 // Makes a bundle that needs one service on each of these plans.
 fn offer(id: Str, plans: [Text], amount: Amount, excludes: List<Text> = []) -> Bundle {

@@ -5,9 +5,9 @@ import ../unbundle { quote }
 import ./account { Account }
 import ./billing { Bill }
 import ./catalog { Bundle, Catalog, Discount, Need, Plan }
-import ./helpers { household_on, month }
 import ./money { Money, Percent, TooLarge }
 import ./quoting { Quote }
+import ./testing/helpers { household_on, month }
 
 const lowest_price = 2_00
 

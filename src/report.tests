@@ -1,11 +1,11 @@
 import random
-import ./account { Account, RepeatedAgreement, Unsupported }
-import ./catalog { BadId, FreeCircle, Need }
+import ./account { Account }
+import ./catalog { BadId, Need }
 import ./changes { BadChange }
-import ./helpers { asking, example_account, month }
-import ./model { draw_accepted_world, draw_changes, draw_world }
 import ./money { Money }
 import ./quoting
+import ./testing/draws { draw_accepted_world, draw_changes }
+import ./testing/helpers { asking, example_account, month }
 
 // Returns the words of each row of the table whose heading begins this way, if there is one.
 fn rows_under(report: Str, heading: Str) -> List<Row> {
@@ -39,14 +39,8 @@ fn expect_sums(report: Str, answer: Quote) {
 
 test "a report prints the quote's amounts, and they add up to its totals" (seed: u64) {
   var rng = random.new(seed)
-  world = draw_world(edit rng)
-  account = Account(world.offers, world.home) catch Unsupported { .. }
-      | FreeCircle { .. }
-      | RepeatedAgreement { .. } {
-    return
-  }
-
-  answer = quoting.quote(account, ["s0"], month("2027-01"), 8, 1)
+  world = draw_accepted_world(edit rng)
+  answer = quoting.quote(Account(world.offers, world.home), ["s0"], month("2027-01"), 8, 1)
   report = describe(answer)
   expect_sums(report, answer)
   expect rows_under(report, "Month").map(row => row.join(" ")) == answer.months.map(

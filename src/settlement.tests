@@ -1,4 +1,4 @@
-import ./helpers { example_account, example_catalog, month }
+import ./testing/helpers { example_account, example_catalog, month }
 
 fn settle_keeping(ids: [Text], at: Str) -> Settlement {
   account = example_account()

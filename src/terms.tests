@@ -1,4 +1,4 @@
-import ./helpers { month }
+import ./testing/helpers { month }
 
 test "a gift is repaid by the months left, rounded down" {
   gift = Gift { id: "tablet", value: 100.00, months: 3 }

@@ -1,10 +1,10 @@
 // These tests run the real main on a simulated machine.
 import server/scenarios { CommandResult, run_command, write_file }
 import ../catalog { Bundle, Need }
-import ../helpers {
+import ../household { Agreement }
+import ../testing/helpers {
   catalog_json, example_account, example_catalog, household_json, household_on, month,
 }
-import ../household { Agreement }
 
 const example_report: Str = embed "../../examples/drop-tv.txt"
 const switch_report: Str = embed "../../examples/switch-tv.txt"

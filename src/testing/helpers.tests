@@ -1,12 +1,12 @@
 import json
 import time { YearMonth }
-import ./account { Account }
-import ./catalog { Catalog }
-import ./changes { Changes, Choice }
-import ./household { Household, Service }
+import ../account { Account }
+import ../catalog { Catalog }
+import ../changes { Changes, Choice }
+import ../household { Household, Service }
 
-pub const catalog_json: Str = embed "../examples/catalog.json"
-pub const household_json: Str = embed "../examples/household.json"
+pub const catalog_json: Str = embed "../../examples/catalog.json"
+pub const household_json: Str = embed "../../examples/household.json"
 
 pub fn example_catalog() -> Catalog { json.decode_strict<Catalog>(catalog_json) }
 
