@@ -69,7 +69,7 @@ fn offer_on_any(id: Str, plans: List<Text>, amount: Amount, excludes: List<Text>
 }
 
 // The cents that the best grouping takes off services on plans a, b and so on, at these prices.
-fn cents_off(bundles: [Bundle], prices: [Amount]) -> Int {
+fn best_discount(bundles: [Bundle], prices: [Amount]) -> Int {
   services = household_on(List.filled_by(prices.size, at => "{Char(u8('a' + at))}")).services
   lines = List.filled_by(prices.size, at => Line { service: services[at], price: prices[at] })
   best_awards(bundles, lines).sum(award => award.discount.units)
@@ -84,7 +84,7 @@ test "an amount leaves the dearer service to a rival, whichever is decided first
     offer_on_any("y", ["a", "b", "c"], 2),
   ]
 
-  expect cents_off(bundles, each([40.00, 10.00], [10.00, 40.00])) == 30_00
+  expect best_discount(bundles, each([40.00, 10.00], [10.00, 40.00])) == 30_00
 }
 
 // All six fit only if hub shares a service with s, and leaves the other one to r.
@@ -98,5 +98,5 @@ test "services differ if a rival's rival wants only one of them" {
     offer_on_any("t", ["a", "b"], 1, ["s"]),
   ]
 
-  expect cents_off(bundles, [10.00, 10.00, 10.00]) == 21_00
+  expect best_discount(bundles, [10.00, 10.00, 10.00]) == 21_00
 }

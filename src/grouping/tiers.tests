@@ -1,12 +1,6 @@
 import random
 import ../money { Money, Percent }
-
-fn cents_off(tier: Tier, price: Int) -> Int {
-  match tier.discount {
-    :amount(amount) => min(amount.units, price)
-    :percent(percent) => price * percent.units / 100_00
-  }
-}
+import ../testing/model { cents_off }
 
 // Deals the lines out to the tiers at random, and asks for the ceiling part of the way through.
 test "no grouping is worth more than the ceiling of its first lines" (seed: u64) {
@@ -29,7 +23,7 @@ test "no grouping is worth more than the ceiling of its first lines" (seed: u64)
     var taken = 0, total = 0
     for tier in all {
       if taken + tier.count > prices.size { continue }
-      total += cents_off(tier, prices[taken..taken + tier.count].sum())
+      total += cents_off(tier.discount, prices[taken..taken + tier.count].sum())
       taken += tier.count
     }
 

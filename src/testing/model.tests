@@ -1,7 +1,7 @@
 // A slow model of a quote, which tries every subset. It calls none of the library's logic. Its sets
 // of services are bit masks, and its money is cents.
 import time { YearMonth }
-import ../catalog { Catalog, Need, Plan }
+import ../catalog { Catalog, Discount, Need, Plan }
 import ../changes { Changes }
 import ../household { Agreement, Household, Service }
 import ../money { Money }
@@ -70,6 +70,14 @@ fn World.price(self, at: Int, active: Int, month: Int) -> Int {
   plan.price.units
 }
 
+// What a discount takes off services that cost `price` cents together.
+pub fn cents_off(discount: Discount, price: Int) -> Int {
+  match discount {
+    :amount(amount) => min(amount.units, price)
+    :percent(percent) => price * percent.units / 10_000
+  }
+}
+
 // Tries every way to support the bundles after those in `given`, which has a set for each.
 pub fn World.best_discount(self, active: Int, month: Int, given: [Int]) -> Int {
   bundle = @offers.bundles.get(given.size) else return 0
@@ -84,11 +92,7 @@ pub fn World.best_discount(self, active: Int, month: Int, given: [Int]) -> Int {
   for group in subsets(free).filter(set => @satisfies(set, bundle.needs)) {
     if @members(group).any(at => @satisfies(without(group, at), bundle.needs)) { continue }
     price = @members(group).sum(at => @price(at, active, month))
-    discount = match bundle.discount {
-      :amount(amount) => min(amount.units, price)
-      :percent(percent) => price * percent.units / 10_000
-    }
-
+    discount = cents_off(bundle.discount, price)
     best = max(best, discount + @best_discount(active, month, given + [group]))
   }
 
