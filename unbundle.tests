@@ -1,5 +1,17 @@
 import ./src/testing/helpers { asking, example_account, household_on, month, percent_catalog }
 
+// Lists the old bill and the new one, for each month from which the quote lists them.
+fn listed_bills(answer: Quote) -> List<Text> {
+  answer.periods.map(each => "{each.old_bill.total} and {each.new_bill.total} from {each.from}")
+}
+
+// The household has a service on each of these plans since 2026-05, and drops the one called `id`.
+fn drop_one(offers: Catalog, plans: [Text], id: Text, months: Months = 24) -> Quote {
+  quote(Account(offers, household_on(plans, since: "2026-05")), [id], month("2027-02"), months)
+}
+
+// Dropping services.
+
 test "the family drops television, and keeps its internet and three lines" {
   answer = quote(example_account(), ["tv"], month("2027-02"), 9)
   bill = answer.periods[0].new_bill
@@ -51,16 +63,6 @@ test "an offer that the family doesn't get starts no new period when it ends" {
 
   answer = quote(Account(offers, account.household), ["tv"], month("2027-02"))
   expect answer.periods.map(period => period.from) == [month("2027-02"), month("2027-05")]
-}
-
-// Lists the old bill and the new one, for each month from which the quote lists them.
-fn listed_bills(answer: Quote) -> List<Text> {
-  answer.periods.map(each => "{each.old_bill.total} and {each.new_bill.total} from {each.from}")
-}
-
-// The household has a service on each of these plans since 2026-05, and drops the one called `id`.
-fn drop_one(offers: Catalog, plans: [Text], id: Text, months: Months = 24) -> Quote {
-  quote(Account(offers, household_on(plans, since: "2026-05")), [id], month("2027-02"), months)
 }
 
 test "stacked bundles can take off more than their service costs, so dropping it costs money" {
@@ -196,6 +198,32 @@ test "like gifts from different months are both repaid" {
   expect settlement.total == 230.00
 }
 
+// This stops compiling if `quote` gains a failure, or a record gains a field with no default.
+test "a caller that only drops services needs no case or field for the other changes" {
+  row = Month {
+    month: month("2027-02"),
+    old_bill: 149,
+    new_bill: 151,
+    exit_charges: 197,
+    total_saved: -199,
+  }
+
+  account = example_account()
+  answer = quote(account, ["tv"], row.month, 1) catch e {
+    match e {
+      BadId(:repeated(_, _) | :unknown(_, _)) | BadDate(:not_started(_, _) | :past_calendar) =>
+        panic("bad input")
+      TooLarge(_) | TooManyBundles(_) => panic("too much")
+    }
+  }
+
+  Quote { from, dropped, stranded, kept, settlement, periods, saves_from, .. } = answer
+  expect answer
+    == Quote { from, dropped, stranded, kept, settlement, periods, months: [row], saves_from }
+}
+
+// Switching and adding services.
+
 fn example_quote(drop: Str = "", switch: Str = "", add: Str = "") -> Quote {
   quote_changes(example_account(), asking(drop, switch, add), month("2027-02"))
 }
@@ -318,6 +346,8 @@ test "setup fees that are too large to add up are refused" {
   expect quote_changes(account, changes, month("2027-02")) fails TooLarge {}
 }
 
+// A commitment's percentage.
+
 fn percent_quote(changes: Changes, from: Str, offers: Catalog = percent_catalog()) -> Quote {
   quote_changes(Account(offers, example_account().household), changes, month(from))
 }
@@ -425,28 +455,4 @@ test "a term can outlast the calendar, and only a fee that's too large to hold i
   expect two_line_fee(dear, forever) fails TooLarge {}
   expect two_line_fee(dear, Commitment { ..forever, cap: 5.00 }) == 5.00
   expect two_line_fee(dear, Commitment { ..forever, percent: 0.01 }) == 24_000_000_000_000
-}
-
-// This stops compiling if `quote` gains a failure, or a record gains a field with no default.
-test "code that was written before there were switches still compiles" {
-  row = Month {
-    month: month("2027-02"),
-    old_bill: 149,
-    new_bill: 151,
-    exit_charges: 197,
-    total_saved: -199,
-  }
-
-  account = example_account()
-  answer = quote(account, ["tv"], row.month, 1) catch e {
-    match e {
-      BadId(:repeated(_, _) | :unknown(_, _)) | BadDate(:not_started(_, _) | :past_calendar) =>
-        panic("bad input")
-      TooLarge(_) | TooManyBundles(_) => panic("too much")
-    }
-  }
-
-  Quote { from, dropped, stranded, kept, settlement, periods, saves_from, .. } = answer
-  expect answer
-    == Quote { from, dropped, stranded, kept, settlement, periods, months: [row], saves_from }
 }

@@ -22,10 +22,31 @@ fn refusal(message: Str) -> CommandResult {
   CommandResult { exit_code: 2, stderr: "unbundle: {message}\n" }
 }
 
+// Dropping services.
+
 test "the README's example" with scenarios {
   with_tool(() => {
     expect run_command("offers home tv --from 2027-02 --months 10")
       == CommandResult { stdout: example_report }
+  })
+}
+
+test "the report is the same in any order of the services" with scenarios {
+  with_tool(() => {
+    first = run_command("offers home tv sports ben --from 2027-02")
+    expect first.stdout.starts_with(
+      "Dropping ben, sports, tv in 2027-02 saves money from 2027-06 on.\n"
+    )
+    expect run_command("offers home sports ben tv ben --from 2027-02") == first
+  })
+}
+
+test "dropping a free extra never saves money" with scenarios {
+  with_tool(() => {
+    output = run_command("offers home backup --from 2030-01").stdout
+    expect output.starts_with(
+      "Dropping backup in 2030-01 doesn't save money in the long run.\n\nEach"
+    )
   })
 }
 
@@ -34,6 +55,25 @@ test "a drop's report only shows the plans that a need lists" with scenarios {
     write_file("offers", catalog_json.replace(`["tv", "stream"]`, `["tv"]`))
     expect run_command("offers home tv --from 2027-02 --months 10")
       == CommandResult { stdout: example_report.replace("tv or stream", "tv") }
+  })
+}
+
+test "a need for several services is spelled out" with scenarios {
+  with_tool(() => {
+    three_lines = `[{"plans": ["mobile-basic", "mobile-max"], "count": 3}]`
+    write_file("offers", catalog_json.replace(`[{"plans": ["tv", "stream"]}]`, three_lines))
+    expect run_command("offers home ben --from 2027-02").stdout
+      .contains("\nsports     3 of mobile-basic or mobile-max\n")
+  })
+}
+
+test "more effort gives the same report, and an effort out of range is refused" with scenarios {
+  with_tool(() => {
+    command = "offers home tv --from 2027-02 --months 10 --effort"
+    expect run_command("{command} 1000") == CommandResult { stdout: example_report }
+    for effort in ["0", "1001"] {
+      expect run_command("{command} {effort}") == refusal("--effort must be 1 to 1000 (see --help)")
+    }
   })
 }
 
@@ -71,25 +111,7 @@ test "the bills are listed again when a discount on one of them runs out" with s
   })
 }
 
-test "more effort gives the same report, and an effort out of range is refused" with scenarios {
-  with_tool(() => {
-    command = "offers home tv --from 2027-02 --months 10 --effort"
-    expect run_command("{command} 1000") == CommandResult { stdout: example_report }
-    for effort in ["0", "1001"] {
-      expect run_command("{command} {effort}") == refusal("--effort must be 1 to 1000 (see --help)")
-    }
-  })
-}
-
-test "the report is the same in any order of the services" with scenarios {
-  with_tool(() => {
-    first = run_command("offers home tv sports ben --from 2027-02")
-    expect first.stdout.starts_with(
-      "Dropping ben, sports, tv in 2027-02 saves money from 2027-06 on.\n"
-    )
-    expect run_command("offers home sports ben tv ben --from 2027-02") == first
-  })
-}
+// Switching and adding services.
 
 test "the README's switch, named once or twice" with scenarios {
   with_tool(() => {
@@ -141,6 +163,8 @@ test "a change that can't be made is named, and nothing is quoted" with scenario
   })
 }
 
+// A commitment's percentage.
+
 // Gives the example's catalog a `percent`, beside another of an entry's fields.
 fn write_percent(beside: Str, percent: Str) {
   write_file("offers", catalog_json.replace(beside, beside + `, "percent": ` + percent))
@@ -187,14 +211,7 @@ test "a percentage that's out of range, too exact or on a gift is refused" with 
   })
 }
 
-test "dropping a free extra never saves money" with scenarios {
-  with_tool(() => {
-    output = run_command("offers home backup --from 2030-01").stdout
-    expect output.starts_with(
-      "Dropping backup in 2030-01 doesn't save money in the long run.\n\nEach"
-    )
-  })
-}
+// Input that is wrong or hostile.
 
 test "a mistake is named, and nothing is quoted" with scenarios {
   with_tool(() => {
@@ -292,15 +309,6 @@ test "an agreement that's entered twice isn't charged twice" with scenarios {
     write_file("home", json.encode(home))
     expect run_command("offers home tv --from 2027-02")
       == refusal(`the ` + kind + ` "tablet" is listed twice, for the same month and services`)
-  })
-}
-
-test "a need for several services is spelled out" with scenarios {
-  with_tool(() => {
-    three_lines = `[{"plans": ["mobile-basic", "mobile-max"], "count": 3}]`
-    write_file("offers", catalog_json.replace(`[{"plans": ["tv", "stream"]}]`, three_lines))
-    expect run_command("offers home ben --from 2027-02").stdout
-      .contains("\nsports     3 of mobile-basic or mobile-max\n")
   })
 }
 
