@@ -1,9 +1,9 @@
 #!/usr/bin/env python3
 """Runs the built program on accounts far larger than a family's, whose answers are known."""
-import json
-import subprocess
-
 from support.built import PROGRAM
+from support.command import quote
+
+MOST_SECONDS = 60
 
 
 def first_row(catalog, service_plans, changes, commitments=()):
@@ -11,14 +11,12 @@ def first_row(catalog, service_plans, changes, commitments=()):
     services = [
         {"id": f"s{at}", "plan": plan, "since": "2026-01"} for at, plan in enumerate(service_plans)
     ]
-    with open("catalog.json", "w") as file:
-        json.dump(catalog, file)
-    with open("household.json", "w") as file:
-        json.dump({"services": services, "commitments": commitments}, file)
-
-    arguments = "catalog.json household.json --from 2027-01 --months 1".split() + list(changes)
-    output = subprocess.check_output([PROGRAM, *arguments], text=True, timeout=60)
-    return output.splitlines()[-1].split()
+    household = {"services": services, "commitments": commitments}
+    arguments = "--from 2027-01 --months 1".split() + list(changes)
+    run = quote(PROGRAM, catalog, household, arguments, MOST_SECONDS)
+    assert run.report is not None, "the quote was refused at the limit"
+    assert run.seconds <= MOST_SECONDS, f"the quote took {run.seconds:.0f} s"
+    return run.report.splitlines()[-1].split()
 
 
 def first_bills(plans, bundles, service_plans, changes=("s0",)):

@@ -1,34 +1,16 @@
 #!/usr/bin/env python3
 """Checks that the built program ends within 10 seconds, however many bundles compete."""
-import json
-import pathlib
 import random
-import subprocess
-import sys
 from concurrent.futures import ThreadPoolExecutor
 
-sys.dont_write_bytecode = True
-sys.path.append(str(pathlib.Path(__file__).resolve().parents[1] / "slow"))
-from timing import draw_account, needs_on
 from support.built import PROGRAM
+from support.command import quote
+from support.draws import draw_account, needs_on
 
 
-def quote(name, catalog, household, *options):
-    """Drops the first service, and returns the report, or none if it's refused at the limit."""
-    for kind, contents in [("catalog", catalog), ("household", household)]:
-        with open(f"{name}.{kind}", "w") as file:
-            json.dump(contents, file)
-
-    # The seconds are the processor's, so that a busy machine doesn't fail the test.
-    command = ["sh", "-c", 'ulimit -t 10 && exec "$@"', "sh", PROGRAM]
-    command += f"{name}.catalog {name}.household s0 --from 2027-01".split() + list(options)
-    result = subprocess.run(command, capture_output=True, text=True)
-    if result.returncode == 0:
-        return result.stdout
-
-    assert (result.returncode, result.stdout) == (2, ""), f"{name} exited with {result.returncode}"
-    assert "too many bundles compete" in result.stderr and "--effort" in result.stderr, name
-    return None
+def drop_first(account, *options):
+    """Returns the report on dropping the first service, or none if it's refused at the limit."""
+    return quote(PROGRAM, *account, ["s0", "--from", "2027-01", *options], most_seconds=10).report
 
 
 # Both bills in the first month and in the last, and the total saved, for each of slow/timing.py's
@@ -51,23 +33,23 @@ QUICK_DRAWS = [6, 8]  # That search answered these in under 2 seconds.
 def check_amounts(seed, report):
     rows = [line.split() for line in report.splitlines()[-24:]]
     amounts = rows[0][1:3] + rows[-1][1:3] + rows[-1][4:]
-    assert amounts == AMOUNTS[seed].split(), f"draw {seed} gave {amounts}"
+    assert amounts == AMOUNTS[seed].split(), f"it gave {amounts}"
 
 
 def check_draw(seed):
     account = draw_account(seed, 12, 20)
-    report = quote(f"draw{seed}", *account)
+    report = drop_first(account)
     if report is None:
-        assert seed not in QUICK_DRAWS, f"draw {seed} was refused"
-        assert quote(f"draw{seed}", *account) is None, f"draw {seed} was only refused once"
+        assert seed not in QUICK_DRAWS, "it was refused"
+        assert drop_first(account) is None, "it was only refused once"
     else:
         check_amounts(seed, report)
 
 
 def check_more_effort(seed):
     account = draw_account(seed, 12, 20)
-    assert quote("effort", *account) is None, f"draw {seed} no longer needs more effort"
-    check_amounts(seed, quote("effort", *account, "--effort", "2"))
+    assert drop_first(account) is None, f"draw {seed} no longer needs more effort"
+    check_amounts(seed, drop_first(account, "--effort", "2"))
 
 
 def hard_account(seed, channels, copies, bundles, needs, count, rivalry, months):
@@ -106,13 +88,13 @@ SHAPES = {
 
 
 def check_shape(name):
-    quote(name, *hard_account(0, *SHAPES[name]))
+    drop_first(hard_account(0, *SHAPES[name]))
 
 
 with ThreadPoolExecutor(3) as pool:
-    checks = [pool.submit(check_shape, name) for name in SHAPES]
-    checks += [pool.submit(check_draw, seed) for seed in range(len(AMOUNTS))]
-    checks.append(pool.submit(check_more_effort, 2))
+    checks = {name: pool.submit(check_shape, name) for name in SHAPES}
+    checks |= {f"draw {seed}": pool.submit(check_draw, seed) for seed in range(len(AMOUNTS))}
+    checks["more effort"] = pool.submit(check_more_effort, 2)
 
-failures = [str(check.exception()) for check in checks if check.exception()]
+failures = [f"{name}: {check.exception()}" for name, check in checks.items() if check.exception()]
 assert not failures, "; ".join(failures)

@@ -1,4 +1,4 @@
-"""Builds the command as PROGRAM, and moves to an empty folder that's removed on exit."""
+"""Builds the command as PROGRAM, in a folder that's removed on exit."""
 import os
 import subprocess
 import tempfile
@@ -6,4 +6,3 @@ import tempfile
 folder = tempfile.TemporaryDirectory()
 PROGRAM = os.path.join(folder.name, "unbundle")
 subprocess.run(["stet", "build", "src/unbundle/main.stet", "-o", PROGRAM], check=True)
-os.chdir(folder.name)
