@@ -1,34 +1,76 @@
 # Broken Service Bundles
 
-A library, with a small command, that works out what dropping, switching or adding household services
-really saves. It follows the chain of lost eligibility, regroups the services into the best permitted
-bundles, computes exit charges and setup fees, and shows the bill month by month and when the changes
-pay off.
+This library tells a family what it would really save by dropping, switching or adding a household
+service, such as television, internet or a phone line. It comes with a small command, `unbundle`.
 
-## The command
+A service's price doesn't answer that question. Without television, a family may lose a bundle's discount,
+start to pay for an extra that was free, owe a fee on its contract, and have to repay part of a welcome
+gift. Given the provider's catalog and the household's services, the library works all of that out. Its
+answer, which is called a quote, shows the old and the new bill month by month, and says when the changes
+start to save money.
+
+## Try it
+
+Run these two commands in this folder. You need the Stet toolchain.
 
     stet build src/unbundle/main.stet -o tmp/unbundle
     tmp/unbundle examples/catalog.json examples/household.json tv --from 2027-02 --months 10
 
-Name any services to drop. `--from` is the first month without them. In the example, a family
-keeps its internet and three phone lines, and its bill goes up at first:
+This family drops television from February 2027, and keeps its internet and three phone lines. Its bill
+goes up at first, and it isn't ahead until October. The report begins and ends like this:
 
     Dropping tv in 2027-02 saves money from 2027-10 on.
+
+    Also ends  Because it needs
+    sports     tv or stream
+    replays    sports-pack
     ...
     Month    Old bill  New bill  Exit charges  Total saved
     2027-02    149.00    151.00        197.00      -199.00
     ...
     2027-10    189.00    151.00          0.00        25.00
+    2027-11    189.00    151.00          0.00        63.00
 
-[The whole report](examples/drop-tv.txt) also lists what else ends, each exit charge, and both bills
-line by line. The exit code is 2 if the input is refused, and 3 if the output can't be written.
+The sports pack ends because it requires television, and the replays end because they require the sports
+pack. The old bill rises because television's introductory price runs out.
+[The whole report](examples/drop-tv.txt) also lists each exit charge, and both bills line by line.
 
-`--switch SERVICE=PLAN` moves a service to another plan, and `--add SERVICE=PLAN` starts a new one with
-that id. Each splits at its first `=`, and can be repeated and mixed with drops. At least one change is
-needed, and one that's named twice counts once. Here the family [takes a smaller
+## How far you can trust a quote
+
+The compiler proves these of every quote:
+- No discount or free extra is given without the services that qualify for it, and no service counts
+  toward two bundles that exclude each other.
+- Each exit charge follows its terms. A gift's repayment is never more than its value, and never grows if
+  the family waits.
+- The bills and the table add up, and from the month that's named, the family stays ahead.
+- The same changes give the same quote in any order.
+
+**That the bills have the largest possible discount is only tested,** and the saving is only as right as
+the bills. Reading the files and printing the report are only tested too. If too many bundles compete for
+the same services, the quote is [refused](#how-long-it-takes).
+[The full list](#whats-proved-and-whats-tested) says just where the proofs stop.
+
+## The command
+
+    tmp/unbundle CATALOG HOUSEHOLD [SERVICE...] --from MONTH [OPTIONS]
+
+The catalog and the household are [JSON files](#the-input). After them, name any services to drop.
+
+| Option | Meaning |
+|-|-|
+| `--from MONTH` | The month in which the changes happen, which is the first without the dropped services |
+| `--switch SERVICE=PLAN` | Moves a service to another plan |
+| `--add SERVICE=PLAN` | Starts a new service with that id |
+| `--months N` | How many months the table shows. It's 24 if it's left out |
+| `--effort N` | Allows the search from 1 to 1000 times [its usual work](#how-long-it-takes). It's 1 if it's left out |
+
+`--switch` and `--add` split at their first `=`, and can be repeated and mixed with drops. At least one
+change is needed, and one that's named twice counts once. Here the family [takes a smaller
 package](examples/switch-tv.txt) instead, which keeps its bundle:
 
     tmp/unbundle examples/catalog.json examples/household.json --switch tv=tv-lite --from 2027-02 --months 10
+
+Its report includes these lines:
 
     These changes in 2027-02 save money from 2027-08 on.
 
@@ -45,15 +87,16 @@ judged after all of them. So `tv --add shows=stream` keeps the sports pack, whic
 An added service gets its plan's whole introductory period. A switched one keeps its `since`, and gets
 only what's left of the new plan's period, counted from then.
 
-These are refused:
+These changes are refused:
 - an unknown service or plan
 - a switch to the plan that the service already has
 - a service that's both dropped and switched, or that's given two different plans
 - an addition with an id that the household has, even a dropped one
-- a switched or added service that would lack what its plan requires, once the chain of losses has run
+- a switched or added service that would lack what its plan requires, once every service that can't go on
+  has ended
 
-If too many bundles compete, the quote is refused, with exit code 2 and no report. `--effort N`, from 1
-to 1000, allows the search N times [its usual work](#how-long-it-takes). It's 1 if it's left out.
+The exit code is 2 if the input is refused, and 3 if the output can't be written. It's also 2, with no
+report, if too many bundles compete.
 
 ## The library
 
@@ -80,6 +123,9 @@ fn main() {
   if answer.saves_from is some(month) { Console.print("Saves from {month}") }
 }
 ```
+
+With the example's two files, that prints exit charges of 197.00, bills of 149.00 and 151.00, and a saving
+from 2027-10.
 
 `quote` only drops services. `quote_changes` takes lists to `drop`, `switch` and `add`:
 
@@ -114,13 +160,21 @@ A catalog and a household are plain data, which you can also build in code. Read
 `decode_strict`, so that a misspelled field can't turn a condition off. `Account` checks that the two fit
 each other, and both calls return all that the report shows. `months` is 24 and `effort` is 1 if
 they're left out. [unbundle.stet](unbundle.stet) lists all that's public, including a type for each
-failure. The workings start at [src/quoting.stet](src/quoting.stet). Only the command, in
-src/unbundle/, uses files.
+failure.
 
 ## The input
 
 Amounts have up to two decimal places. Fields marked `?` can be left out. Unknown fields and ids are
 refused.
+
+These words are used below:
+- A *plan* is something that the provider sells, and a *service* is one subscription to a plan, such as one
+  phone line. An *extra* is a service that requires others, or is free with them.
+- A *need* asks for some services on certain plans. A *bundle* is a discount for services that meet its
+  needs. The services that it's given on *support* it.
+- A *grouping* is a choice of bundles for a bill, and of the services that support each.
+- An *agreement* is a commitment or a welcome gift that the household has. Breaking one early costs an
+  *exit charge*.
 
 The provider's [catalog](examples/catalog.json) has these lists, in which each entry has an `id`:
 
@@ -148,6 +202,9 @@ A need such as `{"plans": ["a", "b"], "count": 2}` asks for at least two service
 line and two more of any kind" is written as one premium line and three of any kind. Listing a need twice
 wouldn't ask for two services, so a catalog is refused if one list of needs has two with the same plans,
 in any order and whatever their counts. Write one need with a `count`.
+
+One service may support several bundles, and together they can take off more than it costs. Three bundles
+of 10.00 on one line of 10.00 also take 20.00 off the rest of the bill. Use `excludes` to prevent that.
 
 A commitment's `percent` is from 0 to 100, with up to two decimal places, and is 0 if it's left out. A
 gift can't have one. "Half of the monthly price for each month that's left" is:
@@ -231,7 +288,7 @@ one before. This is "5.00 off two lines, or 9.00 off three", once for a househol
 
 ## What's proved, and what's tested
 
-Proved, for every quote that the library returns:
+These are proved of every quote that the library returns:
 - **Services.** A dropped service is on none of the new bills. A switched or added one is on all of them,
   and only on its new plan. A switched one keeps its `since`, and an added one starts in the month of the
   changes. Every service on the new bills has the services that it requires. One that wasn't dropped ends
@@ -264,12 +321,12 @@ Proved, for every quote that the library returns:
   table. If no month is named, then either the new bill ends up the higher one, or the sum isn't above
   zero in 9999-12.
 
-Proved of two quotes for one account:
+These are proved of two quotes for one account:
 - The same changes give the same quote in any order. If one order is refused at the search's limit, so
   is every other, and if `quote_changes` refuses a change, every order gets that same refusal.
 - Making the same changes later never raises a gift's repayment, or the exit charges' total.
 
-Proved of refusals:
+These are proved of refusals:
 - The wrong changes that are listed under [the command](#the-command) are refused, as is `quote_changes`
   with no change.
 - A quote is refused if a service or an agreement starts after the month of the changes, or if the table
@@ -278,24 +335,21 @@ Proved of refusals:
 - No account is accepted whose catalog has two needs with the same plans in one `needs`, `requires` or
   `free_with`.
 
-Where the proofs stop:
+This is where the proofs stop:
 - **That the grouping is the best one is only tested,** against a model that tries every subset, on up
   to seven services and six bundles, and on large accounts with known answers. A bill that left out a
   discount would meet the claims, and the saving is only as right as the bills.
 - **The limit is only tested:** that a search that's cut short is refused, that more effort gives the
   same quote, and how soon a refusal comes. Ordinary offers should stay within the limit, and some are
   tested to. But [others reach it](#how-long-it-takes).
-- Also only tested: when amounts count as too large, the need that's given as the reason why a service
-  is stranded, which service or plan a refusal names, the order of the services on a new bill, which
-  other catalogs and households are accepted, reading the files and the command line, and the printed
+- **The input and the output are only tested.** That covers reading the files and the command line, which
+  other catalogs and households are accepted, which service or plan a refusal names, and the printed
   report. The three [sample offers](#offers-that-repeat-or-have-tiers) are read from this page, and
   tested on every small household.
+- It's also only tested when amounts count as too large, which need is given as the reason why a service
+  is stranded, and in what order the services are on a new bill.
 - It isn't proved that a quote finishes, or that it never panics. An index, a sum or a range that the
   compiler can't show to be safe is checked at run time.
-
-The claims are on `quote` and `quote_changes` in src/quoting.stet, in src/two_quotes.stet,
-and on `Account` in src/account.stet. The package's two calls are proved to give the same answers.
-`stet prove --list-claims` prints the claims.
 
 ## How long it takes
 
@@ -331,6 +385,23 @@ of 1:
 
 An effort of 30 answers all ten of the largest, the slowest in 70 s and 1.3 GB. Memory has no limit of
 its own, and grows with the effort. With a hundred or more services and as many bundles, it can pass
-500 MB at an effort of 1. Reading the files, following the chain of losses, pricing the services, working
-out the exit charges and setting aside the bundles that the services don't qualify for aren't part of the
-search, and aren't limited.
+500 MB at an effort of 1. Reading the files, finding the services that also end, pricing the services,
+working out the exit charges and setting aside the bundles that the services don't qualify for aren't
+part of the search, and aren't limited.
+
+## Working on the code
+
+A quote starts in [src/quoting.stet](src/quoting.stet), and the search for the best grouping starts in
+[src/grouping.stet](src/grouping.stet). Only the command, in src/unbundle/, uses files.
+[NOTES.md](NOTES.md) has the rules that must always hold, and the finer points that this page leaves out.
+
+The claims above are on `quote` and `quote_changes` in src/quoting.stet, in src/two_quotes.stet, and on
+`Account` in src/account.stet. The package's two calls are proved to give the same answers as those.
+`stet prove --list-claims` prints the claims.
+
+Tests are beside the code that they test, and what they share, including the slow model, is in
+src/testing/. The scripts in test/ try the built command. These two commands check everything, in a few
+minutes:
+
+    stet prove --thorough
+    stet test --thorough --scripts
