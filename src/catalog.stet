@@ -52,7 +52,7 @@ pub data Bundle {
 
 pub type Discount = amount(Amount) | percent(Percent)
 
-// One list of needs, and the plan or bundle that it belongs to. Only a bundle's excludes anything.
+// One list of needs, and the plan or bundle that it belongs to. Only a bundle has `excludes`.
 data Condition { kind: Kind, id: Str, needs: [Need], excludes: [Text] = [] }
 
 // Every plan's `requires` and `free_with`, and then every bundle's `needs`.

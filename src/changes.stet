@@ -22,7 +22,7 @@ pub type BadChange =
   | dropped_and_switched(service: Text)
   | two_plans(service: Text)
   | id_taken(service: Text)
-  | unmet_need(service: Text, need: Need)  // once the chain of losses has run
+  | unmet_need(service: Text, need: Need)  // once every stranded service has ended
 
 pub BadChange is Shown {
   fn text(self) -> Text {

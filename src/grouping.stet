@@ -123,6 +123,7 @@ spec fn Search.is_closed(self, open: Open, bundle: Bundle) -> Bool {
   }
 }
 
+// The best way to decide a contest's hub, which is the bundle that's decided first.
 fn Search.best_decision(
   self,
   contest: Contest,
@@ -153,6 +154,7 @@ fn Search.best_decision(
   best
 }
 
+// The most that all of the undecided bundles can come to.
 fn Search.best_total(self, open: Open, edit known: Known, edit budget: Budget) -> Amount {
   contests = @contests(open, edit budget)
   money.total(contests.map(contest => @contest_total(contest, edit known, edit budget)))

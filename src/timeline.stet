@@ -156,8 +156,7 @@ fn periods_from(
     old_bill = changed_bill(last.old_bill, account, services, starts[at], edit budget)
     new_bill = changed_bill(last.new_bill, account, kept, starts[at], edit budget)
 
-    // A price or a bundle can run out without changing either bill, as when the family never had
-    // it.
+    // An offer can run out without changing either bill, as when the family never had it.
     if old_bill is none and new_bill is none { continue }
     periods.push(Period {
       from: starts[at],

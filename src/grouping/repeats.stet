@@ -13,8 +13,8 @@ fn Search.are_repeats(self, contest: Contest) -> Bool {
 }
 
 // Another repeat, or a dearer line, is never worth less. So as many are given as fit, on the
-// dearest lines. If any of them is worth something, so is the one with the dearest line of all, and
-// that may as well be the hub.
+// dearest lines, and the hub may as well be the one that has the dearest of all. The search skips a
+// group that's worth nothing, but if another is worth more, the dearest can join that one.
 fn Search.repeat_shortlist(self, contest: Contest, edit budget: Budget) -> Shortlist {
   claim if succeeds { @is_shortlist_for(result, contest) }
 

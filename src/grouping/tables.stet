@@ -1,4 +1,4 @@
-// What the search works out once for a bill. From here on, bundles and lines are known by their
+// What the search works out once for a bill. The search knows bundles and lines by their
 // positions.
 part of grouping
 
